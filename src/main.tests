@@ -1,0 +1,54 @@
+// These tests run the real server on a simulated network, disk and clock.
+import server/access_test { Customer }
+import server/request_search
+import server/scenarios { anonymous }
+import ./club { admin_settings, enroll, log_in, sign_up }
+
+fn with_server(scene: fn()) { scenarios.run(main, settings: admin_settings, scene) }
+
+test "an account sees the club's records only while it has a role" with scenarios {
+  with_server(() => {
+    (admin, ann) = (log_in("admin"), sign_up("ann"))
+    role_path = "/members/{ann.id}/role"
+    expect anonymous().get("/members").status() == 401
+    expect ann.client.get("/members").status() == 403
+    expect ann.client.put(role_path, `{"role":"bolter"}`).status() == 403
+
+    expect admin.put(role_path, `{"role":"bolter"}`).status() == 200
+    expect ann.client.get("/members").text_at("items.1.role") == "bolter"
+
+    expect admin.delete(role_path).status() == 204
+    expect ann.client.get("/members").status() == 403
+  })
+}
+
+test "an admin can't take the village's place" with scenarios {
+  with_server(() => {
+    admin = log_in("admin")
+    id = admin.get("/members").text_at("items.0.id")
+    expect admin.put("/members/{id}/role", `{"role":"village"}`).text_at("error") == "is_admin"
+  })
+}
+
+// The next two tests find each route by themselves. If one of them can't make a request work, send
+// that route one here.
+fn set_up_customer(name: Str) -> Customer {
+  admin = log_in("admin")
+  volunteer = enroll(admin, name, "volunteer").client
+  stranger = sign_up("{name}-stranger").client
+  Customer {
+    people: [volunteer, stranger],
+    staff: [admin],
+    staff_only: ["/members/:id/role"],
+    refused: [(stranger, "/* except /join /login /logout /healthz")],
+  }
+}
+
+test "each role is kept to its own requests" with scenarios {
+  set_time_limit(5m)
+  access_test.run(with_server, set_up_customer, [:shared("/*")])
+}
+
+test "no sequence of requests breaks a rule" (seed: request_search.Seed) with scenarios {
+  request_search.run(with_server, seed, set_up_customer)
+}

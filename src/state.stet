@@ -1,0 +1,34 @@
+// The stored data, and the rules that it follows. Rows are kept in memory, and each change is
+// synced to a log on disk before its response is sent.
+import json { Json }
+import server/saved_state { Tx }
+import server/store
+
+// A `bolter` is an experienced bolter, and `village` is the village's representative.
+pub type Role = volunteer | bolter | village
+pub Role is Json
+
+// The account library's role for the club's admin, who has no `Role`.
+pub const admin_level = 1
+
+pub type State {
+  pub roles: store.Table<Text, Role> = store.Table(),  // by member
+}
+
+pub State is store.Tables
+
+pub const database = saved_state.Database<State>.new()
+
+pub State is saved_state.Stored {
+  keeps_members = true
+
+  // This runs after every change, whichever handler made it. If a rule is broken, nothing is saved.
+  fn rules(before: State, after: State, edit tx: Tx) {
+    // A new table won't compile until it's listed here.
+    State { roles } = after
+    is_admin = tx.role >= admin_level
+
+    admin_appoints = roles.all_changes(before.roles, (id, _, _) => is_admin and id != tx.user_id)
+    tx.guard_rule("only an admin gives roles, and only to others", admin_appoints)
+  }
+}

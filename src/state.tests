@@ -1,0 +1,31 @@
+// These tests break each rule in `State.rules` on purpose. The handlers never do, so nothing else
+// would notice if a rule were weakened or removed.
+
+fn club_state() -> State {
+  var state = State {}
+  state.roles.put("ann", :volunteer)
+  state.roles.put("bo", :bolter)
+  state.roles.put("kham", :village)
+  state
+}
+
+// Returns whether the rules let `user_id` make this edit to `club_state()`.
+fn is_allowed(user_id: Str, make_edit: fn(edit State)) -> Bool {
+  before = club_state()
+  level = if user_id == "admin" { admin_level } else { 0 }
+  var after = copy before, tx = saved_state.fake_tx(user_id, Moment.epoch(), level)
+  make_edit(edit after)
+  saved_state.run_rules(before, after, edit tx)
+  tx.broken_rule is none
+}
+
+fn who_may(make_edit: fn(edit State)) -> List<Text> {
+  everyone: List<Text> = ["admin", "ann", "bo", "kham", ""]
+  everyone.filter(user_id => is_allowed(user_id, make_edit))
+}
+
+test "only an admin gives roles, and only to others" {
+  expect who_may(state => state.roles.put("bo", :village)) == ["admin"]
+  expect who_may(state => state.roles.remove("kham")) == ["admin"]
+  expect who_may(state => state.roles.put("admin", :village)).is_empty()
+}
