@@ -1,0 +1,62 @@
+// Shapes on the flat drawing of the cliff. Every length is in whole centimeters, so whether two
+// shapes touch never depends on rounding.
+import json { Json }
+
+// The drawing is 2 km wide and 500 m high.
+pub type Across = Int where 0 <= it <= 200_000
+pub type Height = Int where 0 <= it <= 50_000
+
+pub data Point is Json { x: Across, y: Height }
+pub data Segment is Json { from: Point, to: Point }
+
+// A rectangle includes its edges.
+pub data Rectangle { left: Across, right: Across, bottom: Height, top: Height }
+  where left <= right and bottom <= top, "can't have left > right or bottom > top"
+
+pub Rectangle is Json
+
+pub fn squared_distance(a: Point, b: Point) -> Int {
+  (a.x - b.x) * (a.x - b.x) + (a.y - b.y) * (a.y - b.y)
+}
+
+// Rounded up, so that rounding never shortens a fall.
+pub fn distance(a: Point, b: Point) -> Int {
+  claim result >= 0 and result * result >= squared_distance(a, b)
+  claim result == 0 or (result - 1) * (result - 1) < squared_distance(a, b)
+
+  square = squared_distance(a, b)
+  root = square.isqrt()
+  if root * root == square { root } else { root + 1 }
+}
+
+// Positive if (x, y) is to the left of the segment's line, negative to its right, and 0 on it.
+fn Segment.side(self, x: Across, y: Height) -> Int {
+  (@to.x - @from.x) * (y - @from.y) - (@to.y - @from.y) * (x - @from.x)
+}
+
+// Whether the spot that's `part / whole` of the way along the segment is inside the area.
+pub spec fn Segment.is_inside_at(self, area: Rectangle, part: Int, whole: Int) -> Bool {
+  x = @from.x * whole + (@to.x - @from.x) * part
+  y = @from.y * whole + (@to.y - @from.y) * part
+  whole > 0
+    and 0 <= part <= whole
+    and area.left * whole <= x <= area.right * whole
+    and area.bottom * whole <= y <= area.top * whole
+}
+
+// A segment misses a rectangle only if it's wholly past one edge, or has all four corners on one
+// side of it.
+pub fn Segment.touches(self, area: Rectangle) -> Bool {
+  if max(@from.x, @to.x) < area.left or min(@from.x, @to.x) > area.right { return false }
+  if max(@from.y, @to.y) < area.bottom or min(@from.y, @to.y) > area.top { return false }
+
+  (a, b) = (@side(area.left, area.bottom), @side(area.right, area.bottom))
+  (c, d) = (@side(area.left, area.top), @side(area.right, area.top))
+  not (a > 0 and b > 0 and c > 0 and d > 0) and not (a < 0 and b < 0 and c < 0 and d < 0)
+}
+
+// However small a corner of the area a segment cuts, `touches` notices.
+pub proof fn no_spot_is_missed(segment: Segment, area: Rectangle, part: Int, whole: Int) {
+  require segment.is_inside_at(area, part, whole)
+  claim segment.touches(area)
+}
