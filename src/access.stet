@@ -2,7 +2,30 @@
 // The club's records are shared by all who have one. An admin's own routes take `http.Staff`.
 import error
 import server/http { SignedIn }
-import ./state { admin_level, State }
+import server/saved_state { Tx }
+import ./signature { Signature }
+import ./state { admin_level, Role, State }
+
+pub type Duty = speak_for_village
+
+table may(role: Role, duty: Duty) -> Bool {
+  :village | :speak_for_village => true
+  _        | _                  => false
+}
+
+// Fails unless whoever is making this change has a role that allows the duty.
+pub fn permit(state: State, tx: Tx, duty: Duty) {
+  if not (state.roles.get(tx.user_id) is some(role) and may(role, duty)) {
+    fail error.forbidden("your role doesn't allow this", code: "not_allowed")
+  }
+}
+
+// Like `permit`, for a duty that leaves a record of who did it.
+pub fn sign(state: State, tx: Tx, duty: Duty) -> Signature {
+  permit(state, tx, duty)
+  member = tx.members.get(tx.user_id) else panic("a caller has an account")
+  Signature { member: tx.user_id, name: member.name, at: tx.now }
+}
 
 pub fn permit_reading(state: State, caller: SignedIn<Text>) {
   claim succeeds == (caller.role >= admin_level or state.roles.has(caller.id))

@@ -1,6 +1,7 @@
-// The people of the scenes in main.tests.
+// The people who appear in the tests.
 import json
-import server/scenarios { TestClient, anonymous, as_user }
+import server/scenarios { anonymous, as_user, TestClient }
+import ./signature { Signature }
 
 pub const admin_settings: List<Text> = ["ADMIN_NAME=admin", "ADMIN_PASSWORD=admin of the crag"]
 
@@ -22,3 +23,27 @@ pub fn enroll(admin: TestClient, name: Str, role: Str) -> Account {
   expect admin.put("/members/{account.id}/role", body).status() == 200
   account
 }
+
+// Ann and Dao are volunteers, Bo and Cy are experienced bolters, and Kham speaks for the village.
+pub data Club {
+  admin: TestClient,
+  ann: TestClient,
+  bo: TestClient,
+  cy: TestClient,
+  dao: TestClient,
+  kham: TestClient,
+}
+
+pub fn Club.new(prefix: Str = "") -> Club {
+  admin = log_in("admin")
+  Club {
+    admin,
+    ann: enroll(admin, "{prefix}ann", "volunteer").client,
+    bo: enroll(admin, "{prefix}bo", "bolter").client,
+    cy: enroll(admin, "{prefix}cy", "bolter").client,
+    dao: enroll(admin, "{prefix}dao", "volunteer").client,
+    kham: enroll(admin, "{prefix}kham", "village").client,
+  }
+}
+
+pub fn signed(name: Str) -> Signature { Signature { member: name, name, at: Moment.epoch() } }

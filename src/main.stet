@@ -9,10 +9,12 @@ import server/http
 import server/members
 import server/saved_state
 import ./accounts
+import ./closures_api
 import ./state { admin_level, database }
 
 fn add_routes(edit router: http.Router<Text>) {
   accounts.add_routes(edit router)
+  closures_api.add_routes(edit router)
   router.health("/healthz", () => true)
 }
 

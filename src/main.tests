@@ -2,7 +2,7 @@
 import server/access_test { Customer }
 import server/request_search
 import server/scenarios { anonymous }
-import ./club { admin_settings, enroll, log_in, sign_up }
+import ./club { admin_settings, Club, enroll, log_in, sign_up }
 
 fn with_server(scene: fn()) { scenarios.run(main, settings: admin_settings, scene) }
 
@@ -30,17 +30,39 @@ test "an admin can't take the village's place" with scenarios {
   })
 }
 
+const shrine = `{"area":{"left":900,"right":1100,"bottom":700,"top":720},"reason":"A shrine"}`
+
+test "only the village closes an area, and only the village reopens it" with scenarios {
+  with_server(() => {
+    Club { admin, ann, bo, kham, .. } = Club()
+    id = kham.post("/closures", shrine).text_at("id")
+    for other in [admin, ann, bo] {
+      expect other.post("/closures", shrine).status() == 403
+      expect other.delete("/closures/{id}").status() == 403
+    }
+
+    expect kham.post("/closures", shrine.replace("1100", "800")).status() == 400
+    expect ann.get("/closures").text_at("items.0.by.name") == "kham"
+    expect kham.delete("/closures/{id}").status() == 204
+    expect ann.get("/closures").int_at("items.size") == 0
+  })
+}
+
 // The next two tests find each route by themselves. If one of them can't make a request work, send
 // that route one here.
 fn set_up_customer(name: Str) -> Customer {
-  admin = log_in("admin")
-  volunteer = enroll(admin, name, "volunteer").client
+  Club { admin, ann, bo, kham, .. } = Club("{name}-")
+  expect kham.post("/closures", shrine).status() == 201
   stranger = sign_up("{name}-stranger").client
   Customer {
-    people: [volunteer, stranger],
+    people: [kham, bo, ann, stranger],
     staff: [admin],
     staff_only: ["/members/:id/role"],
-    refused: [(stranger, "/* except /join /login /logout /healthz")],
+    refused: [
+      (stranger, "/* except /join /login /logout /healthz"),
+      (bo, "POST DELETE /closures/*"),
+      (ann, "POST DELETE /closures/*"),
+    ],
   }
 }
 

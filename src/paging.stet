@@ -1,6 +1,7 @@
 // Long lists are sent a page at a time.
 import json { Json }
 import server/http
+import server/store
 
 pub type PageSize = Int where 1 <= it <= 200
 
@@ -9,3 +10,7 @@ pub data Wanted is http.Query { from: Text = "", limit: PageSize = 50 }
 
 pub data Listing<T> { items: List<T>, next: Text? }
 pub Listing<T: Json> is Json
+
+pub fn listing<T: Owned>(take page: store.Page<T>) -> Listing<T> {
+  Listing { items: page.items, next: page.next }
+}

@@ -3,6 +3,8 @@
 import json { Json }
 import server/saved_state { Tx }
 import server/store
+import ./geometry { Rectangle }
+import ./signature { Note, Signature }
 
 // A `bolter` is an experienced bolter, and `village` is the village's representative.
 pub type Role = volunteer | bolter | village
@@ -11,8 +13,11 @@ pub Role is Json
 // The account library's role for the club's admin, who has no `Role`.
 pub const admin_level = 1
 
+pub data Closure { area: Rectangle, reason: Note, by: Signature }
+
 pub type State {
   pub roles: store.Table<Text, Role> = store.Table(),  // by member
+  pub closures: store.Table<Text, Closure> = store.Table(),
 }
 
 pub State is store.Tables
@@ -25,10 +30,22 @@ pub State is saved_state.Stored {
   // This runs after every change, whichever handler made it. If a rule is broken, nothing is saved.
   fn rules(before: State, after: State, edit tx: Tx) {
     // A new table won't compile until it's listed here.
-    State { roles } = after
+    State { roles, closures } = after
     is_admin = tx.role >= admin_level
+    is_village = before.roles.get(tx.user_id) is some(:village)
 
     admin_appoints = roles.all_changes(before.roles, (id, _, _) => is_admin and id != tx.user_id)
     tx.guard_rule("only an admin gives roles, and only to others", admin_appoints)
+
+    village_closes = closures.all_changes(before.closures, (_, _, _) => is_village)
+    kept_village_closes =
+      tx.keeps_rule("only the village closes or reopens an area", village_closes)
+    proved require kept_village_closes
+
+    tx.guard_rule(
+      "closure quota",
+      closures.size() <= 1_000,
+      message: "There are too many closures.",
+    )
   }
 }

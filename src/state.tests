@@ -1,11 +1,18 @@
 // These tests break each rule in `State.rules` on purpose. The handlers never do, so nothing else
 // would notice if a rule were weakened or removed.
+import ./club { signed }
+
+fn closure(x: Int) -> Closure {
+  area = Rectangle { left: x, right: x + 100, bottom: 0, top: 3_000 }
+  Closure { area, reason: "A shrine", by: signed("kham") }
+}
 
 fn club_state() -> State {
   var state = State {}
   state.roles.put("ann", :volunteer)
   state.roles.put("bo", :bolter)
   state.roles.put("kham", :village)
+  state.closures.put("shrine", closure(5_000))
   state
 }
 
@@ -28,4 +35,18 @@ test "only an admin gives roles, and only to others" {
   expect who_may(state => state.roles.put("bo", :village)) == ["admin"]
   expect who_may(state => state.roles.remove("kham")) == ["admin"]
   expect who_may(state => state.roles.put("admin", :village)).is_empty()
+}
+
+test "only the village closes or reopens an area" {
+  expect who_may(state => state.closures.put("nests", closure(0))) == ["kham"]
+  expect who_may(state => state.closures.put("shrine", closure(0))) == ["kham"]
+  expect who_may(state => state.closures.remove("shrine")) == ["kham"]
+}
+
+test "there are at most 1,000 closures" {
+  expect is_allowed("kham", state => for i in 1..1_000 { state.closures.put("{i}", closure(0)) })
+  expect not is_allowed(
+    "kham",
+    state => for i in 0..1_000 { state.closures.put("{i}", closure(0)) },
+  )
 }
