@@ -23,6 +23,7 @@ pub fn squared_distance(a: Point, b: Point) -> Int {
 pub fn distance(a: Point, b: Point) -> Int {
   claim result >= 0 and result * result >= squared_distance(a, b)
   claim result == 0 or (result - 1) * (result - 1) < squared_distance(a, b)
+  claim result >= b.y - a.y
 
   square = squared_distance(a, b)
   root = square.isqrt()

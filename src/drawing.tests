@@ -1,0 +1,22 @@
+// Shapes that several modules' tests use.
+import ./cliff { Cliff, Ledge }
+import ./geometry { Across, Height, Point }
+import ./line { Line }
+
+pub fn at(x: Across, y: Height) -> Point { Point { x, y } }
+
+// A line straight up from the ground. The last height is the anchor's.
+pub fn vertical(heights: [Height], x: Across = 1_000) -> Line {
+  last = heights.size - 1
+  Line { start: at(x, 0), bolts: heights[..last].map(y => at(x, y)), anchor: at(x, heights[last]) }
+}
+
+// With the placeholder allowances, this has no flagged fall.
+pub fn safe_line(x: Across = 1_000) -> Line { vertical([350, 480, 650, 850, 1_050], x) }
+
+// This has one, before the anchor.
+pub fn runout_line() -> Line { vertical([350, 480, 650, 850, 1_200]) }
+
+pub fn with_ledge(left: Across, right: Across, height: Height) -> Cliff {
+  Cliff { ledges: Map.of_pairs([("shelf", Ledge { name: "Shelf", left, right, height })]) }
+}

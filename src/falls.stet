@@ -1,0 +1,112 @@
+// Estimates the worst fall on each stretch, which is the one just before the next bolt is clipped.
+import json { Json }
+import ./cliff { Allowances, Cliff }
+import ./geometry { distance, Point, Segment }
+import ./line { Line }
+
+pub data Fall is Json {
+  stretch: Segment,
+  length: Int,  // how far the climber drops, if nothing is in the way
+  is_too_long: Bool,
+  hits_ground: Bool,
+  ledges: Set<Text>,  // the ids of those that the climber could strike
+}
+
+pub fn Fall.is_flagged(self) -> Bool { @is_too_long or @hits_ground or not @ledges.is_empty() }
+
+// Returns the fall before each bolt, and then the one before the anchor.
+pub fn along(line: Line, cliff: Cliff) -> List<Fall> {
+  line.stretches().map(stretch => estimate(line.start, stretch, cliff))
+}
+
+pub fn estimate(start: Point, stretch: Segment, cliff: Cliff) -> Fall {
+  claim result.stretch == stretch
+
+  if stretch.from == start { unroped(stretch, cliff) } else { roped(start, stretch, cliff) }
+}
+
+// Every fall before the first bolt ends on the ground, so that only counts if the bolt is too high.
+fn unroped(stretch: Segment, cliff: Cliff) -> Fall {
+  claim result.stretch == stretch
+  claim result.hits_ground == (stretch.to.y - stretch.from.y > cliff.allowances.max_first_bolt)
+
+  Segment { from: start, to: bolt } = stretch
+  length = bolt.y - start.y
+  zone = FallZone {
+    left: min(start.x, bolt.x) - cliff.allowances.clearance,
+    right: max(start.x, bolt.x) + cliff.allowances.clearance,
+    bottom: start.y,
+    top: bolt.y,
+  }
+
+  Fall {
+    stretch,
+    length,
+    is_too_long: length > cliff.allowances.max_fall,
+    hits_ground: length > cliff.allowances.max_first_bolt,
+    ledges: ledges_in(zone, start, cliff),
+  }
+}
+
+// The climber ends up hanging below the last bolt, and swings as far past it as they were to its
+// side.
+fn roped(start: Point, stretch: Segment, cliff: Cliff) -> Fall {
+  claim result.stretch == stretch
+  claim result.is_too_long == (result.length > cliff.allowances.max_fall)
+
+  // Whatever the formula, a climber falls at least as far below a bolt as they were above it, plus
+  // the slack. Nothing in the way of that fall goes unflagged.
+  spec least_drop = stretch.to.y - stretch.from.y + cliff.allowances.slack
+  spec feet = stretch.from.y - least_drop - cliff.allowances.clearance
+  claim result.length >= stretch.to.y - stretch.from.y + least_drop
+  claim if feet <= start.y { result.hits_ground }
+  claim every id, ledge in cliff.ledges {
+    is_below = ledge.left <= stretch.to.x <= ledge.right and start.y < ledge.height <= stretch.to.y
+    if is_below and feet <= ledge.height { result.ledges.has(id) }
+  }
+
+  Segment { from: bolt, to: climber } = stretch
+  harness_height = bolt.y - hanging_rope(start, stretch, cliff.allowances)
+  length = climber.y - harness_height
+  reach = (climber.x - bolt.x).abs() + cliff.allowances.clearance
+  zone = FallZone {
+    left: bolt.x - reach,
+    right: bolt.x + reach,
+    bottom: harness_height - cliff.allowances.clearance,
+    top: max(bolt.y, climber.y),
+  }
+
+  Fall {
+    stretch,
+    length,
+    is_too_long: length > cliff.allowances.max_fall,
+    hits_ground: zone.bottom <= start.y,
+    ledges: ledges_in(zone, start, cliff),
+  }
+}
+
+// Returns the length of rope between the last bolt and the fallen climber. The rope below that bolt
+// is taken to run straight to the belayer, so a fall depends on no bolts but its own two.
+fn hanging_rope(start: Point, stretch: Segment, allowances: Allowances) -> Int {
+  claim result >= stretch.to.y - stretch.from.y + allowances.slack
+
+  past_bolt = distance(stretch.from, stretch.to) + allowances.slack
+  rope_out = distance(start, stretch.from) + past_bolt
+  past_bolt + (rope_out * allowances.stretch_percent).ceil_div(100)
+}
+
+// Where a falling body may pass. Unlike a Rectangle, it may reach past the drawing's edge.
+data FallZone { left: Int, right: Int, bottom: Int, top: Int }
+
+// A ledge that's no higher than the start is this route's ground, and isn't counted again.
+fn ledges_in(zone: FallZone, start: Point, cliff: Cliff) -> Set<Text> {
+  var struck = Set<Text>()
+  for id, ledge in cliff.ledges {
+    is_in_reach = ledge.left <= zone.right and zone.left <= ledge.right
+    if is_in_reach and zone.bottom <= ledge.height <= zone.top and ledge.height > start.y {
+      struck.add(id)
+    }
+  }
+
+  struck
+}

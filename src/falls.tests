@@ -1,0 +1,68 @@
+import ./drawing { at, runout_line, safe_line, vertical, with_ledge }
+
+fn flags(line: Line, cliff: Cliff) -> List<Bool> {
+  along(line, cliff).map(fall => fall.is_flagged())
+}
+
+test "there's a fall before each bolt, and one before the anchor" {
+  // The second is twice its 130 cm, plus 50 cm of slack, plus a tenth of the 530 cm of rope.
+  expect along(safe_line(), Cliff {}).map(fall => fall.length) == [350, 363, 460, 540, 560]
+  expect not flags(safe_line(), Cliff {}).has(true)
+  expect flags(runout_line(), Cliff {}) == [false, false, false, false, true]
+}
+
+test "a fall is too long only past the club's limit" {
+  longest = along(vertical([1_150, 1_450]), Cliff {})[1]
+  expect longest.length == 800 and not longest.is_flagged()
+  expect along(vertical([1_151, 1_451]), Cliff {})[1].is_too_long
+}
+
+test "a high first bolt is a ground fall, and so is a second that's too far above it" {
+  expect not along(vertical([400, 500]), Cliff {})[0].is_flagged()
+  expect along(vertical([401, 500]), Cliff {})[0].hits_ground
+  expect not along(vertical([350, 494]), Cliff {})[1].is_flagged()
+  expect along(vertical([350, 495]), Cliff {})[1].hits_ground
+}
+
+test "a ledge is struck if the climber's feet reach it" {
+  // From the anchor at 1,050, the harness drops 560, and the feet are 100 lower.
+  expect along(safe_line(), with_ledge(900, 1_100, each(390, 1_050)))[4].ledges.has("shelf")
+  expect not along(safe_line(), with_ledge(900, 1_100, each(389, 1_051)))[4].is_flagged()
+}
+
+test "a ledge is struck before the first bolt too, unless the route starts from it" {
+  expect flags(safe_line(), with_ledge(1_100, 1_200, 1))[0]
+  expect not flags(safe_line(), with_ledge(1_101, 1_200, 1))[0]
+  expect not flags(safe_line(), with_ledge(900, 1_100, 0))[0]
+}
+
+test "a fall from a traverse swings past the bolt" {
+  traverse = Segment { from: at(1_000, 1_000), to: at(1_300, 1_000) }
+  fall = estimate(at(1_000, 0), traverse, with_ledge(500, 600, 800))
+  expect fall.length == 300 + 50 + 135 and fall.ledges.has("shelf")
+  expect not estimate(at(1_000, 0), traverse, with_ledge(500, 599, 800)).is_flagged()
+}
+
+test "bolts that are listed out of order are flagged, and no fall is negative" {
+  falls = along(vertical([850, 350, 650, 480, 1_050]), Cliff {})
+  expect falls[0].hits_ground and falls[2].hits_ground and falls.all(fall => fall.length > 0)
+}
+
+type Near = Int where 1 <= it <= 1_500
+type Extra = Int where 0 <= it <= 90
+
+test "more slack or stretch never shortens a fall or clears a flag" (
+  ends: [Near; 4],
+  ledge: [Near; 2],
+  slack: Extra,
+  percent: Extra,
+) {
+  stretch = Segment { from: at(ends[0], ends[1]), to: at(ends[2], ends[3]) }
+  var cliff = with_ledge(ledge[0], ledge[0] + 300, ledge[1])
+  tight = estimate(at(700, 0), stretch, cliff)
+  cliff.allowances.slack += slack
+  cliff.allowances.stretch_percent += percent
+  loose = estimate(at(700, 0), stretch, cliff)
+  expect loose.length >= tight.length and loose.ledges.has_all(tight.ledges)
+  expect loose.is_flagged() or not tight.is_flagged()
+}

@@ -1,0 +1,38 @@
+// The line of a route runs from its start on the ground, through each bolt, to its anchor. A
+// stretch is the straight piece between two of those points.
+import json { Json }
+import ./geometry { Point, Rectangle, Segment }
+
+pub type Bolts = List<Point> where 1 <= it.size <= 60, "must have 1 to 60 bolts"
+
+// The bolts are in the order that they're clipped, so a line may traverse or dip.
+pub data Line { start: Point, bolts: Bolts, anchor: Point }
+  where anchor.y > start.y and bolts.all(bolt => bolt.y > start.y),
+    "must have its bolts and its anchor above its start"
+
+pub Line is Json
+
+// Point 0 is the start, so point n is bolt n.
+pub fn Line.points(self) -> List<Point> {
+  claim result == [@start] + @bolts + [@anchor]
+
+  var points: List<Point> = [@start]
+  points.extend(@bolts)
+  points.push(@anchor)
+  points
+}
+
+pub fn Line.stretches(self) -> List<Segment> {
+  claim result.size == @bolts.size + 1
+  claim result[0].from == @start and result[@bolts.size].to == @anchor
+  claim every i in 0..@bolts.size {
+    result[i].to == @bolts[i] and result[i + 1].from == @bolts[i]
+  }
+
+  points = @points()
+  List.filled_by(points.size - 1, i => Segment { from: points[i], to: points[i + 1] })
+}
+
+pub fn Line.enters(self, area: Rectangle) -> Bool {
+  @stretches().any(stretch => stretch.touches(area))
+}
