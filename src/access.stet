@@ -6,9 +6,10 @@ import server/saved_state { Tx }
 import ./signature { Signature }
 import ./state { admin_level, Role, State }
 
-pub type Duty = speak_for_village
+pub type Duty = draw | speak_for_village
 
 table may(role: Role, duty: Duty) -> Bool {
+  :bolter  | :draw              => true
   :village | :speak_for_village => true
   _        | _                  => false
 }

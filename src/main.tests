@@ -48,16 +48,43 @@ test "only the village closes an area, and only the village reopens it" with sce
   })
 }
 
+const shelf = `{"name":"Shelf","left":900,"right":1100,"height":900}`
+
+test "a bolter draws a ledge, and only an admin erases it" with scenarios {
+  with_server(() => {
+    Club { admin, ann, bo, .. } = Club()
+    expect ann.post("/ledges", shelf).status() == 403
+    expect bo.post("/ledges", shelf.replace("1100", "899")).status() == 400
+    id = bo.post("/ledges", shelf).text_at("id")
+    expect ann.get("/ledges").int_at("items.0.height") == 900
+    expect bo.delete("/ledges/{id}").status() == 403
+    expect admin.delete("/ledges/{id}").status() == 204
+    expect ann.get("/ledges").int_at("items.size") == 0
+  })
+}
+
+test "an admin sets the club's allowances" with scenarios {
+  with_server(() => {
+    Club { admin, bo, .. } = Club()
+    looser = bo.get("/allowances").body.replace(`"slack":50`, `"slack":75`)
+    expect bo.put("/allowances", looser).status() == 403
+    expect admin.put("/allowances", looser.replace("75", "-1")).status() == 400
+    expect admin.put("/allowances", looser).status() == 200
+    expect bo.get("/allowances").int_at("slack") == 75
+  })
+}
+
 // The next two tests find each route by themselves. If one of them can't make a request work, send
 // that route one here.
 fn set_up_customer(name: Str) -> Customer {
   Club { admin, ann, bo, kham, .. } = Club("{name}-")
   expect kham.post("/closures", shrine).status() == 201
+  expect bo.post("/ledges", shelf).status() == 201
   stranger = sign_up("{name}-stranger").client
   Customer {
     people: [kham, bo, ann, stranger],
     staff: [admin],
-    staff_only: ["/members/:id/role"],
+    staff_only: ["/members/:id/role", "PUT /allowances", "DELETE /ledges/:id"],
     refused: [
       (stranger, "/* except /join /login /logout /healthz"),
       (bo, "POST DELETE /closures/*"),

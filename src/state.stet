@@ -3,6 +3,7 @@
 import json { Json }
 import server/saved_state { Tx }
 import server/store
+import ./cliff { Allowances, Ledge, placeholder_allowances }
 import ./geometry { Rectangle }
 import ./signature { Note, Signature }
 
@@ -18,6 +19,8 @@ pub data Closure { area: Rectangle, reason: Note, by: Signature }
 pub type State {
   pub roles: store.Table<Text, Role> = store.Table(),  // by member
   pub closures: store.Table<Text, Closure> = store.Table(),
+  pub allowances: Allowances = placeholder_allowances,
+  pub ledges: store.Table<Text, Ledge> = store.Table(),
 }
 
 pub State is store.Tables
@@ -30,7 +33,7 @@ pub State is saved_state.Stored {
   // This runs after every change, whichever handler made it. If a rule is broken, nothing is saved.
   fn rules(before: State, after: State, edit tx: Tx) {
     // A new table won't compile until it's listed here.
-    State { roles, closures } = after
+    State { roles, closures, allowances, ledges } = after
     is_admin = tx.role >= admin_level
     is_village = before.roles.get(tx.user_id) is some(:village)
 
@@ -42,6 +45,12 @@ pub State is saved_state.Stored {
       tx.keeps_rule("only the village closes or reopens an area", village_closes)
     proved require kept_village_closes
 
+    admin_eases_checks = is_admin
+      or (allowances == before.allowances and ledges.all_old_rows(before.ledges, _ => false))
+
+    tx.guard_rule("only an admin sets the allowances or erases a ledge", admin_eases_checks)
+
+    tx.guard_rule("ledge quota", ledges.size() <= 1_000, message: "There are too many ledges.")
     tx.guard_rule(
       "closure quota",
       closures.size() <= 1_000,

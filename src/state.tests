@@ -7,12 +7,15 @@ fn closure(x: Int) -> Closure {
   Closure { area, reason: "A shrine", by: signed("kham") }
 }
 
+const shelf = Ledge { name: "Shelf", left: 8_000, right: 8_300, height: 500 }
+
 fn club_state() -> State {
   var state = State {}
   state.roles.put("ann", :volunteer)
   state.roles.put("bo", :bolter)
   state.roles.put("kham", :village)
   state.closures.put("shrine", closure(5_000))
+  state.ledges.put("shelf", shelf)
   state
 }
 
@@ -49,4 +52,15 @@ test "there are at most 1,000 closures" {
     "kham",
     state => for i in 0..1_000 { state.closures.put("{i}", closure(0)) },
   )
+}
+
+test "only an admin sets the allowances or erases a ledge" {
+  expect who_may(state => state.allowances.slack = 0) == ["admin"]
+  expect who_may(state => state.ledges.remove("shelf")) == ["admin"]
+  expect who_may(state => state.ledges.put("shelf", Ledge { ..shelf, height: 1 })) == ["admin"]
+}
+
+test "there are at most 1,000 ledges" {
+  expect is_allowed("bo", state => for i in 1..1_000 { state.ledges.put("{i}", shelf) })
+  expect not is_allowed("bo", state => for i in 0..1_000 { state.ledges.put("{i}", shelf) })
 }
