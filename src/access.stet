@@ -6,12 +6,13 @@ import server/saved_state { Tx }
 import ./signature { Signature }
 import ./state { admin_level, Role, State }
 
-pub type Duty = draw | speak_for_village
+pub type Duty = propose | draw | speak_for_village
 
 table may(role: Role, duty: Duty) -> Bool {
-  :bolter  | :draw              => true
-  :village | :speak_for_village => true
-  _        | _                  => false
+  :volunteer or :bolter | :propose           => true
+  :bolter               | :draw              => true
+  :village              | :speak_for_village => true
+  _                     | _                  => false
 }
 
 // Fails unless whoever is making this change has a role that allows the duty.

@@ -1,7 +1,7 @@
 // What a line is checked against. Every length is in centimeters.
 import json { Json }
 import ./geometry { Across, Height, Rectangle }
-import ./signature { Name }
+import ./signature { Name, Note, Signature }
 
 pub type Length = Int where 0 <= it <= 5_000
 pub type Percent = Int where 0 <= it <= 100
@@ -33,9 +33,12 @@ pub data Ledge { name: Name, left: Across, right: Across, height: Height }
 
 pub Ledge is Json
 
+// An area that the village has closed.
+pub data Closure { area: Rectangle, reason: Note, by: Signature }
+
 // The allowances and the drawing as they are at one moment. The maps' keys are ids.
 pub data Cliff {
   allowances: Allowances = placeholder_allowances,
   ledges: Map<Text, Ledge> = Map(),
-  closed_areas: Map<Text, Rectangle> = Map(),
+  closures: Map<Text, Closure> = Map(),
 }

@@ -10,9 +10,11 @@ import ./state { database }
 
 pub fn add_routes(edit router: http.Router<Text>) {
   router.read("GET /allowances", show_allowances)
+
   // allow(mass-assignment): an admin sets every allowance.
   router.write("PUT /allowances", set_allowances)
   router.read("GET /ledges", list_ledges)
+
   // allow(mass-assignment): a ledge has only its name and its place.
   router.write("POST /ledges", draw_ledge)
   router.write("DELETE /ledges/:id", erase_ledge)

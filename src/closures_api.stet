@@ -4,10 +4,11 @@ import json { Json }
 import server/http { Created, Reply, Request, Response, SignedIn }
 import server/verbs { Verbs }
 import ./access
+import ./cliff { Closure }
 import ./geometry { Rectangle }
 import ./paging { Listing, Wanted }
 import ./signature { Note, Signature }
-import ./state { Closure, database }
+import ./state { database }
 
 pub fn add_routes(edit router: http.Router<Text>) {
   router.read("GET /closures", list)

@@ -11,12 +11,14 @@ import server/saved_state
 import ./accounts
 import ./cliff_api
 import ./closures_api
+import ./routes_api
 import ./state { admin_level, database }
 
 fn add_routes(edit router: http.Router<Text>) {
   accounts.add_routes(edit router)
   closures_api.add_routes(edit router)
   cliff_api.add_routes(edit router)
+  routes_api.add_routes(edit router)
   router.health("/healthz", () => true)
 }
 

@@ -1,8 +1,11 @@
 // These tests run the real server on a simulated network, disk and clock.
+import json
 import server/access_test { Customer }
 import server/request_search
-import server/scenarios { anonymous }
+import server/scenarios { anonymous, Reply, TestClient }
 import ./club { admin_settings, Club, enroll, log_in, sign_up }
+import ./drawing { runout_line, safe_line }
+import ./line { Line }
 
 fn with_server(scene: fn()) { scenarios.run(main, settings: admin_settings, scene) }
 
@@ -74,12 +77,64 @@ test "an admin sets the club's allowances" with scenarios {
   })
 }
 
+fn propose(client: TestClient, line: Line) -> Reply {
+  client.post("/routes", json.object().put("name", "Sticky Rice").put("line", line).finish())
+}
+
+fn path_of(proposal: Reply) -> Text { "/routes/{proposal.text_at("id")}" }
+
+test "a proposal is answered with its falls" with scenarios {
+  with_server(() => {
+    Club { ann, kham, .. } = Club()
+    expect propose(kham, runout_line()).status() == 403
+    report = propose(ann, runout_line())
+    expect report.status() == 201
+    expect report.text_at("checks.1.before") == "bolt 2"
+    expect report.int_at("checks.1.fall.length") == 363
+    expect report.text_at("checks.4.before") == "anchor"
+    expect report.json_at("checks.4.is_flagged") == "true"
+    expect kham.get("/routes").text_at("items.0.status") == "has_flagged_falls"
+  })
+}
+
+test "a line that can't be climbed or drawn is refused" with scenarios {
+  with_server(() => {
+    ann = Club().ann
+    body = `{"name":"Odd","line":{"start":{"x":0,"y":9},"bolts":[BOLTS],"anchor":{"x":0,"y":99}}}`
+    bolt = `{"x":0,"y":50}`
+    expect ann.post("/routes", body.replace("BOLTS", bolt)).status() == 201
+    too_many = "{bolt},".repeat(60) + bolt
+    for bolts in ["", `{"x":0,"y":9}`, `{"x":-1,"y":50}`, `{"x":0,"y":50001}`, too_many[..]] {
+      expect ann.post("/routes", body.replace("BOLTS", bolts)).status() == 400
+    }
+  })
+}
+
+test "a new ledge or closure applies to a route that's already proposed" with scenarios {
+  with_server(() => {
+    Club { ann, bo, kham, .. } = Club()
+    path = path_of(propose(ann, safe_line()))
+    expect ann.get(path).text_at("status") == "awaiting_consent"
+
+    ledge = bo.post("/ledges", shelf).text_at("id")
+    expect ann.get(path).text_at("status") == "has_flagged_falls"
+    expect ann.get(path).text_at("checks.4.fall.ledges.0") == ledge
+
+    // The shrine is between two bolts.
+    closure = kham.post("/closures", shrine).text_at("id")
+    expect ann.get(path).text_at("status") == "in_closed_area"
+    expect ann.get(path).text_at("closures.0") == closure
+    expect propose(bo, safe_line()).text_at("error") == "closed_area"
+  })
+}
+
 // The next two tests find each route by themselves. If one of them can't make a request work, send
 // that route one here.
 fn set_up_customer(name: Str) -> Customer {
   Club { admin, ann, bo, kham, .. } = Club("{name}-")
   expect kham.post("/closures", shrine).status() == 201
   expect bo.post("/ledges", shelf).status() == 201
+  expect propose(ann, safe_line(2_000)).status() == 201
   stranger = sign_up("{name}-stranger").client
   Customer {
     people: [kham, bo, ann, stranger],

@@ -3,9 +3,9 @@
 import json { Json }
 import server/saved_state { Tx }
 import server/store
-import ./cliff { Allowances, Ledge, placeholder_allowances }
+import ./cliff { Allowances, Cliff, Closure, Ledge, placeholder_allowances }
 import ./geometry { Rectangle }
-import ./signature { Note, Signature }
+import ./route { Route }
 
 // A `bolter` is an experienced bolter, and `village` is the village's representative.
 pub type Role = volunteer | bolter | village
@@ -14,18 +14,29 @@ pub Role is Json
 // The account library's role for the club's admin, who has no `Role`.
 pub const admin_level = 1
 
-pub data Closure { area: Rectangle, reason: Note, by: Signature }
-
 pub type State {
   pub roles: store.Table<Text, Role> = store.Table(),  // by member
   pub closures: store.Table<Text, Closure> = store.Table(),
   pub allowances: Allowances = placeholder_allowances,
   pub ledges: store.Table<Text, Ledge> = store.Table(),
+  pub routes: store.Table<Text, Route> = store.Table(),
 }
 
 pub State is store.Tables
 
 pub const database = saved_state.Database<State>.new()
+
+pub fn State.cliff(self) -> Cliff {
+  claim result.allowances == @allowances
+  claim every id: Text { result.ledges.get(id) == @ledges.row(id) }
+  claim every id: Text { result.closures.get(id) == @closures.row(id) }
+
+  Cliff {
+    allowances: @allowances,
+    ledges: @ledges.all().to_map(),
+    closures: @closures.all().to_map(),
+  }
+}
 
 pub State is saved_state.Stored {
   keeps_members = true
@@ -33,7 +44,7 @@ pub State is saved_state.Stored {
   // This runs after every change, whichever handler made it. If a rule is broken, nothing is saved.
   fn rules(before: State, after: State, edit tx: Tx) {
     // A new table won't compile until it's listed here.
-    State { roles, closures, allowances, ledges } = after
+    State { roles, closures, allowances, ledges, routes } = after
     is_admin = tx.role >= admin_level
     is_village = before.roles.get(tx.user_id) is some(:village)
 
@@ -51,6 +62,7 @@ pub State is saved_state.Stored {
     tx.guard_rule("only an admin sets the allowances or erases a ledge", admin_eases_checks)
 
     tx.guard_rule("ledge quota", ledges.size() <= 1_000, message: "There are too many ledges.")
+    tx.guard_rule("route quota", routes.size() <= 2_000, message: "There are too many routes.")
     tx.guard_rule(
       "closure quota",
       closures.size() <= 1_000,

@@ -1,6 +1,9 @@
 // These tests break each rule in `State.rules` on purpose. The handlers never do, so nothing else
 // would notice if a rule were weakened or removed.
 import ./club { signed }
+import ./drawing { safe_line }
+import ./geometry { Rectangle }
+import ./route { propose }
 
 fn closure(x: Int) -> Closure {
   area = Rectangle { left: x, right: x + 100, bottom: 0, top: 3_000 }
@@ -63,4 +66,16 @@ test "only an admin sets the allowances or erases a ledge" {
 test "there are at most 1,000 ledges" {
   expect is_allowed("bo", state => for i in 1..1_000 { state.ledges.put("{i}", shelf) })
   expect not is_allowed("bo", state => for i in 0..1_000 { state.ledges.put("{i}", shelf) })
+}
+
+fn anns_route() -> Route {
+  propose("Sticky Rice", safe_line(), signed("ann"), Cliff {}) catch _ {
+    panic("nothing is closed")
+  }
+}
+
+test "there are at most 2,000 routes" {
+  route = anns_route()
+  expect is_allowed("ann", state => for i in 0..2_000 { state.routes.put("{i}", route) })
+  expect not is_allowed("ann", state => for i in 0..2_001 { state.routes.put("{i}", route) })
 }

@@ -1,0 +1,52 @@
+// What clients are shown of a route.
+import json { Json }
+import ./cliff { Cliff }
+import ./falls { Fall }
+import ./line { Line }
+import ./route { Route, Status }
+import ./signature { Signature }
+import ./state { State }
+
+pub data Summary is Json { id: Text, name: Text, proposer: Signature, status: Status }
+
+pub fn summary(id: Str, route: Route, cliff: Cliff) -> Summary {
+  Summary { id, name: route.name, proposer: route.proposer, status: route.status(cliff) }
+}
+
+pub data Report is Json {
+  id: Text,
+  name: Text,
+  proposer: Signature,
+  status: Status,
+  plan: Line,
+  closures: List<Text>,  // the ids of those that the line enters
+  checks: List<FallCheck>,
+}
+
+pub data FallCheck {
+  before: Text,  // such as "bolt 2" or "anchor"
+  fall: Fall,
+  is_flagged: Bool,
+}
+
+pub fn report(id: Str, route: Route, state: State) -> Report {
+  (cliff, line) = (state.cliff(), route.plan)
+  Report {
+    id,
+    name: route.name,
+    proposer: route.proposer,
+    status: route.status(cliff),
+    plan: route.plan,
+    closures: cliff.closures.filter((_, closure) => line.enters(closure.area)).keys(),
+    checks: fall_checks(route, cliff),
+  }
+}
+
+fn fall_checks(route: Route, cliff: Cliff) -> List<FallCheck> {
+  estimates = route.falls(cliff)
+  List.filled_by(estimates.size, i => {
+    fall = estimates[i]
+    before: Text = if i == estimates.size - 1 { "anchor" } else { "bolt {i + 1}" }
+    FallCheck { before, fall, is_flagged: fall.is_flagged() }
+  })
+}
