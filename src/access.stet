@@ -3,16 +3,22 @@
 import error
 import server/http { SignedIn }
 import server/saved_state { Tx }
+import ./route { Step }
 import ./signature { Signature }
 import ./state { admin_level, Role, State }
 
-pub type Duty = propose | draw | speak_for_village
+pub type Duty = propose | draw | review | speak_for_village
 
 table may(role: Role, duty: Duty) -> Bool {
   :volunteer or :bolter | :propose           => true
-  :bolter               | :draw              => true
+  :bolter               | :draw or :review   => true
   :village              | :speak_for_village => true
   _                     | _                  => false
+}
+
+pub table duty_for(step: Step) -> Duty {
+  :move_bolt(_) or :redraw(_) => :propose
+  :rule(_)                    => :review
 }
 
 // Fails unless whoever is making this change has a role that allows the duty.

@@ -14,9 +14,37 @@ pub data Fall is Json {
 
 pub fn Fall.is_flagged(self) -> Bool { @is_too_long or @hits_ground or not @ledges.is_empty() }
 
+// Whether this is a fall on the same stretch, which is no longer and has no new hazard.
+pub fn Fall.is_no_worse_than(self, other: Fall) -> Bool {
+  @stretch == other.stretch
+    and @length <= other.length
+    and (other.is_too_long or not @is_too_long)
+    and (other.hits_ground or not @hits_ground)
+    and other.ledges.has_all(@ledges)
+}
+
 // Returns the fall before each bolt, and then the one before the anchor.
 pub fn along(line: Line, cliff: Cliff) -> List<Fall> {
+  claim result.size == line.stretches().size
+  claim every i in 0..result.size {
+    identical(result[i], estimate(line.start, line.stretches()[i], cliff))
+  }
+
   line.stretches().map(stretch => estimate(line.start, stretch, cliff))
+}
+
+pub proof fn a_move_rechecks_both_sides(line: Line, number: Int, position: Point, cliff: Cliff) {
+  require 1 <= number <= line.bolts.size, position.y > line.start.y
+
+  spec earlier = along(line, cliff)
+  spec later = along(line.with_bolt_at(number, position), cliff)
+  spec below = Segment { from: line.points()[number - 1], to: position }
+  spec above = Segment { from: position, to: line.points()[number + 1] }
+  claim identical(later[number - 1], estimate(line.start, below, cliff))
+  claim identical(later[number], estimate(line.start, above, cliff))
+  claim every i in 0..later.size {
+    i == number - 1 or i == number or identical(later[i], earlier[i])
+  }
 }
 
 pub fn estimate(start: Point, stretch: Segment, cliff: Cliff) -> Fall {

@@ -36,3 +36,16 @@ pub fn Line.stretches(self) -> List<Segment> {
 pub fn Line.enters(self, area: Rectangle) -> Bool {
   @stretches().any(stretch => stretch.touches(area))
 }
+
+// Bolts are numbered from 1.
+pub fn Line.with_bolt_at(self, number: Int, position: Point) -> Line {
+  require 1 <= number <= @bolts.size, position.y > @start.y
+  claim result.start == @start and result.anchor == @anchor and result.bolts.size == @bolts.size
+  claim every i in 0..@bolts.size {
+    result.bolts[i] == if i == number - 1 { position } else { @bolts[i] }
+  }
+
+  var bolts = copy @bolts
+  bolts[number - 1] = position
+  Line { ..self, bolts }
+}

@@ -3,8 +3,9 @@ import json
 import server/access_test { Customer }
 import server/request_search
 import server/scenarios { anonymous, Reply, TestClient }
+import ./cliff { Ledge }
 import ./club { admin_settings, Club, enroll, log_in, sign_up }
-import ./drawing { runout_line, safe_line }
+import ./drawing { runout_line, safe_line, vertical }
 import ./line { Line }
 
 fn with_server(scene: fn()) { scenarios.run(main, settings: admin_settings, scene) }
@@ -51,7 +52,7 @@ test "only the village closes an area, and only the village reopens it" with sce
   })
 }
 
-const shelf = `{"name":"Shelf","left":900,"right":1100,"height":900}`
+const shelf = `{"name":"Shelf","left":900,"right":1100,"height":800}`
 
 test "a bolter draws a ledge, and only an admin erases it" with scenarios {
   with_server(() => {
@@ -59,7 +60,7 @@ test "a bolter draws a ledge, and only an admin erases it" with scenarios {
     expect ann.post("/ledges", shelf).status() == 403
     expect bo.post("/ledges", shelf.replace("1100", "899")).status() == 400
     id = bo.post("/ledges", shelf).text_at("id")
-    expect ann.get("/ledges").int_at("items.0.height") == 900
+    expect ann.get("/ledges").int_at("items.0.height") == 800
     expect bo.delete("/ledges/{id}").status() == 403
     expect admin.delete("/ledges/{id}").status() == 204
     expect ann.get("/ledges").int_at("items.size") == 0
@@ -78,7 +79,7 @@ test "an admin sets the club's allowances" with scenarios {
 }
 
 fn propose(client: TestClient, line: Line) -> Reply {
-  client.post("/routes", json.object().put("name", "Sticky Rice").put("line", line).finish())
+  client.post("/routes", json.object().put("name", "Sticky Rice").put("plan", line).finish())
 }
 
 fn path_of(proposal: Reply) -> Text { "/routes/{proposal.text_at("id")}" }
@@ -100,7 +101,7 @@ test "a proposal is answered with its falls" with scenarios {
 test "a line that can't be climbed or drawn is refused" with scenarios {
   with_server(() => {
     ann = Club().ann
-    body = `{"name":"Odd","line":{"start":{"x":0,"y":9},"bolts":[BOLTS],"anchor":{"x":0,"y":99}}}`
+    body = `{"name":"Odd","plan":{"start":{"x":0,"y":9},"bolts":[BOLTS],"anchor":{"x":0,"y":99}}}`
     bolt = `{"x":0,"y":50}`
     expect ann.post("/routes", body.replace("BOLTS", bolt)).status() == 201
     too_many = "{bolt},".repeat(60) + bolt
@@ -128,13 +129,60 @@ test "a new ledge or closure applies to a route that's already proposed" with sc
   })
 }
 
+fn ruling_on(report: Reply, stretch: Int, reason: Str = "The fall is clean") -> Text {
+  "\{\"fall\":{report.json_at("checks.{stretch}.fall")},\"reason\":{json.quote(reason)}}"
+}
+
+test "only an experienced bolter rules on a fall, and has to give a reason" with scenarios {
+  with_server(() => {
+    Club { admin, ann, bo, dao, kham, .. } = Club()
+    report = propose(ann, runout_line())
+    path = "{path_of(report)}/rulings"
+    for other in [admin, dao, kham] {
+      expect other.post(path, ruling_on(report, 4)).status() == 403
+    }
+
+    expect bo.post(path, ruling_on(report, 4, " ")).status() == 400
+
+    ruled = bo.post(path, ruling_on(report, 4))
+    expect ruled.text_at("checks.4.ruling.by.name") == "bo"
+    expect ruled.text_at("status") == "awaiting_consent"
+  })
+}
+
+test "a proposer moves a bolt or adds one, and gets the new falls" with scenarios {
+  with_server(() => {
+    Club { ann, bo, .. } = Club()
+    path = path_of(propose(ann, runout_line()))
+    expect bo.put("{path}/bolts/4", `{"x":1000,"y":1000}`).status() == 403
+    expect ann.put("{path}/bolts/5", `{"x":1000,"y":1000}`).status() == 404
+
+    moved = ann.put("{path}/bolts/4", `{"x":1000,"y":1000}`)
+    expect moved.json_at("checks.3.is_flagged") == "true"
+    expect moved.json_at("checks.4.is_flagged") == "false"
+
+    redrawn = ann.put("{path}/plan", json.encode(vertical([350, 480, 650, 850, 1_000, 1_200])))
+    expect redrawn.text_at("status") == "awaiting_consent" and redrawn.int_at("revision") == 3
+  })
+}
+
 // The next two tests find each route by themselves. If one of them can't make a request work, send
 // that route one here.
 fn set_up_customer(name: Str) -> Customer {
   Club { admin, ann, bo, kham, .. } = Club("{name}-")
   expect kham.post("/closures", shrine).status() == 201
-  expect bo.post("/ledges", shelf).status() == 201
-  expect propose(ann, safe_line(2_000)).status() == 201
+
+  // This is called for several names on one server, so each gets its own part of the cliff.
+  x = 2_000 + 1_000 * ann.get("/routes").int_at("items.size")
+  ledge = json.encode(Ledge { name: "Shelf", left: x, right: x, height: 800 })
+  for _ in 0..2 { expect bo.post("/ledges", ledge).status() == 201 }
+
+  report = propose(ann, runout_line(x))
+  path = path_of(report)
+  for i in [3, 4] {
+    expect bo.post("{path}/rulings", ruling_on(report, i)).status() == 200
+  }
+
   stranger = sign_up("{name}-stranger").client
   Customer {
     people: [kham, bo, ann, stranger],

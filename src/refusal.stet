@@ -3,6 +3,11 @@ import error
 
 pub table Refusal | status: u16 | message: Literal {
   closed_area     | 409         | "the line enters an area that the village has closed"
+  no_such_bolt    | 404         | "the route has no bolt with that number"
+  below_start     | 400         | "a bolt has to be above the route's start"
+  not_proposer    | 403         | "only the route's proposer can do this"
+  own_route       | 403         | "someone other than the route's proposer has to do this"
+  no_such_fall    | 409         | "that isn't one of the route's flagged falls, as they are now"
 }
 
 pub fn Refusal.error(self) -> error.Error { error.new(@status, "{@message}", code: "{self}") }

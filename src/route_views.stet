@@ -18,6 +18,7 @@ pub data Report is Json {
   name: Text,
   proposer: Signature,
   status: Status,
+  revision: Int,
   plan: Line,
   closures: List<Text>,  // the ids of those that the line enters
   checks: List<FallCheck>,
@@ -27,7 +28,10 @@ pub data FallCheck {
   before: Text,  // such as "bolt 2" or "anchor"
   fall: Fall,
   is_flagged: Bool,
+  ruling: RulingView?,
 }
+
+pub data RulingView { reason: Text, by: Signature }
 
 pub fn report(id: Str, route: Route, state: State) -> Report {
   (cliff, line) = (state.cliff(), route.plan)
@@ -36,6 +40,7 @@ pub fn report(id: Str, route: Route, state: State) -> Report {
     name: route.name,
     proposer: route.proposer,
     status: route.status(cliff),
+    revision: route.revision,
     plan: route.plan,
     closures: cliff.closures.filter((_, closure) => line.enters(closure.area)).keys(),
     checks: fall_checks(route, cliff),
@@ -47,6 +52,7 @@ fn fall_checks(route: Route, cliff: Cliff) -> List<FallCheck> {
   List.filled_by(estimates.size, i => {
     fall = estimates[i]
     before: Text = if i == estimates.size - 1 { "anchor" } else { "bolt {i + 1}" }
-    FallCheck { before, fall, is_flagged: fall.is_flagged() }
+    ruling = route.ruling_for(fall).map(found => RulingView { reason: found.reason, by: found.by })
+    FallCheck { before, fall, is_flagged: fall.is_flagged(), ruling }
   })
 }

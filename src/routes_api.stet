@@ -4,9 +4,10 @@ import json { Json }
 import server/http { Created, Reply, Request, Response, SignedIn }
 import server/verbs { Verbs }
 import ./access
+import ./geometry { Point }
 import ./line { Line }
 import ./paging { Listing, Wanted }
-import ./route { propose }
+import ./route { BoltMove, NewRuling, propose, Step }
 import ./route_views { Report, Summary }
 import ./signature { Name }
 import ./state { database }
@@ -15,6 +16,13 @@ pub fn add_routes(edit router: http.Router<Text>) {
   router.read("GET /routes", list)
   router.read("GET /routes/:id", show)
   router.write("POST /routes", add)
+
+  // allow(mass-assignment): a position is just its two coordinates.
+  router.write("PUT /routes/:id/bolts/:number", move_bolt)
+
+  // allow(mass-assignment): a line is just its positions.
+  router.write("PUT /routes/:id/plan", redraw)
+  router.write("POST /routes/:id/rulings", rule)
 }
 
 fn list(caller: SignedIn<Text>, request: Request, wanted: Wanted) -> Listing<Summary> {
@@ -35,17 +43,47 @@ fn show(caller: SignedIn<Text>, request: Request, id: Str) -> Report {
   })
 }
 
-data Proposal is Json { name: Name, line: Line }
+data Proposal is Json { name: Name, plan: Line }
 
 fn add(caller: SignedIn<Text>, request: Request, proposal: Proposal) -> Response {
   database.write(request, caller, (state, tx) => {
     by = access.sign(state, tx, :propose)
-    route = propose(proposal.name, proposal.line, by, state.cliff()) catch refusal {
+    route = propose(proposal.name, proposal.plan, by, state.cliff()) catch refusal {
       fail refusal.error()
     }
 
     id = tx.new_id()
     state.routes.insert(id, route)
     Created(route_views.report(id, route, state)).respond()
+  })
+}
+
+fn move_bolt(
+  caller: SignedIn<Text>,
+  request: Request,
+  id: Str,
+  number: Int,
+  to: Point,
+) -> Response {
+  take_step(caller, request, id, :move_bolt(BoltMove { number, to }))
+}
+
+fn redraw(caller: SignedIn<Text>, request: Request, id: Str, plan: Line) -> Response {
+  take_step(caller, request, id, :redraw(plan))
+}
+
+fn rule(caller: SignedIn<Text>, request: Request, id: Str, ruling: NewRuling) -> Response {
+  take_step(caller, request, id, :rule(ruling))
+}
+
+// The role, the cliff and the route are read in the change that saves the step, so a step can't
+// slip past a closure or a moved bolt that arrives at the same moment.
+fn take_step(caller: SignedIn<Text>, request: Request, id: Str, step: Step) -> Response {
+  database.write(request, caller, (state, tx) => {
+    by = access.sign(state, tx, access.duty_for(step))
+    var route = error.found(state.routes.get(id))
+    route.apply(step, by, state.cliff()) catch refusal { fail refusal.error() }
+    state.routes.put(id, route)
+    http.json_of(200, route_views.report(id, route, state))
   })
 }

@@ -1,0 +1,102 @@
+import ./cliff { Closure }
+import ./club { signed }
+import ./drawing { at, runout_line, safe_line, vertical, with_ledge }
+import ./geometry { Rectangle }
+
+// Ann's route, and the cliff that it's on.
+data Crag { route: Route, cliff: Cliff = Cliff {} }
+
+fn Crag.new(line: Line) -> Crag {
+  Crag { route: propose("Sticky Rice", line, signed("ann"), Cliff {}) }
+}
+
+fn Crag.status(self) -> Status { @route.status(@cliff) }
+
+fn Crag.act(edit self, name: Str, step: Step) { @route.apply(step, signed(name), @cliff) }
+
+fn Crag.ruling_on(self, stretch: Int) -> Step {
+  :rule(NewRuling {
+    fall: @route.falls(@cliff)[stretch],
+    reason: "It's steep, so the fall is clean",
+  })
+}
+
+fn Crag.close(edit self, area: Rectangle) {
+  @cliff.closures["shrine"] = Closure { area, reason: "A shrine", by: signed("kham") }
+}
+
+const between_bolts = Rectangle { left: 900, right: 1_100, bottom: 700, top: 720 }
+
+test "a flagged fall is settled by someone else's ruling" {
+  var crag = Crag(runout_line())
+  expect crag.status() == :has_flagged_falls
+  expect crag.act("ann", crag.ruling_on(4)) fails :own_route
+  expect crag.act("bo", crag.ruling_on(3)) fails :no_such_fall
+  crag.act("bo", crag.ruling_on(4))
+  expect crag.status() == :awaiting_consent
+}
+
+test "a ruling stands while its fall gets no worse" {
+  var crag = Crag(runout_line())
+  crag.act("bo", crag.ruling_on(4))
+  crag.cliff.allowances.slack = 49
+  expect crag.status() == :awaiting_consent
+  crag.cliff.allowances.slack = 51
+  expect crag.status() == :has_flagged_falls
+  crag.cliff = with_ledge(900, 1_100, 900)
+  expect crag.status() == :has_flagged_falls
+}
+
+test "a ruling is refused if the fall changed while it was being written" {
+  var crag = Crag(runout_line())
+  ruling = crag.ruling_on(4)
+  crag.cliff = with_ledge(900, 1_100, 900)
+  expect crag.act("bo", ruling) fails :no_such_fall
+}
+
+test "there's no ruling on a closed area" {
+  var crag = Crag(runout_line())
+  crag.close(between_bolts)
+  expect crag.act("bo", crag.ruling_on(4)) fails :closed_area
+}
+
+fn move(number: Int, to: Point) -> Step { :move_bolt(BoltMove { number, to }) }
+
+fn Crag.unsettled(self) -> List<Bool> {
+  @route.falls(@cliff).map(fall => fall.is_flagged() and @route.ruling_for(fall) is none)
+}
+
+test "moving a bolt can mend the stretch above it and spoil the one below" {
+  var crag = Crag(runout_line())
+  crag.act("ann", move(4, at(1_000, 1_000)))
+  expect crag.unsettled() == [false, false, false, true, false]
+  crag.act("ann", move(4, at(1_000, 900)))
+  expect crag.status() == :awaiting_consent and crag.route.revision == 3
+}
+
+test "moving a bolt ends the rulings on both sides of it, and no others" {
+  var crag = Crag(vertical([500, 1_000, 1_500, 2_000]))
+  for stretch in 0..4 { crag.act("bo", crag.ruling_on(stretch)) }
+  crag.act("ann", move(2, at(1_001, 1_000)))
+  expect crag.unsettled() == [false, true, true, false]
+  crag.act("ann", move(2, at(1_000, 1_000)))
+  expect crag.unsettled() == [false, true, true, false]
+}
+
+test "a move that's refused or changes nothing makes no revision" {
+  var crag = Crag(safe_line())
+  expect crag.act("bo", move(1, at(1_000, 300))) fails :not_proposer
+  expect crag.act("ann", move(each(-1, 0, 5), at(1_000, 300))) fails :no_such_bolt
+  expect crag.act("ann", move(1, at(1_000, 0))) fails :below_start
+  crag.act("ann", :redraw(safe_line()))
+  expect crag.route.revision == 1
+}
+
+test "a line can be redrawn out of a closed area, but not into one" {
+  var crag = Crag(safe_line())
+  crag.close(between_bolts)
+  crag.act("ann", :redraw(safe_line(1_101)))
+  expect crag.status() == :awaiting_consent
+  expect crag.act("ann", move(3, at(1_090, 650))) fails :closed_area
+  expect crag.act("ann", move(4, at(1_090, 850))) fails :closed_area
+}
