@@ -7,18 +7,20 @@ import ./route { Step }
 import ./signature { Signature }
 import ./state { admin_level, Role, State }
 
-pub type Duty = propose | draw | review | speak_for_village
+pub type Duty = propose | draw | review | test_climb | speak_for_village
 
 table may(role: Role, duty: Duty) -> Bool {
-  :volunteer or :bolter | :propose           => true
-  :bolter               | :draw or :review   => true
-  :village              | :speak_for_village => true
-  _                     | _                  => false
+  :volunteer or :bolter | :propose or :test_climb => true
+  :bolter               | :draw or :review        => true
+  :village              | :speak_for_village      => true
+  _                     | _                       => false
 }
 
 pub table duty_for(step: Step) -> Duty {
   :move_bolt(_) or :redraw(_) => :propose
-  :rule(_)                    => :review
+  :rule(_) or :review(_)      => :review
+  :consent(_)                 => :speak_for_village
+  :test_climb(_)              => :test_climb
 }
 
 // Fails unless whoever is making this change has a role that allows the duty.

@@ -15,7 +15,7 @@ pub fn vertical(heights: [Height], x: Across = 1_000) -> Line {
 pub fn safe_line(x: Across = 1_000) -> Line { vertical([350, 480, 650, 850, 1_050], x) }
 
 // This has one, before the anchor.
-pub fn runout_line(x: Across = 1_000) -> Line { vertical([350, 480, 650, 850, 1_200], x) }
+pub fn runout_line() -> Line { vertical([350, 480, 650, 850, 1_200]) }
 
 pub fn with_ledge(left: Across, right: Across, height: Height) -> Cliff {
   Cliff { ledges: Map.of_pairs([("shelf", Ledge { name: "Shelf", left, right, height })]) }

@@ -3,9 +3,9 @@ import json
 import server/access_test { Customer }
 import server/request_search
 import server/scenarios { anonymous, Reply, TestClient }
-import ./cliff { Ledge }
+import ./cliff { Ledge, placeholder_allowances }
 import ./club { admin_settings, Club, enroll, log_in, sign_up }
-import ./drawing { runout_line, safe_line, vertical }
+import ./drawing { at, runout_line, safe_line, vertical }
 import ./line { Line }
 
 fn with_server(scene: fn()) { scenarios.run(main, settings: admin_settings, scene) }
@@ -166,10 +166,41 @@ test "a proposer moves a bolt or adds one, and gets the new falls" with scenario
   })
 }
 
+const yes = `{"revision":1,"approves":true}`
+
+test "each approval has to come from its own role" with scenarios {
+  with_server(() => {
+    Club { admin, ann, bo, cy, dao, kham } = Club()
+    path = path_of(propose(ann, safe_line()))
+    for other in [admin, bo, dao] { expect other.put("{path}/consent", yes).status() == 403 }
+    expect kham.put("{path}/consent", `{"revision":1}`).status() == 400
+    expect kham.put("{path}/consent", yes).text_at("status") == "awaiting_reviews"
+
+    for other in [admin, dao, kham] { expect other.put("{path}/review", yes).status() == 403 }
+    expect bo.put("{path}/review", yes).text_at("status") == "awaiting_reviews"
+    expect cy.put("{path}/review", yes).text_at("status") == "awaiting_test_climb"
+
+    for other in [admin, ann, bo, kham] {
+      expect other.put("{path}/test-climb", yes).status() == 403
+    }
+
+    expect dao.put("{path}/test-climb", yes).text_at("status") == "awaiting_measurement"
+  })
+}
+
+fn gather_approvals(people: Club, path: Str) {
+  expect people.kham.put("{path}/consent", yes).status() == 200
+  expect people.bo.put("{path}/review", yes).status() == 200
+  expect people.cy.put("{path}/review", yes).status() == 200
+  expect people.dao.put("{path}/test-climb", yes).status() == 200
+}
+
 // The next two tests find each route by themselves. If one of them can't make a request work, send
 // that route one here.
 fn set_up_customer(name: Str) -> Customer {
-  Club { admin, ann, bo, kham, .. } = Club("{name}-")
+  people = Club("{name}-")
+  Club { admin, ann, bo, kham, .. } = people
+  expect admin.put("/allowances", json.encode(placeholder_allowances)).status() == 200
   expect kham.post("/closures", shrine).status() == 201
 
   // This is called for several names on one server, so each gets its own part of the cliff.
@@ -177,11 +208,14 @@ fn set_up_customer(name: Str) -> Customer {
   ledge = json.encode(Ledge { name: "Shelf", left: x, right: x, height: 800 })
   for _ in 0..2 { expect bo.post("/ledges", ledge).status() == 201 }
 
-  report = propose(ann, runout_line(x))
+  report = propose(ann, vertical([450, 550, 700, 850, 1_200], x))
   path = path_of(report)
-  for i in [3, 4] {
+  for i in [0, 3, 4] {
     expect bo.post("{path}/rulings", ruling_on(report, i)).status() == 200
   }
+
+  gather_approvals(people, path)
+  expect ann.put("{path}/bolts/1", json.encode(at(x, 400))).status() == 200
 
   stranger = sign_up("{name}-stranger").client
   Customer {

@@ -8,6 +8,10 @@ pub table Refusal | status: u16 | message: Literal {
   not_proposer    | 403         | "only the route's proposer can do this"
   own_route       | 403         | "someone other than the route's proposer has to do this"
   no_such_fall    | 409         | "that isn't one of the route's flagged falls, as they are now"
+  stale_revision  | 409         | "that isn't the route's current revision"
+  too_early       | 409         | "the route hasn't reached this step, as its status shows"
+  same_person     | 403         | "nobody can both review a route and test climb it"
+  already_climbed | 409         | "someone else has test climbed this revision"
 }
 
 pub fn Refusal.error(self) -> error.Error { error.new(@status, "{@message}", code: "{self}") }

@@ -19,26 +19,86 @@ pub type Route {
   pub readonly plan: Line,
   pub readonly revision: Int = 1,  // counts the plans that it has had
   pub readonly rulings: List<Ruling> = [],
+
+  // These three are about the current revision.
+  pub readonly consent: Decision? = none,
+  pub readonly reviews: Map<Text, Decision> = Map(),  // by reviewer, so nobody counts twice
+  pub readonly test_climb: Decision? = none,
 }
+  // Nobody approves their own route, and its test climber is never one of its reviewers.
   claim every ruling in @rulings { ruling.by.member != @proposer.member }
+  claim @consent?.by.member != @proposer.member and not @reviews.has(@proposer.member)
+  claim if @test_climb is some(climb) {
+    climb.by.member != @proposer.member and not @reviews.has(climb.by.member)
+  }
 
 pub Route is store.Row
 
 // An experienced bolter's written reason for accepting a flagged fall.
 pub data Ruling { fall: Fall, reason: Note, by: Signature }
 
+pub data Decision is Json { approves: Bool, note: Note?, by: Signature }
+
+const reviews_needed = 2
+
 // The first thing that stands in a route's way, in the order that they're dealt with.
-pub type Status = in_closed_area | has_flagged_falls | awaiting_consent
+pub type Status =
+  | in_closed_area
+  | has_flagged_falls
+  | awaiting_consent
+  | consent_refused
+  | awaiting_reviews
+  | reviewer_objects
+  | awaiting_test_climb
+  | test_climb_failed
+  | awaiting_measurement
 
 pub Status is Json
 
+fn Status.has_reached(self, stage: Status) -> Bool { Int(self) >= Int(stage) }
+
 pub fn Route.status(self, cliff: Cliff) -> Status {
+  spec is_clear = avoids_closed_areas(@plan, cliff)
+  spec are_falls_settled = every fall in falls.along(@plan, cliff) { is_settled(fall, @rulings) }
+  claim (result is :in_closed_area) == not is_clear
+  claim (result is :has_flagged_falls) == (is_clear and not are_falls_settled)
+  claim (result is :awaiting_measurement)
+    == (is_clear and are_falls_settled and @has_every_approval())
+
   if is_closed(@plan, cliff) { return :in_closed_area }
   if @falls(cliff).any(fall => fall.is_flagged() and @ruling_for(fall) is none) {
     return :has_flagged_falls
   }
 
-  :awaiting_consent
+  consent = @consent else return :awaiting_consent
+  if not consent.approves { return :consent_refused }
+
+  if @reviews.any((_, review) => not review.approves) { return :reviewer_objects }
+  if @reviews.size < reviews_needed { return :awaiting_reviews }
+
+  climb = @test_climb else return :awaiting_test_climb
+  if not climb.approves { return :test_climb_failed }
+
+  :awaiting_measurement
+}
+
+spec fn Route.has_every_approval(self) -> Bool {
+  @consent?.approves == true
+    and @reviews.size >= 2
+    and (every _, review in @reviews { review.approves })
+    and @test_climb?.approves == true
+}
+
+// This spells the rule out, so that a slip in `is_flagged` or `ruling_for` can't pass.
+spec fn is_settled(fall: Fall, rulings: [Ruling]) -> Bool {
+  is_clean = not fall.is_too_long and not fall.hits_ground and fall.ledges.is_empty()
+  is_clean or any ruling in rulings {
+    ruling.fall.stretch == fall.stretch
+      and ruling.fall.length >= fall.length
+      and (ruling.fall.is_too_long or not fall.is_too_long)
+      and (ruling.fall.hits_ground or not fall.hits_ground)
+      and ruling.fall.ledges.has_all(fall.ledges)
+  }
 }
 
 pub fn Route.falls(self, cliff: Cliff) -> List<Fall> { falls.along(@plan, cliff) }

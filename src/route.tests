@@ -100,3 +100,80 @@ test "a line can be redrawn out of a closed area, but not into one" {
   expect crag.act("ann", move(3, at(1_090, 650))) fails :closed_area
   expect crag.act("ann", move(4, at(1_090, 850))) fails :closed_area
 }
+
+fn Crag.yes(self) -> Verdict { Verdict { revision: @route.revision, approves: true } }
+fn Crag.no(self) -> Verdict { Verdict { revision: @route.revision, approves: false } }
+
+fn Crag.gather_approvals(edit self) {
+  @act("kham", :consent(@yes()))
+  @act("bo", :review(@yes()))
+  @act("cy", :review(@yes()))
+  @act("dao", :test_climb(@yes()))
+}
+
+fn approved_crag() -> Crag {
+  var crag = Crag(safe_line())
+  crag.gather_approvals()
+  crag
+}
+
+test "consent comes first, then two reviewers, and then someone else's test climb" {
+  var crag = Crag(runout_line())
+  expect crag.act("kham", :consent(crag.yes())) fails :too_early
+  crag.act("bo", crag.ruling_on(4))
+  expect crag.act("bo", :review(crag.yes())) fails :too_early
+  crag.act("kham", :consent(crag.yes()))
+
+  for _ in 0..2 { crag.act("bo", :review(crag.yes())) }
+  expect crag.status() == :awaiting_reviews
+  expect crag.act("dao", :test_climb(each(crag.yes(), crag.no()))) fails :too_early
+  crag.act("cy", :review(crag.yes()))
+
+  expect crag.act("cy", :test_climb(crag.yes())) fails :same_person
+  crag.act("dao", :test_climb(crag.yes()))
+  expect crag.act("dao", :review(crag.yes())) fails :same_person
+  expect crag.status() == :awaiting_measurement
+}
+
+test "nobody approves their own route" {
+  var crag = Crag(safe_line())
+  expect crag.act("ann", :consent(crag.yes())) fails :own_route
+  crag.act("kham", :consent(crag.yes()))
+  expect crag.act("ann", :review(crag.yes())) fails :own_route
+  for name in ["bo", "cy"] { crag.act(name, :review(crag.yes())) }
+  expect crag.act("ann", :test_climb(crag.yes())) fails :own_route
+}
+
+test "a no can't be outvoted" {
+  var crag = approved_crag()
+  crag.act("dao", :test_climb(crag.no()))
+  expect crag.act("eve", :test_climb(crag.yes())) fails :already_climbed
+  expect crag.status() == :test_climb_failed
+
+  crag.act("eve", :review(crag.no()))
+  expect crag.status() == :reviewer_objects
+
+  crag.act("kham", :consent(crag.no()))
+  expect crag.act("eve", :review(crag.yes())) fails :too_early
+  expect crag.status() == :consent_refused
+}
+
+test "moving a bolt ends every approval, and one for the old plan is refused" {
+  var crag = approved_crag()
+  late = crag.yes()
+  crag.act("ann", move(4, at(1_000, 851)))
+  expect crag.route.consent is none and crag.route.reviews.is_empty()
+  expect crag.route.test_climb is none
+  expect crag.act("kham", :consent(late)) fails :stale_revision
+}
+
+test "in a closed area a yes is refused, but a no is heard" {
+  var crag = approved_crag()
+  crag.close(between_bolts)
+  expect crag.act("kham", :consent(crag.yes())) fails :closed_area
+  expect crag.act("eve", :review(crag.yes())) fails :closed_area
+  expect crag.act("dao", :test_climb(crag.yes())) fails :closed_area
+  crag.act("bo", :review(crag.no()))
+  crag.cliff = Cliff {}
+  expect crag.status() == :reviewer_objects
+}

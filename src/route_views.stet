@@ -3,7 +3,7 @@ import json { Json }
 import ./cliff { Cliff }
 import ./falls { Fall }
 import ./line { Line }
-import ./route { Route, Status }
+import ./route { Decision, Route, Status }
 import ./signature { Signature }
 import ./state { State }
 
@@ -22,6 +22,9 @@ pub data Report is Json {
   plan: Line,
   closures: List<Text>,  // the ids of those that the line enters
   checks: List<FallCheck>,
+  consent: Decision?,
+  reviews: List<Decision>,
+  test_climb: Decision?,
 }
 
 pub data FallCheck {
@@ -44,6 +47,9 @@ pub fn report(id: Str, route: Route, state: State) -> Report {
     plan: route.plan,
     closures: cliff.closures.filter((_, closure) => line.enters(closure.area)).keys(),
     checks: fall_checks(route, cliff),
+    consent: route.consent,
+    reviews: route.reviews.values(),
+    test_climb: route.test_climb,
   }
 }
 

@@ -7,7 +7,7 @@ import ./access
 import ./geometry { Point }
 import ./line { Line }
 import ./paging { Listing, Wanted }
-import ./route { BoltMove, NewRuling, propose, Step }
+import ./route { BoltMove, NewRuling, propose, Step, Verdict }
 import ./route_views { Report, Summary }
 import ./signature { Name }
 import ./state { database }
@@ -23,6 +23,9 @@ pub fn add_routes(edit router: http.Router<Text>) {
   // allow(mass-assignment): a line is just its positions.
   router.write("PUT /routes/:id/plan", redraw)
   router.write("POST /routes/:id/rulings", rule)
+  router.write("PUT /routes/:id/consent", consent)
+  router.write("PUT /routes/:id/review", review)
+  router.write("PUT /routes/:id/test-climb", test_climb)
 }
 
 fn list(caller: SignedIn<Text>, request: Request, wanted: Wanted) -> Listing<Summary> {
@@ -74,6 +77,18 @@ fn redraw(caller: SignedIn<Text>, request: Request, id: Str, plan: Line) -> Resp
 
 fn rule(caller: SignedIn<Text>, request: Request, id: Str, ruling: NewRuling) -> Response {
   take_step(caller, request, id, :rule(ruling))
+}
+
+fn consent(caller: SignedIn<Text>, request: Request, id: Str, verdict: Verdict) -> Response {
+  take_step(caller, request, id, :consent(verdict))
+}
+
+fn review(caller: SignedIn<Text>, request: Request, id: Str, verdict: Verdict) -> Response {
+  take_step(caller, request, id, :review(verdict))
+}
+
+fn test_climb(caller: SignedIn<Text>, request: Request, id: Str, verdict: Verdict) -> Response {
+  take_step(caller, request, id, :test_climb(verdict))
 }
 
 // The role, the cliff and the route are read in the change that saves the step, so a step can't

@@ -1,18 +1,30 @@
 // The steps that change a route. src/access.stet decides which roles may take each.
 part of route
 
-pub type Step = move_bolt(BoltMove) | redraw(Line) | rule(NewRuling)
+pub type Step =
+  | move_bolt(BoltMove)
+  | redraw(Line)
+  | rule(NewRuling)
+  | consent(Verdict)
+  | review(Verdict)
+  | test_climb(Verdict)
 
 pub data BoltMove { number: Int, to: Point }
 
 // A ruling quotes the fall that its author saw, so it can't land on one that has changed since.
 pub data NewRuling is Json { fall: Fall, reason: Note }
 
+// In the same way, a verdict names the revision that its author saw.
+pub data Verdict is Json { revision: Int, approves: Bool, note: Note? = none }
+
 pub fn Route.apply(edit self, step: Step, by: Signature, cliff: Cliff) {
   match step {
     :move_bolt(move) => @redraw(moved(@plan, move), by, cliff)
     :redraw(line) => @redraw(line, by, cliff)
     :rule(ruling) => @rule(ruling, by, cliff)
+    :consent(verdict) => @consent = @decide(verdict, :awaiting_consent, by, cliff)
+    :review(verdict) => @review(verdict, by, cliff)
+    :test_climb(verdict) => @report_climb(verdict, by, cliff)
   }
 }
 
@@ -26,13 +38,16 @@ fn Route.redraw(edit self, line: Line, by: Signature, cliff: Cliff) {
   if by.member != @proposer.member { fail Refusal.not_proposer }
   if is_closed(line, cliff) { fail Refusal.closed_area }
 
-  // A request that's sent twice shouldn't make two revisions.
+  // Sending the same plan again shouldn't cost a route its approvals.
   if line != @plan { @revise(line) }
 }
 
 fn Route.revise(edit self, plan: Line) {
   @plan = plan
   @revision += 1
+  @consent = none
+  @reviews = Map()
+  @test_climb = none
   @drop_rulings_off(plan)
 }
 
@@ -48,4 +63,38 @@ fn Route.rule(edit self, new: NewRuling, by: Signature, cliff: Cliff) {
 
   @rulings.retain(ruling => ruling.fall.stretch != new.fall.stretch)
   @rulings.push(Ruling { fall: new.fall, reason: new.reason, by })
+}
+
+fn Route.review(edit self, verdict: Verdict, by: Signature, cliff: Cliff) {
+  if @test_climb is some(climb) and climb.by.member == by.member { fail Refusal.same_person }
+
+  @reviews[by.member] = @decide(verdict, :awaiting_reviews, by, cliff)
+}
+
+fn Route.report_climb(edit self, verdict: Verdict, by: Signature, cliff: Cliff) {
+  if @reviews.has(by.member) { fail Refusal.same_person }
+
+  // Otherwise a failed climb could be replaced by a friendlier climber's.
+  if @test_climb is some(climb) and climb.by.member != by.member { fail Refusal.already_climbed }
+
+  // Even a failed climb has to wait its turn, since it takes the test climber's place.
+  if @test_climb is none { @check_reached(:awaiting_test_climb, cliff) }
+
+  @test_climb = @decide(verdict, :awaiting_test_climb, by, cliff)
+}
+
+// Accepts a verdict that belongs to the given stage. A yes has to wait its turn, but a no is always
+// heard, so that an approval can be taken back while the route is held up by something else.
+fn Route.decide(self, verdict: Verdict, stage: Status, by: Signature, cliff: Cliff) -> Decision {
+  if by.member == @proposer.member { fail Refusal.own_route }
+  if verdict.revision != @revision { fail Refusal.stale_revision }
+  if verdict.approves { @check_reached(stage, cliff) }
+
+  Decision { approves: verdict.approves, note: verdict.note, by }
+}
+
+fn Route.check_reached(self, stage: Status, cliff: Cliff) {
+  status = @status(cliff)
+  if status is :in_closed_area { fail Refusal.closed_area }
+  if not status.has_reached(stage) { fail Refusal.too_early }
 }
