@@ -1,7 +1,8 @@
 // The line of a route runs from its start on the ground, through each bolt, to its anchor. A
 // stretch is the straight piece between two of those points.
 import json { Json }
-import ./geometry { Point, Rectangle, Segment }
+import ./cliff { Length }
+import ./geometry { Point, Rectangle, Segment, squared_distance }
 
 pub type Bolts = List<Point> where 1 <= it.size <= 60, "must have 1 to 60 bolts"
 
@@ -48,4 +49,12 @@ pub fn Line.with_bolt_at(self, number: Int, position: Point) -> Line {
   var bolts = copy @bolts
   bolts[number - 1] = position
   Line { ..self, bolts }
+}
+
+// Whether this has the plan's points, each within `tolerance` of its place.
+pub fn Line.follows(self, plan: Line, tolerance: Length) -> Bool {
+  (actual, planned) = (@points(), plan.points())
+  actual.size == planned.size and every i in 0..actual.size {
+    squared_distance(actual[i], planned[i]) <= tolerance * tolerance
+  }
 }

@@ -195,11 +195,37 @@ fn gather_approvals(people: Club, path: Str) {
   expect people.dao.put("{path}/test-climb", yes).status() == 200
 }
 
+fn measure(client: TestClient, path: Str, line: Line) -> Reply {
+  client.put("{path}/measurement", json.object().put("revision", 1).put("line", line).finish())
+}
+
+fn open_count() -> Int { anonymous().get("/open-routes").int_at("items.size") }
+
+test "a route is listed once it's measured, and not while the village closes its area"
+    with scenarios {
+  with_server(() => {
+    people = Club()
+    path = path_of(propose(people.ann, safe_line()))
+    gather_approvals(people, path)
+    expect open_count() == 0
+
+    expect measure(people.ann, path, safe_line(1_010)).text_at("status") == "open"
+    listed = anonymous().get("/open-routes")
+    expect listed.json_at("items.0.line") == json.encode(safe_line(1_010))
+
+    closure = people.kham.post("/closures", shrine).text_at("id")
+    expect people.bo.put("{path}/review", yes).text_at("error") == "closed_area"
+    expect open_count() == 0
+    expect people.kham.delete("/closures/{closure}").status() == 204
+    expect open_count() == 1
+  })
+}
+
 // The next two tests find each route by themselves. If one of them can't make a request work, send
 // that route one here.
 fn set_up_customer(name: Str) -> Customer {
   people = Club("{name}-")
-  Club { admin, ann, bo, kham, .. } = people
+  Club { admin, ann, bo, cy, dao, kham } = people
   expect admin.put("/allowances", json.encode(placeholder_allowances)).status() == 200
   expect kham.post("/closures", shrine).status() == 201
 
@@ -208,22 +234,24 @@ fn set_up_customer(name: Str) -> Customer {
   ledge = json.encode(Ledge { name: "Shelf", left: x, right: x, height: 800 })
   for _ in 0..2 { expect bo.post("/ledges", ledge).status() == 201 }
 
-  report = propose(ann, vertical([450, 550, 700, 850, 1_200], x))
-  path = path_of(report)
+  flagged = propose(ann, vertical([450, 550, 700, 850, 1_200], x))
   for i in [0, 3, 4] {
-    expect bo.post("{path}/rulings", ruling_on(report, i)).status() == 200
+    expect bo.post("{path_of(flagged)}/rulings", ruling_on(flagged, i)).status() == 200
   }
 
+  expect ann.put("{path_of(flagged)}/bolts/1", json.encode(at(x, 400))).status() == 200
+
+  path = path_of(propose(ann, safe_line(x + 500)))
   gather_approvals(people, path)
-  expect ann.put("{path}/bolts/1", json.encode(at(x, 400))).status() == 200
+  expect measure(ann, path, safe_line(x + 500)).text_at("status") == "open"
 
   stranger = sign_up("{name}-stranger").client
   Customer {
-    people: [kham, bo, ann, stranger],
+    people: [kham, bo, cy, ann, dao, stranger],
     staff: [admin],
     staff_only: ["/members/:id/role", "PUT /allowances", "DELETE /ledges/:id"],
     refused: [
-      (stranger, "/* except /join /login /logout /healthz"),
+      (stranger, "/* except /join /login /logout /healthz /open-routes"),
       (bo, "POST DELETE /closures/*"),
       (ann, "POST DELETE /closures/*"),
     ],

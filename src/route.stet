@@ -24,6 +24,8 @@ pub type Route {
   pub readonly consent: Decision? = none,
   pub readonly reviews: Map<Text, Decision> = Map(),  // by reviewer, so nobody counts twice
   pub readonly test_climb: Decision? = none,
+
+  pub readonly survey: Survey? = none,  // the latest, which may be of an earlier revision
 }
   // Nobody approves their own route, and its test climber is never one of its reviewers.
   claim every ruling in @rulings { ruling.by.member != @proposer.member }
@@ -31,6 +33,7 @@ pub type Route {
   claim if @test_climb is some(climb) {
     climb.by.member != @proposer.member and not @reviews.has(climb.by.member)
   }
+  claim if @survey is some(survey) { survey.revision <= @revision }
 
 pub Route is store.Row
 
@@ -38,6 +41,9 @@ pub Route is store.Row
 pub data Ruling { fall: Fall, reason: Note, by: Signature }
 
 pub data Decision is Json { approves: Bool, note: Note?, by: Signature }
+
+// The positions that were measured after a revision was drilled.
+pub data Survey is Json { line: Line, revision: Int, by: Signature }
 
 const reviews_needed = 2
 
@@ -52,20 +58,23 @@ pub type Status =
   | awaiting_test_climb
   | test_climb_failed
   | awaiting_measurement
+  | drilled_off_plan
+  | open
 
 pub Status is Json
 
 fn Status.has_reached(self, stage: Status) -> Bool { Int(self) >= Int(stage) }
 
 pub fn Route.status(self, cliff: Cliff) -> Status {
-  spec is_clear = avoids_closed_areas(@plan, cliff)
-  spec are_falls_settled = every fall in falls.along(@plan, cliff) { is_settled(fall, @rulings) }
+  spec is_clear = avoids_closed_areas(@line(), cliff)
+  spec are_falls_settled = every fall in falls.along(@line(), cliff) { is_settled(fall, @rulings) }
   claim (result is :in_closed_area) == not is_clear
   claim (result is :has_flagged_falls) == (is_clear and not are_falls_settled)
-  claim (result is :awaiting_measurement)
-    == (is_clear and are_falls_settled and @has_every_approval())
+  spec may_be_drilled = is_clear and are_falls_settled and @has_every_approval()
+  claim (result is :awaiting_measurement | :drilled_off_plan | :open) == may_be_drilled
+  claim (result is :open) == (may_be_drilled and @was_measured_on_plan(cliff))
 
-  if is_closed(@plan, cliff) { return :in_closed_area }
+  if is_closed(@line(), cliff) { return :in_closed_area }
   if @falls(cliff).any(fall => fall.is_flagged() and @ruling_for(fall) is none) {
     return :has_flagged_falls
   }
@@ -79,7 +88,19 @@ pub fn Route.status(self, cliff: Cliff) -> Status {
   climb = @test_climb else return :awaiting_test_climb
   if not climb.approves { return :test_climb_failed }
 
-  :awaiting_measurement
+  if not @is_measured() { return :awaiting_measurement }
+  if @line().follows(@plan, cliff.allowances.drilling_tolerance) {
+    :open
+  } else {
+    :drilled_off_plan
+  }
+}
+
+spec fn Route.was_measured_on_plan(self, cliff: Cliff) -> Bool {
+  @survey is some(survey)
+    and survey.revision == @revision
+    and survey.line == @line()
+    and survey.line.follows(@plan, cliff.allowances.drilling_tolerance)
 }
 
 spec fn Route.has_every_approval(self) -> Bool {
@@ -101,7 +122,14 @@ spec fn is_settled(fall: Fall, rulings: [Ruling]) -> Bool {
   }
 }
 
-pub fn Route.falls(self, cliff: Cliff) -> List<Fall> { falls.along(@plan, cliff) }
+fn Route.is_measured(self) -> Bool { @survey?.revision == @revision }
+
+// The line that's checked: the plan, until the drilled positions take its place.
+pub fn Route.line(self) -> Line {
+  if @survey is some(survey) and @is_measured() { survey.line } else { @plan }
+}
+
+pub fn Route.falls(self, cliff: Cliff) -> List<Fall> { falls.along(@line(), cliff) }
 
 pub fn Route.ruling_for(self, fall: Fall) -> read Ruling? {
   @rulings.first_where(ruling => fall.is_no_worse_than(ruling.fall))

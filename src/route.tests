@@ -177,3 +177,56 @@ test "in a closed area a yes is refused, but a no is heard" {
   crag.cliff = Cliff {}
   expect crag.status() == :reviewer_objects
 }
+
+fn Crag.measure(edit self, line: Line, name: Str = "ann") {
+  @act(name, :measure(Measurement { revision: @route.revision, line }))
+}
+
+test "only its proposer measures a route, once it's approved" {
+  var crag = Crag(safe_line())
+  expect crag.measure(safe_line()) fails :too_early
+  crag.gather_approvals()
+  expect crag.measure(safe_line(), "bo") fails :not_proposer
+  crag.measure(safe_line())
+  expect crag.status() == :open
+}
+
+test "a bolt that's drilled within tolerance can still flag a fall" {
+  var crag = approved_crag()
+  crag.measure(vertical([350, 500, 650, 850, 1_050]))
+  expect crag.status() == :has_flagged_falls
+  crag.act("bo", crag.ruling_on(1))
+  expect crag.status() == :open
+}
+
+test "a line that's drilled off its plan needs approvals of its own" {
+  var crag = approved_crag()
+  crag.measure(safe_line(1_030))
+  expect crag.status() == :open
+
+  drilled = each(safe_line(1_031), vertical([350, 480, 650, 850, 1_040, 1_050]))
+  crag.measure(drilled)
+  expect crag.status() == :drilled_off_plan
+
+  crag.act("ann", :redraw(drilled))
+  expect crag.status() == :awaiting_consent
+}
+
+test "moving a bolt of an open route calls for a new measurement" {
+  var crag = approved_crag()
+  crag.measure(safe_line(1_010))
+  crag.act("ann", move(4, at(1_010, 860)))
+  expect crag.route.plan == vertical([350, 480, 650, 860, 1_050], 1_010)
+  crag.gather_approvals()
+  expect crag.status() == :awaiting_measurement
+}
+
+test "a line that's drilled into a closed area can't be measured back out of it" {
+  var crag = approved_crag()
+  crag.close(Rectangle { ..between_bolts, left: 1_010 })
+  crag.measure(safe_line(1_010))
+  expect crag.status() == :in_closed_area
+  expect crag.measure(safe_line()) fails :closed_area
+  crag.act("ann", :redraw(safe_line()))
+  expect crag.status() == :awaiting_consent
+}

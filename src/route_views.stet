@@ -3,7 +3,7 @@ import json { Json }
 import ./cliff { Cliff }
 import ./falls { Fall }
 import ./line { Line }
-import ./route { Decision, Route, Status }
+import ./route { Decision, Route, Status, Survey }
 import ./signature { Signature }
 import ./state { State }
 
@@ -11,6 +11,17 @@ pub data Summary is Json { id: Text, name: Text, proposer: Signature, status: St
 
 pub fn summary(id: Str, route: Route, cliff: Cliff) -> Summary {
   Summary { id, name: route.name, proposer: route.proposer, status: route.status(cliff) }
+}
+
+// This is all that the public sees, so it names nobody.
+pub data OpenRoute is Json { id: Text, name: Text, line: Line }
+
+pub fn if_open(id: Str, route: Route, cliff: Cliff) -> OpenRoute? {
+  claim (result is not none) == (route.status(cliff) is :open)
+  claim if result is some(listed) { route.survey?.line == listed.line }
+
+  if route.status(cliff) is not :open { return none }
+  OpenRoute { id, name: route.name, line: route.line() }
 }
 
 pub data Report is Json {
@@ -25,6 +36,7 @@ pub data Report is Json {
   consent: Decision?,
   reviews: List<Decision>,
   test_climb: Decision?,
+  measurement: Survey?,
 }
 
 pub data FallCheck {
@@ -37,7 +49,7 @@ pub data FallCheck {
 pub data RulingView { reason: Text, by: Signature }
 
 pub fn report(id: Str, route: Route, state: State) -> Report {
-  (cliff, line) = (state.cliff(), route.plan)
+  (cliff, line) = (state.cliff(), route.line())
   Report {
     id,
     name: route.name,
@@ -50,6 +62,7 @@ pub fn report(id: Str, route: Route, state: State) -> Report {
     consent: route.consent,
     reviews: route.reviews.values(),
     test_climb: route.test_climb,
+    measurement: route.survey,
   }
 }
 

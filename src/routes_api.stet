@@ -1,18 +1,19 @@
 // Proposing climbing routes, reading them, and taking each step toward opening one.
 import error
 import json { Json }
-import server/http { Created, Reply, Request, Response, SignedIn }
+import server/http { Anyone, Created, Reply, Request, Response, SignedIn }
 import server/verbs { Verbs }
 import ./access
 import ./geometry { Point }
 import ./line { Line }
 import ./paging { Listing, Wanted }
-import ./route { BoltMove, NewRuling, propose, Step, Verdict }
-import ./route_views { Report, Summary }
+import ./route { BoltMove, Measurement, NewRuling, propose, Step, Verdict }
+import ./route_views { OpenRoute, Report, Summary }
 import ./signature { Name }
 import ./state { database }
 
 pub fn add_routes(edit router: http.Router<Text>) {
+  router.read("GET /open-routes", list_open)
   router.read("GET /routes", list)
   router.read("GET /routes/:id", show)
   router.write("POST /routes", add)
@@ -26,6 +27,17 @@ pub fn add_routes(edit router: http.Router<Text>) {
   router.write("PUT /routes/:id/consent", consent)
   router.write("PUT /routes/:id/review", review)
   router.write("PUT /routes/:id/test-climb", test_climb)
+  router.write("PUT /routes/:id/measurement", measure)
+}
+
+fn list_open(_: Anyone, request: Request, wanted: Wanted) -> Listing<OpenRoute> {
+  database.read(request, state => {
+    cliff = state.cliff()
+    page = state.routes.all()
+      .page(wanted.from, wanted.limit, (id, route) => { route_views.if_open(id, route, cliff) })
+
+    paging.listing(page)
+  })
 }
 
 fn list(caller: SignedIn<Text>, request: Request, wanted: Wanted) -> Listing<Summary> {
@@ -89,6 +101,10 @@ fn review(caller: SignedIn<Text>, request: Request, id: Str, verdict: Verdict) -
 
 fn test_climb(caller: SignedIn<Text>, request: Request, id: Str, verdict: Verdict) -> Response {
   take_step(caller, request, id, :test_climb(verdict))
+}
+
+fn measure(caller: SignedIn<Text>, request: Request, id: Str, measured: Measurement) -> Response {
+  take_step(caller, request, id, :measure(measured))
 }
 
 // The role, the cliff and the route are read in the change that saves the step, so a step can't

@@ -8,6 +8,7 @@ pub type Step =
   | consent(Verdict)
   | review(Verdict)
   | test_climb(Verdict)
+  | measure(Measurement)
 
 pub data BoltMove { number: Int, to: Point }
 
@@ -17,14 +18,17 @@ pub data NewRuling is Json { fall: Fall, reason: Note }
 // In the same way, a verdict names the revision that its author saw.
 pub data Verdict is Json { revision: Int, approves: Bool, note: Note? = none }
 
+pub data Measurement is Json { revision: Int, line: Line }
+
 pub fn Route.apply(edit self, step: Step, by: Signature, cliff: Cliff) {
   match step {
-    :move_bolt(move) => @redraw(moved(@plan, move), by, cliff)
+    :move_bolt(move) => @redraw(moved(@line(), move), by, cliff)
     :redraw(line) => @redraw(line, by, cliff)
     :rule(ruling) => @rule(ruling, by, cliff)
     :consent(verdict) => @consent = @decide(verdict, :awaiting_consent, by, cliff)
     :review(verdict) => @review(verdict, by, cliff)
     :test_climb(verdict) => @report_climb(verdict, by, cliff)
+    :measure(measurement) => @measure(measurement, by, cliff)
   }
 }
 
@@ -39,7 +43,7 @@ fn Route.redraw(edit self, line: Line, by: Signature, cliff: Cliff) {
   if is_closed(line, cliff) { fail Refusal.closed_area }
 
   // Sending the same plan again shouldn't cost a route its approvals.
-  if line != @plan { @revise(line) }
+  if line != @plan or line != @line() { @revise(line) }
 }
 
 fn Route.revise(edit self, plan: Line) {
@@ -48,17 +52,18 @@ fn Route.revise(edit self, plan: Line) {
   @consent = none
   @reviews = Map()
   @test_climb = none
-  @drop_rulings_off(plan)
+  @drop_stale_rulings()
 }
 
-fn Route.drop_rulings_off(edit self, line: Line) {
-  stretches = line.stretches()
+// The plan's rulings are kept beside the measured line's, in case a measurement was mistyped.
+fn Route.drop_stale_rulings(edit self) {
+  stretches = @plan.stretches() + @line().stretches()
   @rulings.retain(ruling => stretches.has(ruling.fall.stretch))
 }
 
 fn Route.rule(edit self, new: NewRuling, by: Signature, cliff: Cliff) {
   if by.member == @proposer.member { fail Refusal.own_route }
-  if is_closed(@plan, cliff) { fail Refusal.closed_area }
+  if is_closed(@line(), cliff) { fail Refusal.closed_area }
   if not (new.fall.is_flagged() and @falls(cliff).has(new.fall)) { fail Refusal.no_such_fall }
 
   @rulings.retain(ruling => ruling.fall.stretch != new.fall.stretch)
@@ -81,6 +86,20 @@ fn Route.report_climb(edit self, verdict: Verdict, by: Signature, cliff: Cliff) 
   if @test_climb is none { @check_reached(:awaiting_test_climb, cliff) }
 
   @test_climb = @decide(verdict, :awaiting_test_climb, by, cliff)
+}
+
+// A measurement is recorded however bad it is, and `status` then holds the route back.
+fn Route.measure(edit self, measurement: Measurement, by: Signature, cliff: Cliff) {
+  if by.member != @proposer.member { fail Refusal.not_proposer }
+  if measurement.revision != @revision { fail Refusal.stale_revision }
+
+  // A measurement can be corrected, but not to get out of a closed area without the village's
+  // consent.
+  if is_closed(@line(), cliff) { fail Refusal.closed_area }
+  if not @is_measured() { @check_reached(:awaiting_measurement, cliff) }
+
+  @survey = Survey { line: measurement.line, revision: @revision, by }
+  @drop_stale_rulings()
 }
 
 // Accepts a verdict that belongs to the given stage. A yes has to wait its turn, but a no is always
