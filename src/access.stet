@@ -17,10 +17,10 @@ table may(role: Role, duty: Duty) -> Bool {
 }
 
 pub table duty_for(step: Step) -> Duty {
-  :move_bolt(_) or :redraw(_) or :measure(_) => :propose
-  :rule(_) or :review(_)                     => :review
-  :consent(_)                                => :speak_for_village
-  :test_climb(_)                             => :test_climb
+  :move_bolt(_) or :redraw(_) or :measure(_) or :withdraw => :propose
+  :rule(_) or :review(_) => :review
+  :consent(_)            => :speak_for_village
+  :test_climb(_)         => :test_climb
 }
 
 // Fails unless whoever is making this change has a role that allows the duty.

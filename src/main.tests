@@ -221,6 +221,20 @@ test "a route is listed once it's measured, and not while the village closes its
   })
 }
 
+test "a proposer withdraws a route for good" with scenarios {
+  with_server(() => {
+    people = Club()
+    path = path_of(propose(people.ann, safe_line()))
+    gather_approvals(people, path)
+    expect measure(people.ann, path, safe_line()).text_at("status") == "open"
+
+    expect people.bo.post("{path}/withdrawal", "").text_at("error") == "not_proposer"
+    expect people.ann.post("{path}/withdrawal", "").text_at("status") == "withdrawn"
+    expect measure(people.ann, path, safe_line()).text_at("error") == "withdrawn"
+    expect open_count() == 0
+  })
+}
+
 // The next two tests find each route by themselves. If one of them can't make a request work, send
 // that route one here.
 fn set_up_customer(name: Str) -> Customer {

@@ -12,6 +12,7 @@ pub table Refusal | status: u16 | message: Literal {
   too_early       | 409         | "the route hasn't reached this step, as its status shows"
   same_person     | 403         | "nobody can both review a route and test climb it"
   already_climbed | 409         | "someone else has test climbed this revision"
+  withdrawn       | 409         | "the route has been withdrawn"
 }
 
 pub fn Refusal.error(self) -> error.Error { error.new(@status, "{@message}", code: "{self}") }

@@ -26,6 +26,7 @@ pub type Route {
   pub readonly test_climb: Decision? = none,
 
   pub readonly survey: Survey? = none,  // the latest, which may be of an earlier revision
+  pub readonly is_withdrawn: Bool = false,
 }
   // Nobody approves their own route, and its test climber is never one of its reviewers.
   claim every ruling in @rulings { ruling.by.member != @proposer.member }
@@ -49,6 +50,7 @@ const reviews_needed = 2
 
 // The first thing that stands in a route's way, in the order that they're dealt with.
 pub type Status =
+  | withdrawn
   | in_closed_area
   | has_flagged_falls
   | awaiting_consent
@@ -66,14 +68,15 @@ pub Status is Json
 fn Status.has_reached(self, stage: Status) -> Bool { Int(self) >= Int(stage) }
 
 pub fn Route.status(self, cliff: Cliff) -> Status {
-  spec is_clear = avoids_closed_areas(@line(), cliff)
+  spec is_clear = not @is_withdrawn and avoids_closed_areas(@line(), cliff)
   spec are_falls_settled = every fall in falls.along(@line(), cliff) { is_settled(fall, @rulings) }
-  claim (result is :in_closed_area) == not is_clear
+  claim (result is :withdrawn | :in_closed_area) == not is_clear
   claim (result is :has_flagged_falls) == (is_clear and not are_falls_settled)
   spec may_be_drilled = is_clear and are_falls_settled and @has_every_approval()
   claim (result is :awaiting_measurement | :drilled_off_plan | :open) == may_be_drilled
   claim (result is :open) == (may_be_drilled and @was_measured_on_plan(cliff))
 
+  if @is_withdrawn { return :withdrawn }
   if is_closed(@line(), cliff) { return :in_closed_area }
   if @falls(cliff).any(fall => fall.is_flagged() and @ruling_for(fall) is none) {
     return :has_flagged_falls

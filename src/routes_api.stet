@@ -28,6 +28,7 @@ pub fn add_routes(edit router: http.Router<Text>) {
   router.write("PUT /routes/:id/review", review)
   router.write("PUT /routes/:id/test-climb", test_climb)
   router.write("PUT /routes/:id/measurement", measure)
+  router.write("POST /routes/:id/withdrawal", withdraw)
 }
 
 fn list_open(_: Anyone, request: Request, wanted: Wanted) -> Listing<OpenRoute> {
@@ -105,6 +106,10 @@ fn test_climb(caller: SignedIn<Text>, request: Request, id: Str, verdict: Verdic
 
 fn measure(caller: SignedIn<Text>, request: Request, id: Str, measured: Measurement) -> Response {
   take_step(caller, request, id, :measure(measured))
+}
+
+fn withdraw(caller: SignedIn<Text>, request: Request, id: Str) -> Response {
+  take_step(caller, request, id, :withdraw)
 }
 
 // The role, the cliff and the route are read in the change that saves the step, so a step can't

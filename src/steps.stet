@@ -9,6 +9,7 @@ pub type Step =
   | review(Verdict)
   | test_climb(Verdict)
   | measure(Measurement)
+  | withdraw
 
 pub data BoltMove { number: Int, to: Point }
 
@@ -21,6 +22,8 @@ pub data Verdict is Json { revision: Int, approves: Bool, note: Note? = none }
 pub data Measurement is Json { revision: Int, line: Line }
 
 pub fn Route.apply(edit self, step: Step, by: Signature, cliff: Cliff) {
+  if @is_withdrawn { fail Refusal.withdrawn }
+
   match step {
     :move_bolt(move) => @redraw(moved(@line(), move), by, cliff)
     :redraw(line) => @redraw(line, by, cliff)
@@ -29,6 +32,7 @@ pub fn Route.apply(edit self, step: Step, by: Signature, cliff: Cliff) {
     :review(verdict) => @review(verdict, by, cliff)
     :test_climb(verdict) => @report_climb(verdict, by, cliff)
     :measure(measurement) => @measure(measurement, by, cliff)
+    :withdraw => @withdraw(by)
   }
 }
 
@@ -100,6 +104,12 @@ fn Route.measure(edit self, measurement: Measurement, by: Signature, cliff: Clif
 
   @survey = Survey { line: measurement.line, revision: @revision, by }
   @drop_stale_rulings()
+}
+
+fn Route.withdraw(edit self, by: Signature) {
+  if by.member != @proposer.member { fail Refusal.not_proposer }
+
+  @is_withdrawn = true
 }
 
 // Accepts a verdict that belongs to the given stage. A yes has to wait its turn, but a no is always
