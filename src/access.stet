@@ -17,7 +17,7 @@ table may(role: Role, duty: Duty) -> Bool {
 }
 
 pub table duty_for(step: Step) -> Duty {
-  :move_bolt(_) or :redraw(_) or :measure(_) or :withdraw => :propose
+  :move_bolt(_) or :set_plan(_) or :measure(_) or :withdraw => :propose
   :rule(_) or :review(_) => :review
   :consent(_)            => :speak_for_village
   :test_climb(_)         => :test_climb

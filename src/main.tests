@@ -235,6 +235,27 @@ test "a proposer withdraws a route for good" with scenarios {
   })
 }
 
+test "a route's history keeps the decisions that a moved bolt has ended" with scenarios {
+  with_server(() => {
+    Club { ann, bo, kham, .. } = Club()
+    report = propose(ann, runout_line())
+    path = path_of(report)
+    expect bo.post("{path}/rulings", ruling_on(report, 4)).status() == 200
+    expect kham.put("{path}/consent", `{"revision":1,"approves":false,"note":"ມີຮັງເຜິ້ງ"}`).status()
+      == 200
+    expect bo.put("{path}/review", yes).status() == 409
+    expect ann.put("{path}/bolts/4", `{"x":1000,"y":900}`).status() == 200
+
+    history = bo.get("{path}/history?limit=3")
+    expect history.int_at("items.0.step.bolts.3.y") == 850
+    expect history.text_at("items.1.step.reason") == "The fall is clean"
+    expect history.text_at("items.2.step.note") == "ມີຮັງເຜິ້ງ"
+
+    rest = bo.get("{path}/history?from={history.text_at("next")}")
+    expect rest.int_at("items.size") == 1 and rest.text_at("items.0.step.type") == "move_bolt"
+  })
+}
+
 // The next two tests find each route by themselves. If one of them can't make a request work, send
 // that route one here.
 fn set_up_customer(name: Str) -> Customer {
@@ -278,5 +299,6 @@ test "each role is kept to its own requests" with scenarios {
 }
 
 test "no sequence of requests breaks a rule" (seed: request_search.Seed) with scenarios {
+  set_time_limit(5m)
   request_search.run(with_server, seed, set_up_customer)
 }

@@ -88,14 +88,14 @@ test "a move that's refused or changes nothing makes no revision" {
   expect crag.act("bo", move(1, at(1_000, 300))) fails :not_proposer
   expect crag.act("ann", move(each(-1, 0, 5), at(1_000, 300))) fails :no_such_bolt
   expect crag.act("ann", move(1, at(1_000, 0))) fails :below_start
-  crag.act("ann", :redraw(safe_line()))
+  crag.act("ann", :set_plan(safe_line()))
   expect crag.route.revision == 1
 }
 
 test "a line can be redrawn out of a closed area, but not into one" {
   var crag = Crag(safe_line())
   crag.close(between_bolts)
-  crag.act("ann", :redraw(safe_line(1_101)))
+  crag.act("ann", :set_plan(safe_line(1_101)))
   expect crag.status() == :awaiting_consent
   expect crag.act("ann", move(3, at(1_090, 650))) fails :closed_area
   expect crag.act("ann", move(4, at(1_090, 850))) fails :closed_area
@@ -208,7 +208,7 @@ test "a line that's drilled off its plan needs approvals of its own" {
   crag.measure(drilled)
   expect crag.status() == :drilled_off_plan
 
-  crag.act("ann", :redraw(drilled))
+  crag.act("ann", :set_plan(drilled))
   expect crag.status() == :awaiting_consent
 }
 
@@ -227,6 +227,6 @@ test "a line that's drilled into a closed area can't be measured back out of it"
   crag.measure(safe_line(1_010))
   expect crag.status() == :in_closed_area
   expect crag.measure(safe_line()) fails :closed_area
-  crag.act("ann", :redraw(safe_line()))
+  crag.act("ann", :set_plan(safe_line()))
   expect crag.status() == :awaiting_consent
 }

@@ -10,19 +10,20 @@ import ./paging { Listing, Wanted }
 import ./route { BoltMove, Measurement, NewRuling, propose, Step, Verdict }
 import ./route_views { OpenRoute, Report, Summary }
 import ./signature { Name }
-import ./state { database }
+import ./state { database, Event }
 
 pub fn add_routes(edit router: http.Router<Text>) {
   router.read("GET /open-routes", list_open)
   router.read("GET /routes", list)
   router.read("GET /routes/:id", show)
+  router.read("GET /routes/:id/history", history)
   router.write("POST /routes", add)
 
   // allow(mass-assignment): a position is just its two coordinates.
   router.write("PUT /routes/:id/bolts/:number", move_bolt)
 
   // allow(mass-assignment): a line is just its positions.
-  router.write("PUT /routes/:id/plan", redraw)
+  router.write("PUT /routes/:id/plan", set_plan)
   router.write("POST /routes/:id/rulings", rule)
   router.write("PUT /routes/:id/consent", consent)
   router.write("PUT /routes/:id/review", review)
@@ -59,6 +60,15 @@ fn show(caller: SignedIn<Text>, request: Request, id: Str) -> Report {
   })
 }
 
+fn history(caller: SignedIn<Text>, request: Request, id: Str, wanted: Wanted) -> Listing<Event> {
+  database.read(request, state => {
+    access.permit_reading(state, caller)
+    if not state.routes.has(id) { fail error.not_found() }
+    events = state.history.all().under(id)
+    paging.listing(events.page(wanted.from, wanted.limit, (_, event) => event))
+  })
+}
+
 data Proposal is Json { name: Name, plan: Line }
 
 fn add(caller: SignedIn<Text>, request: Request, proposal: Proposal) -> Response {
@@ -69,7 +79,7 @@ fn add(caller: SignedIn<Text>, request: Request, proposal: Proposal) -> Response
     }
 
     id = tx.new_id()
-    state.routes.insert(id, route)
+    state.save_route(edit tx, id, route, :set_plan(proposal.plan), by)
     Created(route_views.report(id, route, state)).respond()
   })
 }
@@ -84,8 +94,8 @@ fn move_bolt(
   take_step(caller, request, id, :move_bolt(BoltMove { number, to }))
 }
 
-fn redraw(caller: SignedIn<Text>, request: Request, id: Str, plan: Line) -> Response {
-  take_step(caller, request, id, :redraw(plan))
+fn set_plan(caller: SignedIn<Text>, request: Request, id: Str, plan: Line) -> Response {
+  take_step(caller, request, id, :set_plan(plan))
 }
 
 fn rule(caller: SignedIn<Text>, request: Request, id: Str, ruling: NewRuling) -> Response {
@@ -119,7 +129,7 @@ fn take_step(caller: SignedIn<Text>, request: Request, id: Str, step: Step) -> R
     by = access.sign(state, tx, access.duty_for(step))
     var route = error.found(state.routes.get(id))
     route.apply(step, by, state.cliff()) catch refusal { fail refusal.error() }
-    state.routes.put(id, route)
+    state.save_route(edit tx, id, route, step, by)
     http.json_of(200, route_views.report(id, route, state))
   })
 }

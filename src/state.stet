@@ -5,7 +5,8 @@ import server/saved_state { Tx }
 import server/store
 import ./cliff { Allowances, Cliff, Closure, Ledge, placeholder_allowances }
 import ./geometry { Rectangle }
-import ./route { Route }
+import ./route { Route, Step }
+import ./signature { Signature }
 
 // A `bolter` is an experienced bolter, and `village` is the village's representative.
 pub type Role = volunteer | bolter | village
@@ -14,12 +15,16 @@ pub Role is Json
 // The account library's role for the club's admin, who has no `Role`.
 pub const admin_level = 1
 
+// A step that was taken on a route, and the revision that it left the route at.
+pub data Event is Json { step: Step, revision: Int, by: Signature }
+
 pub type State {
   pub roles: store.Table<Text, Role> = store.Table(),  // by member
   pub closures: store.Table<Text, Closure> = store.Table(),
   pub allowances: Allowances = placeholder_allowances,
   pub ledges: store.Table<Text, Ledge> = store.Table(),
   pub routes: store.Table<Text, Route> = store.Table(),
+  pub history: store.Table<(Text, Text), Event> = store.Table(),  // by route, oldest first
 }
 
 pub State is store.Tables
@@ -38,13 +43,18 @@ pub fn State.cliff(self) -> Cliff {
   }
 }
 
+pub fn State.save_route(edit self, edit tx: Tx, id: Str, route: Route, step: Step, by: Signature) {
+  @routes.put(id, route)
+  @history.insert((id, tx.new_id()), Event { step, revision: route.revision, by })
+}
+
 pub State is saved_state.Stored {
   keeps_members = true
 
   // This runs after every change, whichever handler made it. If a rule is broken, nothing is saved.
   fn rules(before: State, after: State, edit tx: Tx) {
     // A new table won't compile until it's listed here.
-    State { roles, closures, allowances, ledges, routes } = after
+    State { roles, closures, allowances, ledges, routes, history } = after
     is_admin = tx.role >= admin_level
     is_village = before.roles.get(tx.user_id) is some(:village)
 
@@ -60,6 +70,17 @@ pub State is saved_state.Stored {
       or (allowances == before.allowances and ledges.all_old_rows(before.ledges, _ => false))
 
     tx.guard_rule("only an admin sets the allowances or erases a ledge", admin_eases_checks)
+
+    is_recorded = routes.all_changes(before.routes, (id, _, route) => {
+      route is not none and history.count_under(id) > before.history.count_under(id)
+    })
+
+    kept_is_recorded = tx.keeps_rule("each change to a route is in its history", is_recorded)
+    proved require kept_is_recorded
+
+    history_is_fixed = history.all_old_rows(before.history, _ => false)
+    kept_history_is_fixed = tx.keeps_rule("history is never rewritten", history_is_fixed)
+    proved require kept_history_is_fixed
 
     tx.guard_rule("ledge quota", ledges.size() <= 1_000, message: "There are too many ledges.")
     tx.guard_rule("route quota", routes.size() <= 2_000, message: "There are too many routes.")

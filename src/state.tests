@@ -19,6 +19,7 @@ fn club_state() -> State {
   state.roles.put("kham", :village)
   state.closures.put("shrine", closure(5_000))
   state.ledges.put("shelf", shelf)
+  state.record("rice", anns_route())
   state
 }
 
@@ -74,8 +75,20 @@ fn anns_route() -> Route {
   }
 }
 
+// Saves a route, with an event in its history.
+fn State.record(edit self, id: Str, route: Route) {
+  event = Event { step: :set_plan(route.plan), revision: route.revision, by: signed("ann") }
+  @routes.put(id, route)
+  @history.insert((id, "{@history.size()}"), event)
+}
+
+test "a route changes only along with its history, which is never rewritten" {
+  expect who_may(state => state.routes.put("new", anns_route())).is_empty()
+  expect who_may(state => state.routes.remove("rice")).is_empty()
+  expect who_may(state => state.history.remove(("rice", "0"))).is_empty()
+}
+
 test "there are at most 2,000 routes" {
-  route = anns_route()
-  expect is_allowed("ann", state => for i in 0..2_000 { state.routes.put("{i}", route) })
-  expect not is_allowed("ann", state => for i in 0..2_001 { state.routes.put("{i}", route) })
+  expect is_allowed("ann", state => for i in 1..2_000 { state.record("{i}", anns_route()) })
+  expect not is_allowed("ann", state => for i in 1..2_001 { state.record("{i}", anns_route()) })
 }

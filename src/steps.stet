@@ -3,13 +3,15 @@ part of route
 
 pub type Step =
   | move_bolt(BoltMove)
-  | redraw(Line)
+  | set_plan(Line)
   | rule(NewRuling)
   | consent(Verdict)
   | review(Verdict)
   | test_climb(Verdict)
   | measure(Measurement)
   | withdraw
+
+pub Step is Json { tag = :member("type") }
 
 pub data BoltMove { number: Int, to: Point }
 
@@ -25,8 +27,8 @@ pub fn Route.apply(edit self, step: Step, by: Signature, cliff: Cliff) {
   if @is_withdrawn { fail Refusal.withdrawn }
 
   match step {
-    :move_bolt(move) => @redraw(moved(@line(), move), by, cliff)
-    :redraw(line) => @redraw(line, by, cliff)
+    :move_bolt(move) => @set_plan(moved(@line(), move), by, cliff)
+    :set_plan(line) => @set_plan(line, by, cliff)
     :rule(ruling) => @rule(ruling, by, cliff)
     :consent(verdict) => @consent = @decide(verdict, :awaiting_consent, by, cliff)
     :review(verdict) => @review(verdict, by, cliff)
@@ -42,7 +44,7 @@ fn moved(line: Line, move: BoltMove) -> Line {
   line.with_bolt_at(move.number, move.to)
 }
 
-fn Route.redraw(edit self, line: Line, by: Signature, cliff: Cliff) {
+fn Route.set_plan(edit self, line: Line, by: Signature, cliff: Cliff) {
   if by.member != @proposer.member { fail Refusal.not_proposer }
   if is_closed(line, cliff) { fail Refusal.closed_area }
 
