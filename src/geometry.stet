@@ -61,3 +61,32 @@ pub proof fn no_spot_is_missed(segment: Segment, area: Rectangle, part: Int, who
   require segment.is_inside_at(area, part, whole)
   claim segment.touches(area)
 }
+
+// Whether the boxes around the two segments are more than `gap` apart.
+pub fn Segment.is_clear_of(self, other: Segment, gap: Int) -> Bool {
+  min(@from.x, @to.x) - max(other.from.x, other.to.x) > gap
+    or min(other.from.x, other.to.x) - max(@from.x, @to.x) > gap
+    or min(@from.y, @to.y) - max(other.from.y, other.to.y) > gap
+    or min(other.from.y, other.to.y) - max(@from.y, @to.y) > gap
+}
+
+pub fn Segment.meets(self, other: Segment) -> Bool {
+  not @is_clear_of(other, 0) and @splits(other) and other.splits(self)
+}
+
+// Whether this segment's line, carried on forever, would touch the other.
+fn Segment.splits(self, other: Segment) -> Bool {
+  @side(other.from.x, other.from.y).sign() * @side(other.to.x, other.to.y).sign() <= 0
+}
+
+// Whether some spot on the segment is less than `radius` from the point.
+pub fn Segment.passes_near(self, point: Point, radius: Across) -> Bool {
+  along = (@to.x - @from.x) * (point.x - @from.x) + (@to.y - @from.y) * (point.y - @from.y)
+  squared_length = squared_distance(@from, @to)
+  if along <= 0 { return squared_distance(@from, point) < radius * radius }
+  if along >= squared_length { return squared_distance(@to, point) < radius * radius }
+
+  // `side` is the point's distance from the line, times the segment's length.
+  side = i128(@side(point.x, point.y))
+  side * side < i128(radius * radius) * i128(squared_length)
+}
