@@ -1,12 +1,13 @@
-// The club's allowances, and the ledges on its drawing.
+// The club's allowances, and the ledges and old routes on its drawing.
 import error
 import json { Json }
 import server/http { Created, Reply, Request, Response, SignedIn, Staff }
 import server/verbs { Verbs }
 import ./access
 import ./cliff { Allowances, Ledge }
+import ./line { Line }
 import ./paging { Listing, Wanted }
-import ./state { database }
+import ./state { database, OldRoute }
 
 pub fn add_routes(edit router: http.Router<Text>) {
   router.read("GET /allowances", show_allowances)
@@ -18,6 +19,11 @@ pub fn add_routes(edit router: http.Router<Text>) {
   // allow(mass-assignment): a ledge has only its name and its place.
   router.write("POST /ledges", draw_ledge)
   router.write("DELETE /ledges/:id", erase_ledge)
+  router.read("GET /old-routes", list_old_routes)
+
+  // allow(mass-assignment): an old route has only its name and its line.
+  router.write("POST /old-routes", draw_old_route)
+  router.write("DELETE /old-routes/:id", erase_old_route)
 }
 
 fn show_allowances(caller: SignedIn<Text>, request: Request) -> Allowances {
@@ -63,6 +69,41 @@ fn erase_ledge(admin: Staff<Text>, request: Request, id: Str) -> Response {
   database.write(request, admin, (state, _) => {
     if not state.ledges.has(id) { fail error.not_found() }
     state.ledges.remove(id)
+    http.empty(204)
+  })
+}
+
+data OldRouteView is Json { id: Text, name: Text, line: Line }
+
+fn old_route_view(id: Str, route: OldRoute) -> OldRouteView {
+  OldRouteView { id, name: route.name, line: route.line }
+}
+
+fn list_old_routes(
+  caller: SignedIn<Text>,
+  request: Request,
+  wanted: Wanted,
+) -> Listing<OldRouteView> {
+  database.read(request, state => {
+    access.permit_reading(state, caller)
+    rows = state.old_routes.all()
+    paging.listing(rows.page(wanted.from, wanted.limit, (id, row) => old_route_view(id, row)))
+  })
+}
+
+fn draw_old_route(caller: SignedIn<Text>, request: Request, route: OldRoute) -> Response {
+  database.write(request, caller, (state, tx) => {
+    access.permit(state, tx, :draw)
+    id = tx.new_id()
+    state.old_routes.insert(id, route)
+    Created(old_route_view(id, route)).respond()
+  })
+}
+
+fn erase_old_route(admin: Staff<Text>, request: Request, id: Str) -> Response {
+  database.write(request, admin, (state, _) => {
+    if not state.old_routes.has(id) { fail error.not_found() }
+    state.old_routes.remove(id)
     http.empty(204)
   })
 }

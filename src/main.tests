@@ -256,6 +256,50 @@ test "a route's history keeps the decisions that a moved bolt has ended" with sc
   })
 }
 
+fn old_route(line: Line) -> Text {
+  json.object().put("name", "Tufa King").put("line", line).finish()
+}
+
+test "a proposal is flagged for the old routes and other plans that it crosses or crowds"
+    with scenarios {
+  with_server(() => {
+    Club { admin, ann, bo, .. } = Club()
+    expect ann.post("/old-routes", old_route(safe_line())).status() == 403
+    id = bo.post("/old-routes", old_route(safe_line())).text_at("id")
+    expect ann.get("/old-routes").text_at("items.0.id") == id
+    expect propose(bo, safe_line(1_200)).int_at("neighbors.size") == 0
+
+    path = path_of(propose(ann, safe_line(1_100)))
+    report = ann.put("{path}/bolts/4", `{"x":990,"y":850}`)
+    expect report.text_at("neighbors.0.name") == "Tufa King"
+    expect report.text_at("neighbors.0.conflict") == "crosses"
+    expect report.text_at("neighbors.1.conflict") == "crowds"
+    expect report.json_at("neighbors.1.is_drilled") == "false"
+
+    expect bo.delete("/old-routes/{id}").status() == 403
+    expect admin.delete("/old-routes/{id}").status() == 204
+    expect ann.get(path).int_at("neighbors.size") == 1
+  })
+}
+
+test "a withdrawn route is still a neighbor if it was drilled, and where it was drilled"
+    with scenarios {
+  with_server(() => {
+    people = Club()
+    drilled = path_of(propose(people.ann, safe_line()))
+    gather_approvals(people, drilled)
+    expect measure(people.ann, drilled, safe_line(1_020)).status() == 200
+    planned = path_of(propose(people.ann, safe_line(1_200)))
+    for path in [drilled, planned] {
+      expect people.ann.post("{path}/withdrawal", "").status() == 200
+    }
+
+    report = propose(people.bo, safe_line(1_160))
+    expect report.int_at("neighbors.size") == 1
+    expect report.json_at("neighbors.0.is_drilled") == "true"
+  })
+}
+
 // The next two tests find each route by themselves. If one of them can't make a request work, send
 // that route one here.
 fn set_up_customer(name: Str) -> Customer {
@@ -269,6 +313,7 @@ fn set_up_customer(name: Str) -> Customer {
   ledge = json.encode(Ledge { name: "Shelf", left: x, right: x, height: 800 })
   for _ in 0..2 { expect bo.post("/ledges", ledge).status() == 201 }
 
+  expect bo.post("/old-routes", old_route(safe_line(x))).status() == 201
   flagged = propose(ann, vertical([450, 550, 700, 850, 1_200], x))
   for i in [0, 3, 4] {
     expect bo.post("{path_of(flagged)}/rulings", ruling_on(flagged, i)).status() == 200
@@ -284,7 +329,12 @@ fn set_up_customer(name: Str) -> Customer {
   Customer {
     people: [kham, bo, cy, ann, dao, stranger],
     staff: [admin],
-    staff_only: ["/members/:id/role", "PUT /allowances", "DELETE /ledges/:id"],
+    staff_only: [
+      "/members/:id/role",
+      "PUT /allowances",
+      "DELETE /ledges/:id",
+      "DELETE /old-routes/:id",
+    ],
     refused: [
       (stranger, "/* except /join /login /logout /healthz /open-routes"),
       (bo, "POST DELETE /closures/*"),

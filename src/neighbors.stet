@@ -3,13 +3,49 @@ import json { Json }
 import ./cliff { Length }
 import ./geometry { Segment }
 import ./line { Line }
+import ./state { State }
 
 pub type Conflict = crosses | crowds
-pub Conflict is Json
+
+// A neighbor that isn't drilled is only someone's plan.
+pub data Neighbor is Json { id: Text, name: Text, is_drilled: Bool, conflict: Conflict }
+
+// Returns the other lines that a route's line crosses or crowds. Drilled bolts stay in the rock, so
+// they count even if their route has since been withdrawn or has a new plan.
+pub fn of_route(own_id: Str, line: Line, state: State) -> List<Neighbor> {
+  var search = Search { line, min_spacing: state.allowances.min_spacing }
+  for row in state.old_routes.all() {
+    other = row.value()
+    search.compare(row.key(), other.name, other.line, is_drilled: true)
+  }
+
+  for row in state.routes.all() {
+    id = row.key()
+    other = row.value()
+    if id == own_id { continue }
+    if other.survey is some(survey) {
+      search.compare(id, other.name, survey.line, is_drilled: true)
+    }
+
+    if not other.is_measured() and not other.is_withdrawn {
+      search.compare(id, other.name, other.plan, is_drilled: false)
+    }
+  }
+
+  search.found
+}
+
+type Search { line: Line, min_spacing: Length, found: List<Neighbor> = [] }
+
+fn Search.compare(edit self, id: Str, name: Str, other: Line, is_drilled: Bool) {
+  if conflict(@line, other, @min_spacing) is some(kind) {
+    @found.push(Neighbor { id, name, is_drilled, conflict: kind })
+  }
+}
 
 // Lines that meet anywhere cross, even at a shared start or anchor. Otherwise they crowd each other
 // if they come closer than `min_spacing`.
-pub fn conflict(a: Line, b: Line, min_spacing: Length) -> Conflict? {
+fn conflict(a: Line, b: Line, min_spacing: Length) -> Conflict? {
   their_stretches = b.stretches()
   var is_crowded = false
   for ours in a.stretches() {

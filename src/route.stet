@@ -125,7 +125,7 @@ spec fn is_settled(fall: Fall, rulings: [Ruling]) -> Bool {
   }
 }
 
-fn Route.is_measured(self) -> Bool { @survey?.revision == @revision }
+pub fn Route.is_measured(self) -> Bool { @survey?.revision == @revision }
 
 // The line that's checked: the plan, until the drilled positions take its place.
 pub fn Route.line(self) -> Line {

@@ -3,6 +3,7 @@ import json { Json }
 import ./cliff { Cliff }
 import ./falls { Fall }
 import ./line { Line }
+import ./neighbors { Neighbor }
 import ./route { Decision, Route, Status, Survey }
 import ./signature { Signature }
 import ./state { State }
@@ -33,6 +34,7 @@ pub data Report is Json {
   plan: Line,
   closures: List<Text>,  // the ids of those that the line enters
   checks: List<FallCheck>,
+  neighbors: List<Neighbor>,
   consent: Decision?,
   reviews: List<Decision>,
   test_climb: Decision?,
@@ -59,6 +61,7 @@ pub fn report(id: Str, route: Route, state: State) -> Report {
     plan: route.plan,
     closures: cliff.closures.filter((_, closure) => line.enters(closure.area)).keys(),
     checks: fall_checks(route, cliff),
+    neighbors: neighbors.of_route(id, line, state),
     consent: route.consent,
     reviews: route.reviews.values(),
     test_climb: route.test_climb,

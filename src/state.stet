@@ -5,8 +5,9 @@ import server/saved_state { Tx }
 import server/store
 import ./cliff { Allowances, Cliff, Closure, Ledge, placeholder_allowances }
 import ./geometry { Rectangle }
+import ./line { Line }
 import ./route { Route, Step }
-import ./signature { Signature }
+import ./signature { Name, Signature }
 
 // A `bolter` is an experienced bolter, and `village` is the village's representative.
 pub type Role = volunteer | bolter | village
@@ -14,6 +15,9 @@ pub Role is Json
 
 // The account library's role for the club's admin, who has no `Role`.
 pub const admin_level = 1
+
+// A route that was on the cliff before this service. It's drawn only so that new ones can avoid it.
+pub data OldRoute is Json { name: Name, line: Line }
 
 // A step that was taken on a route, and the revision that it left the route at.
 pub data Event is Json { step: Step, revision: Int, by: Signature }
@@ -23,6 +27,7 @@ pub type State {
   pub closures: store.Table<Text, Closure> = store.Table(),
   pub allowances: Allowances = placeholder_allowances,
   pub ledges: store.Table<Text, Ledge> = store.Table(),
+  pub old_routes: store.Table<Text, OldRoute> = store.Table(),
   pub routes: store.Table<Text, Route> = store.Table(),
   pub history: store.Table<(Text, Text), Event> = store.Table(),  // by route, oldest first
 }
@@ -54,7 +59,7 @@ pub State is saved_state.Stored {
   // This runs after every change, whichever handler made it. If a rule is broken, nothing is saved.
   fn rules(before: State, after: State, edit tx: Tx) {
     // A new table won't compile until it's listed here.
-    State { roles, closures, allowances, ledges, routes, history } = after
+    State { roles, closures, allowances, ledges, old_routes, routes, history } = after
     is_admin = tx.role >= admin_level
     is_village = before.roles.get(tx.user_id) is some(:village)
 
@@ -67,9 +72,11 @@ pub State is saved_state.Stored {
     proved require kept_village_closes
 
     admin_eases_checks = is_admin
-      or (allowances == before.allowances and ledges.all_old_rows(before.ledges, _ => false))
+      or (allowances == before.allowances
+        and ledges.all_old_rows(before.ledges, _ => false)
+        and old_routes.all_old_rows(before.old_routes, _ => false))
 
-    tx.guard_rule("only an admin sets the allowances or erases a ledge", admin_eases_checks)
+    tx.guard_rule("only an admin sets the allowances or erases a drawing", admin_eases_checks)
 
     is_recorded = routes.all_changes(before.routes, (id, _, route) => {
       route is not none and history.count_under(id) > before.history.count_under(id)
@@ -83,6 +90,11 @@ pub State is saved_state.Stored {
     proved require kept_history_is_fixed
 
     tx.guard_rule("ledge quota", ledges.size() <= 1_000, message: "There are too many ledges.")
+    tx.guard_rule(
+      "old route quota",
+      old_routes.size() <= 1_000,
+      message: "There are too many old routes.",
+    )
     tx.guard_rule("route quota", routes.size() <= 2_000, message: "There are too many routes.")
     tx.guard_rule(
       "closure quota",

@@ -12,6 +12,8 @@ fn closure(x: Int) -> Closure {
 
 const shelf = Ledge { name: "Shelf", left: 8_000, right: 8_300, height: 500 }
 
+fn old_route() -> OldRoute { OldRoute { name: "Tufa King", line: safe_line(9_000) } }
+
 fn club_state() -> State {
   var state = State {}
   state.roles.put("ann", :volunteer)
@@ -19,6 +21,7 @@ fn club_state() -> State {
   state.roles.put("kham", :village)
   state.closures.put("shrine", closure(5_000))
   state.ledges.put("shelf", shelf)
+  state.old_routes.put("tufa", old_route())
   state.record("rice", anns_route())
   state
 }
@@ -58,8 +61,9 @@ test "there are at most 1,000 closures" {
   )
 }
 
-test "only an admin sets the allowances or erases a ledge" {
+test "only an admin sets the allowances or erases a drawing" {
   expect who_may(state => state.allowances.slack = 0) == ["admin"]
+  expect who_may(state => state.old_routes.remove("tufa")) == ["admin"]
   expect who_may(state => state.ledges.remove("shelf")) == ["admin"]
   expect who_may(state => state.ledges.put("shelf", Ledge { ..shelf, height: 1 })) == ["admin"]
 }
@@ -67,6 +71,14 @@ test "only an admin sets the allowances or erases a ledge" {
 test "there are at most 1,000 ledges" {
   expect is_allowed("bo", state => for i in 1..1_000 { state.ledges.put("{i}", shelf) })
   expect not is_allowed("bo", state => for i in 0..1_000 { state.ledges.put("{i}", shelf) })
+}
+
+test "there are at most 1,000 old routes" {
+  expect is_allowed("bo", state => for i in 1..1_000 { state.old_routes.put("{i}", old_route()) })
+  expect not is_allowed(
+    "bo",
+    state => for i in 0..1_000 { state.old_routes.put("{i}", old_route()) },
+  )
 }
 
 fn anns_route() -> Route {
