@@ -4,7 +4,6 @@ import json { Json }
 import server/saved_state { Tx }
 import server/store
 import ./cliff { Allowances, Cliff, Closure, Ledge, placeholder_allowances }
-import ./geometry { Rectangle }
 import ./line { Line }
 import ./route { Route, Step }
 import ./signature { Name, Signature }
