@@ -73,6 +73,9 @@ spec fn avoids_closed_areas(line: Line, cliff: Cliff) -> Bool {
 
 pub fn propose(take name: Name, take plan: Line, take proposer: Signature, cliff: Cliff) -> Route {
   claim succeeds == avoids_closed_areas(old plan, cliff)
+  claim if succeeds {
+    result.consent is none and result.reviews.is_empty() and result.rulings.is_empty()
+  }
 
   if is_closed(plan, cliff) { fail Refusal.closed_area }
   Route { name, proposer, plan }

@@ -61,6 +61,7 @@ pub State is saved_state.Stored {
     State { roles, closures, allowances, ledges, old_routes, routes, history } = after
     is_admin = tx.role >= admin_level
     is_village = before.roles.get(tx.user_id) is some(:village)
+    is_bolter = before.roles.get(tx.user_id) is some(:bolter)
 
     admin_appoints = roles.all_changes(before.roles, (id, _, _) => is_admin and id != tx.user_id)
     tx.guard_rule("only an admin gives roles, and only to others", admin_appoints)
@@ -69,6 +70,20 @@ pub State is saved_state.Stored {
     kept_village_closes =
       tx.keeps_rule("only the village closes or reopens an area", village_closes)
     proved require kept_village_closes
+
+    village_consents = routes.all_changes(before.routes, (_, earlier, later) => {
+      is_village or not gains_consent(earlier, later)
+    })
+
+    kept_village_consents = tx.keeps_rule("only the village consents", village_consents)
+    proved require kept_village_consents
+
+    bolters_review = routes.all_changes(before.routes, (_, earlier, later) => {
+      is_bolter or not gains_review_or_ruling(earlier, later)
+    })
+
+    kept_bolters_review = tx.keeps_rule("only a bolter reviews or rules", bolters_review)
+    proved require kept_bolters_review
 
     admin_eases_checks = is_admin
       or (allowances == before.allowances
@@ -101,4 +116,15 @@ pub State is saved_state.Stored {
       message: "There are too many closures.",
     )
   }
+}
+
+fn gains_consent(earlier: Route?, later: Route?) -> Bool {
+  later?.consent is not none and later?.consent != earlier?.consent
+}
+
+fn gains_review_or_ruling(earlier: Route?, later: Route?) -> Bool {
+  now = later else return false
+  was = earlier else return not now.reviews.is_empty() or not now.rulings.is_empty()
+  now.reviews.any((member, review) => was.reviews.get(member) != review)
+    or now.rulings.any(ruling => not was.rulings.has(ruling))
 }

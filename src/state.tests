@@ -1,9 +1,9 @@
 // These tests break each rule in `State.rules` on purpose. The handlers never do, so nothing else
 // would notice if a rule were weakened or removed.
 import ./club { signed }
-import ./drawing { safe_line }
+import ./drawing { safe_line, with_ledge }
 import ./geometry { Rectangle }
-import ./route { propose }
+import ./route { NewRuling, propose, Verdict }
 
 fn closure(x: Int) -> Closure {
   area = Rectangle { left: x, right: x + 100, bottom: 0, top: 3_000 }
@@ -103,4 +103,26 @@ test "a route changes only along with its history, which is never rewritten" {
 test "there are at most 2,000 routes" {
   expect is_allowed("ann", state => for i in 1..2_000 { state.record("{i}", anns_route()) })
   expect not is_allowed("ann", state => for i in 1..2_001 { state.record("{i}", anns_route()) })
+}
+
+const yes = Verdict { revision: 1, approves: true }
+
+test "only the village consents" {
+  var route = anns_route()
+  route.apply(:consent(yes), signed("kham"), Cliff {})
+  id = each("rice", "new")
+  expect who_may(state => state.record(id, route)) == ["kham"]
+}
+
+test "only a bolter reviews or rules" {
+  var route = anns_route()
+  cliff = with_ledge(900, 1_100, 900)
+  ruling = NewRuling { fall: route.falls(cliff)[4], reason: "It's narrow" }
+  route.apply(
+    each(Step.rule(ruling), Step.review(Verdict { ..yes, approves: false })),
+    signed("bo"),
+    cliff,
+  )
+  id = each("rice", "new")
+  expect who_may(state => state.record(id, route)) == ["bo"]
 }

@@ -24,6 +24,38 @@ pub data Verdict is Json { revision: Int, approves: Bool, note: Note? = none }
 pub data Measurement is Json { revision: Int, line: Line }
 
 pub fn Route.apply(edit self, step: Step, by: Signature, cliff: Cliff) {
+  claim if fails { identical(self, old self) }
+
+  // In a closed area no yes is taken, and no step leads out of one with the village's consent
+  // intact.
+  claim if not avoids_closed_areas((old self).line(), cliff) {
+    (fails or not is_progress(step))
+      and (@consent is none or not avoids_closed_areas(@line(), cliff))
+  }
+
+  // Nothing that was said or measured for one plan counts for another.
+  claim @revision >= old @revision and (@plan == old @plan or @revision > old @revision)
+  claim if @revision > old @revision {
+    @consent is none and @reviews.is_empty() and @test_climb is none and not @is_measured()
+  }
+
+  claim if succeeds and step is :consent(verdict) | :review(verdict) | :test_climb(verdict) {
+    verdict.revision == @revision
+  }
+
+  // Each kind of approval comes only from its own step, in the name of whoever took that.
+  claim if @consent is some(given) and @consent != old @consent {
+    step is :consent(_) and given.by == by
+  }
+
+  claim every member, review in @reviews {
+    (old @reviews).get(member) == review or (step is :review(_) and member == by.member)
+  }
+
+  claim every ruling in @rulings {
+    (old @rulings).has(ruling) or (step is :rule(_) and ruling.by == by)
+  }
+
   if @is_withdrawn { fail Refusal.withdrawn }
 
   match step {
@@ -35,6 +67,14 @@ pub fn Route.apply(edit self, step: Step, by: Signature, cliff: Cliff) {
     :test_climb(verdict) => @report_climb(verdict, by, cliff)
     :measure(measurement) => @measure(measurement, by, cliff)
     :withdraw => @withdraw(by)
+  }
+}
+
+spec fn is_progress(step: Step) -> Bool {
+  match step {
+    :consent(verdict) | :review(verdict) | :test_climb(verdict) => verdict.approves
+    :rule(_) | :measure(_) => true
+    :move_bolt(_) | :set_plan(_) | :withdraw => false
   }
 }
 
