@@ -1,8 +1,9 @@
 // These tests run the real server on a simulated network, disk and clock.
 import json
+import tasks
 import server/access_test { Customer }
 import server/request_search
-import server/scenarios { anonymous, Reply, TestClient }
+import server/scenarios { anonymous, power_loss, Reply, start, TestClient }
 import ./cliff { Ledge, placeholder_allowances }
 import ./club { admin_settings, Club, enroll, log_in, sign_up }
 import ./drawing { at, runout_line, safe_line, vertical }
@@ -297,6 +298,75 @@ test "a withdrawn route is still a neighbor if it was drilled, and where it was 
     report = propose(people.bo, safe_line(1_160))
     expect report.int_at("neighbors.size") == 1
     expect report.json_at("neighbors.0.is_drilled") == "true"
+  })
+}
+
+// With `only: []`, `simulate` adds no faults, and just tries other orders of the server's tasks.
+test "a review that races with a moved bolt never counts for the new plan" with scenarios {
+  with_server(() => {
+    Club { ann, bo, cy, kham, .. } = Club()
+    path = path_of(propose(ann, safe_line()))
+    expect kham.put("{path}/consent", yes).status() == 200
+    replies = simulate(only: [], () => tasks.map_index(3, i => match i {
+      0 => bo.put("{path}/review", yes)
+      1 => cy.put("{path}/review", yes)
+      else => ann.put("{path}/bolts/4", `{"x":1000,"y":860}`)
+    }))
+
+    for reply in replies[..2] {
+      expect if reply.status() == 200 {
+        reply.int_at("revision") == 1
+      } else {
+        reply.text_at("error") == "stale_revision"
+      }
+    }
+
+    report = ann.get(path)
+    expect report.int_at("revision") == 2 and report.int_at("reviews.size") == 0
+  })
+}
+
+test "two reviews that arrive together both count" with scenarios {
+  with_server(() => {
+    Club { ann, bo, cy, kham, .. } = Club()
+    path = path_of(propose(ann, safe_line()))
+    expect kham.put("{path}/consent", yes).status() == 200
+    reviewers = [bo, cy]
+    _ = simulate(only: [], () => tasks.map_index(2, i => reviewers[i].put("{path}/review", yes)))
+    expect ann.get(path).text_at("status") == "awaiting_test_climb"
+  })
+}
+
+// The idempotency key lets each be sent again, if its reply is lost.
+fn close_while_measuring(people: Club, path: Str) -> List<Reply> {
+  tasks.map_index(2, i => match i {
+    0 => people.kham.with_header("idempotency-key", "close").post("/closures", shrine)
+    else => measure(people.ann.with_header("idempotency-key", "measure"), path, safe_line())
+  })
+}
+
+test "whatever fails, a closure that was acknowledged keeps a route off the list" with scenarios {
+  with_server(() => {
+    people = Club()
+    path = path_of(propose(people.ann, safe_line()))
+    gather_approvals(people, path)
+    replies = simulate(() => close_while_measuring(people, path))
+    if replies[0].end is :status(201) {
+      expect people.ann.get(path).text_at("status") == "in_closed_area"
+    }
+
+    if replies[1].end is :status(200) {
+      expect people.ann.get(path).int_at("measurement.revision") == 1
+    }
+
+    retries = close_while_measuring(people, path)
+    power_loss()
+    start([])
+    expect open_count() == 0 and people.ann.get("/closures").int_at("items.size") == 1
+
+    // The proposal and its four approvals, and the measurement if it came before the closure.
+    events = if retries[1].status() == 200 { 6 } else { 5 }
+    expect people.ann.get("{path}/history").int_at("items.size") == events
   })
 }
 
