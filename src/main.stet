@@ -33,7 +33,7 @@ fn main() {
   port = settings.port("PORT") else 8080
 
   http_config = http.Config {
-    max_body: 65_536,
+    max_body: 131_072,  // A ruling may quote the id of every ledge.
     staff_role: admin_level,
     logged_params: ["id"],  // The log shows each write's :id, so it mustn't be a secret.
   }

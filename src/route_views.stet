@@ -21,7 +21,8 @@ pub fn if_open(id: Str, route: Route, cliff: Cliff) -> OpenRoute? {
   claim (result is not none) == (route.status(cliff) is :open)
   claim if result is some(listed) { route.survey?.line == listed.line }
 
-  if route.status(cliff) is not :open { return none }
+  // The first test is only for speed: it saves estimating the falls of every proposal.
+  if not route.is_measured() or route.status(cliff) is not :open { return none }
   OpenRoute { id, name: route.name, line: route.line() }
 }
 
