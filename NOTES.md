@@ -16,3 +16,20 @@
 5. No route opens without the village's consent, two experienced bolters' reviews and a test climb by someone else. Nobody approves their own route.
 6. No route is listed as open until its drilled positions have been measured, and have passed the same checks.
 7. What someone decided about a route is never lost or rewritten.
+
+## Other rules
+- A closed area is a rectangle, including its edges. An odd shape is closed as several, and a ramp or rising ground is drawn as several ledges.
+- A closure, a ledge or an allowance applies at once to every route, and can take an open one off the list. Undoing it puts the route back, with its approvals. A reopened area leaves no record in the API.
+- A plan that enters a closed area is refused. A measurement that enters one is recorded, and holds the route until the area is reopened or the route gets a new plan.
+- The rope below the last bolt is taken to run straight to the start, so that a fall depends only on its own two bolts.
+- A ruling covers one fall between two exact points, for as long as that fall gets no longer and gains no hazard. So a flagged stretch that's measured even 1 cm from its plan needs a new ruling.
+- Any change to a plan makes a new revision, and ends every verdict, including each no. Rulings on the other stretches stay. Sending an unchanged plan does nothing, unless the route was measured somewhere else.
+- Once a route is measured, moving one bolt makes a plan with the others where they were measured.
+- A yes has to wait for the steps before it. A no can be given at any time, even on an open route, except that a first test climb always waits.
+- A reviewer's objection or a failed test climb can't be outvoted: only its author can change it. Any representative can change the village's answer.
+- A measurement can be sent again to correct it, and the approvals stay. To keep a line that was drilled off plan, its proposer makes it the plan, and sends the measurement again once that's approved.
+- What someone decided stands after they lose their role. Accounts can't be deleted, since decisions are signed with them.
+- A route can't be handed to another proposer, and withdrawing it is final.
+- Neighbors are old routes, other live plans, and each route's last measured line, even if it's withdrawn. Lines that share a start or an anchor count as crossing.
+- The drawing is 2 km wide and 500 m high. A line has 1 to 60 bolts, and those and its anchor are above its start. An allowance is at most 50 m or 100%.
+- A name has up to 100 characters, and a note or a reason 2,000. The service holds 2,000 routes, including withdrawn ones, and 1,000 each of closures, ledges and old routes.

@@ -1,3 +1,108 @@
 # New Climbing Route Review
 
-An HTTP service that checks proposed bolt positions, and gathers the approvals that a new climbing route needs. SPEC.md describes it, and NOTES.md lists its rules.
+An HTTP service for a climbing club. Volunteers propose routes as bolt positions on a flat drawing of the cliff. It flags long falls, ground falls, ledge strikes, and lines that cross or crowd their neighbors. It then gathers the village's consent, two bolters' reviews and a test climb, and checks the drilled positions before it lists a route as open.
+
+Its falls are estimates from a flat drawing, which knows nothing of overhangs or rock quality. **It starts with placeholder allowances, so set the club's own first.** NOTES.md has the open questions and the finer rules.
+
+## Running it
+
+    stet build
+    ADMIN_NAME=admin ADMIN_PASSWORD='a long password' tmp/main
+
+It listens on 127.0.0.1:8080, and keeps its data in data/. Set `HOST`, `PORT` or `DATA` to change those, and `HOSTS` to the names that it's reached by.
+
+This takes a route from proposal to open, in a POSIX shell with curl and Python:
+
+```sh
+call() { curl -s -X "$2" "127.0.0.1:8080$3" ${1:+-H "Authorization: Bearer $1"} --json "$4"; echo; }
+field() { python3 -c "import json, sys; print(json.load(sys.stdin)['$1'])"; }
+admin=$(call '' POST /login '{"name": "admin", "password": "a long password"}' | field token)
+enroll() {
+  joined=$(call '' POST /join "{\"name\": \"$1\", \"password\": \"a long password\"}")
+  call "$admin" PUT "/members/$(echo "$joined" | field id)/role" "{\"role\": \"$2\"}" >/dev/null
+  echo "$joined" | field token
+}
+ann=$(enroll ann volunteer) dao=$(enroll dao volunteer) kham=$(enroll kham village)
+bo=$(enroll bo bolter) cy=$(enroll cy bolter)
+
+line() {
+  echo "{\"start\": {\"x\": 0, \"y\": 0}, \"anchor\": {\"x\": 0, \"y\": 650},
+    \"bolts\": [{\"x\": 0, \"y\": 350}, {\"x\": 0, \"y\": $1}]}"
+}
+route=/routes/$(call "$ann" POST /routes "{\"name\": \"Sticky Rice\", \"plan\": $(line 550)}" | field id)
+yes='{"revision": 2, "approves": true}'
+call "$ann" GET "$route" | field status                               # has_flagged_falls
+call "$ann" PUT "$route/bolts/2" '{"x": 0, "y": 480}' | field status  # awaiting_consent
+call "$kham" PUT "$route/consent" "$yes" | field status               # awaiting_reviews
+call "$bo" PUT "$route/review" "$yes" | field status                  # awaiting_reviews
+call "$cy" PUT "$route/review" "$yes" | field status                  # awaiting_test_climb
+call "$dao" PUT "$route/test-climb" "$yes" | field status             # awaiting_measurement
+call "$ann" PUT "$route/measurement" "{\"revision\": 2, \"line\": $(line 485)}" | field status  # open
+call '' GET /open-routes
+```
+
+## The API
+
+Anyone can make an account, but it's of no use until the admin gives it a role: `volunteer`, `bolter` (an experienced bolter, who can also do all that a volunteer does) or `village` (the village's representative). "Members" below are the admin and everyone with a role.
+
+Lengths are whole centimeters. A *point* is `{x, y}`, with y upward. A *line* is `{start, bolts, anchor}`, with its bolts in clipping order. A *verdict* is `{revision, approves, note}`, whose note is optional.
+
+| Request | Who | Body |
+|-|-|-|
+| `GET /open-routes`, `/healthz` | anyone | |
+| `POST /join`, `/login` | anyone | `{name, password}` |
+| `POST /logout` | any account | |
+| `GET /members`, `/allowances`, `/ledges`, `/old-routes`, `/closures` | members | |
+| `GET /routes`, `/routes/:id`, `/routes/:id/history` | members | |
+| `PUT`, `DELETE /members/:id/role` | admin | `{role}` for a PUT |
+| `PUT /allowances` | admin | all seven, as listed below |
+| `POST /ledges` | bolter | `{name, left, right, height}` |
+| `POST /old-routes`, for one that predates the service | bolter | `{name, line}` |
+| `DELETE /ledges/:id`, `/old-routes/:id` | admin | |
+| `POST /closures` | village | `{area: {left, right, bottom, top}, reason}` |
+| `DELETE /closures/:id` | village | |
+| `POST /routes` | volunteer | `{name, plan}`, where the plan is a line |
+| `PUT /routes/:id/bolts/:number`, counting from 1 | its proposer | a point |
+| `PUT /routes/:id/plan`, to add, remove or move several | its proposer | a line |
+| `POST /routes/:id/rulings` | bolter | `{fall, reason}`, with the fall copied from the report |
+| `PUT /routes/:id/consent` | village | a verdict |
+| `PUT /routes/:id/review` | bolter | a verdict |
+| `PUT /routes/:id/test-climb` | volunteer | a verdict |
+| `PUT /routes/:id/measurement` | its proposer | `{revision, line}` |
+| `POST /routes/:id/withdrawal` | its proposer | |
+
+Reading or changing a route returns its report, which has:
+- `status`, the first thing in its way: `withdrawn`, `in_closed_area`, `has_flagged_falls`, `awaiting_consent` or `consent_refused`, `awaiting_reviews` or `reviewer_objects`, `awaiting_test_climb` or `test_climb_failed`, and `awaiting_measurement` or `drilled_off_plan`. If there's nothing, it's `open`.
+- `checks`, with the `fall` before each bolt and the anchor, whether it `is_flagged`, and any `ruling`.
+- the `neighbors` that it `crosses` or `crowds`, and the `closures` that it enters.
+- its `plan` and `revision`, and its `consent`, `reviews`, `test_climb` and `measurement` so far.
+
+A list is `{items, next}`, and takes `?from=NEXT&limit=50`. An error is `{error, message}`.
+
+## How a fall is estimated
+
+The climber falls just before clipping a bolt, and ends up hanging below the last one by the distance between the two, plus the slack, plus the stretch in all the rope that's out. They swing as far past that bolt as they were to its side.
+
+| Allowance | Placeholder | Meaning |
+|-|-:|-|
+| `slack` | 50 | spare rope that the belayer has out |
+| `stretch_percent` | 10 | how much the rope lengthens |
+| `clearance` | 100 | the room that a body needs from a ledge or the ground, below its harness and to each side |
+| `max_fall` | 800 | a longer fall is flagged |
+| `max_first_bolt` | 400 | a higher first bolt is flagged as a ground fall |
+| `min_spacing` | 150 | lines that come closer crowd each other |
+| `drilling_tolerance` | 30 | how far a measured point may be from its plan |
+
+## What's proved
+
+- A route that touches a closed area anywhere, even between two bolts, isn't listed as open, and takes no approval, ruling or measurement. Any step that gets it out of that area ends its consent.
+- Only the village's representative closes an area, reopens one or gives consent. Only a bolter reviews or rules.
+- A route is open exactly when it's clear of closed areas, isn't withdrawn, has been measured within tolerance, has a ruling for each flagged fall of the measured line, and has consent, two reviewers' approval, no objection and a passed test climb. The comparison with the tolerance is only tested.
+- A proposer gives none of those rulings or approvals, and the test climber isn't a reviewer.
+- Moving a bolt gives new estimates for the stretches on both sides of it, and changes no other. No consent, review, test climb or measurement carries over to a new plan.
+- The estimate of a fall onto a bolt is at least twice the climber's height above it, plus the slack. The ground, and any ledge directly below the climber, is reported if it's within that reach.
+- Each change to a route adds to its history, which is never rewritten.
+
+**Only tested:** the exact fall formula, swings and ledges below the first bolt; crossings and crowding; that a line which misses a closed area isn't held up; the other roles' limits; paging and JSON; and what survives races, crashes and disk faults.
+
+**Checked on every write:** that only an admin gives roles, sets the allowances or erases from the drawing, and the quotas in NOTES.md.

@@ -32,6 +32,8 @@ pub fn permit(state: State, tx: Tx, duty: Duty) {
 
 // Like `permit`, for a duty that leaves a record of who did it.
 pub fn sign(state: State, tx: Tx, duty: Duty) -> Signature {
+  claim if succeeds { result.member == tx.user_id }
+
   permit(state, tx, duty)
   member = tx.members.get(tx.user_id) else panic("a caller has an account")
   Signature { member: tx.user_id, name: member.name, at: tx.now }

@@ -1,4 +1,10 @@
-// A service that reviews new climbing routes. NOTES.md lists the rules that must always hold.
+// A service that reviews new climbing routes. The files that end in _api have its HTTP handlers.
+//
+// NOTES.md lists the rules that must always hold. These enforce them:
+// - `Route.status` decides what holds a route back, and when it's open (rules 1, 3, 5 and 6).
+// - `Route.apply` refuses a step out of turn, and ends approvals when a plan changes (1, 4 and 5).
+// - `falls.along` estimates each stretch afresh, whenever a route is read or changed (3, 4 and 6).
+// - `State.rules` keeps each decision to its role, and protects the history (2, 5 and 7).
 
 import cores
 import settings

@@ -50,6 +50,8 @@ pub fn Route.is_measured(self) -> Bool { @survey?.revision == @revision }
 
 // The line that's checked: the plan, until the drilled positions take its place.
 pub fn Route.line(self) -> Line {
+  claim if @survey?.revision == @revision { @survey?.line == result } else { result == @plan }
+
   if @survey is some(survey) and @is_measured() { survey.line } else { @plan }
 }
 
