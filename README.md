@@ -103,6 +103,6 @@ The climber falls just before clipping a bolt, and ends up hanging below the las
 - The estimate of a fall onto a bolt is at least twice the climber's height above it, plus the slack. The ground, and any ledge directly below the climber, is reported if it's within that reach.
 - Each change to a route adds to its history, which is never rewritten.
 
-**Only tested:** the exact fall formula, swings and ledges below the first bolt; crossings and crowding; that a line which misses a closed area isn't held up; the other roles' limits; paging and JSON; and what survives races, crashes and disk faults.
+**Only tested:** the exact fall formula, swings and ledges below the first bolt; crossings and crowding; that a line which misses a closed area isn't held up; the other roles' limits; that each HTTP handler passes on the right route and step, and its paging and JSON; and what survives races, crashes and disk faults.
 
 **Checked on every write:** that only an admin gives roles, sets the allowances or erases from the drawing, and the quotas in NOTES.md.

@@ -25,6 +25,9 @@ pub data Measurement is Json { revision: Int, line: Line }
 
 pub fn Route.apply(edit self, step: Step, by: Signature, cliff: Cliff) {
   claim if fails { identical(self, old self) }
+  claim if succeeds and step is :move_bolt(move) {
+    @line() == (old self).line().with_bolt_at(move.number, move.to)
+  }
 
   // In a closed area no yes is taken, and no step leads out of one with the village's consent
   // intact.
