@@ -158,6 +158,18 @@ test "a no can't be outvoted" {
   expect crag.status() == :consent_refused
 }
 
+test "an objection outlasts later approvals, until its author takes it back" {
+  var crag = Crag(safe_line())
+  crag.act("eve", :review(crag.no()))
+  crag.act("kham", :consent(crag.yes()))
+  for name in ["bo", "cy"] { crag.act(name, :review(crag.yes())) }
+  crag.act("ann", :set_plan(safe_line()))
+  expect crag.status() == :reviewer_objects
+
+  crag.act("eve", :review(crag.yes()))
+  expect crag.status() == :awaiting_test_climb
+}
+
 test "moving a bolt ends every approval, and one for the old plan is refused" {
   var crag = approved_crag()
   late = crag.yes()

@@ -59,6 +59,32 @@ pub fn Route.apply(edit self, step: Step, by: Signature, cliff: Cliff) {
     (old @rulings).has(ruling) or (step is :rule(_) and ruling.by == by)
   }
 
+  // A verdict is saved just as it was given, so a no never becomes a yes.
+  claim if succeeds and step is :consent(verdict) { records(@consent, verdict, by) }
+  claim if succeeds and step is :review(verdict) { records(@reviews.get(by.member), verdict, by) }
+  claim if succeeds and step is :test_climb(verdict) { records(@test_climb, verdict, by) }
+
+  // Within a revision, the village's answer stays until it gives another, and a review or a test
+  // climb stays until its own author does.
+  claim if @revision == old @revision and @consent != old @consent { step is :consent(_) }
+  claim if @revision == old @revision {
+    every member, review in old @reviews {
+      @reviews.get(member) == review or (step is :review(_) and member == by.member)
+    }
+  }
+
+  claim if @revision == old @revision and @test_climb != old @test_climb {
+    step is :test_climb(_) and if old @test_climb is some(climb) { climb.by.member == by.member }
+  }
+
+  // Nobody else can end those by making a revision, and nor can a plan that changes nothing.
+  claim @proposer == old @proposer and @name == old @name
+  claim if @revision != old @revision {
+    (step is :move_bolt(_) | :set_plan(_))
+      and by.member == @proposer.member
+      and (@plan != old @plan or @plan != (old self).line())
+  }
+
   if @is_withdrawn { fail Refusal.withdrawn }
 
   match step {
@@ -71,6 +97,13 @@ pub fn Route.apply(edit self, step: Step, by: Signature, cliff: Cliff) {
     :measure(measurement) => @measure(measurement, by, cliff)
     :withdraw => @withdraw(by)
   }
+}
+
+spec fn records(decision: Decision?, verdict: Verdict, by: Signature) -> Bool {
+  decision is some(saved)
+    and saved.approves == verdict.approves
+    and saved.note == verdict.note
+    and saved.by == by
 }
 
 spec fn is_progress(step: Step) -> Bool {
