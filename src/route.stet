@@ -79,6 +79,14 @@ pub fn propose(take name: Name, take plan: Line, take proposer: Signature, cliff
     result.consent is none and result.reviews.is_empty() and result.rulings.is_empty()
   }
 
+  claim if succeeds {
+    result.test_climb is none and result.survey is none and not result.is_withdrawn
+  }
+
+  claim if succeeds {
+    result.name == old name and result.plan == old plan and result.proposer == old proposer
+  }
+
   if is_closed(plan, cliff) { fail Refusal.closed_area }
   Route { name, proposer, plan }
 }

@@ -203,6 +203,20 @@ test "only its proposer measures a route, once it's approved" {
   expect crag.status() == :open
 }
 
+test "a measurement of any other revision is refused" {
+  var crag = approved_crag()
+  crag.act("ann", move(4, at(1_000, 860)))
+  crag.gather_approvals()
+  stale = Step.measure(Measurement { revision: each(1, 3), line: safe_line() })
+  expect crag.act("ann", stale) fails :stale_revision
+  expect crag.status() == :awaiting_measurement
+
+  // Nor is it taken as a correction.
+  crag.measure(crag.route.plan)
+  expect crag.act("ann", stale) fails :stale_revision
+  expect crag.route.line() == crag.route.plan
+}
+
 test "a bolt that's drilled within tolerance can still flag a fall" {
   var crag = approved_crag()
   crag.measure(vertical([350, 500, 650, 850, 1_050]))

@@ -29,6 +29,8 @@ pub fn Route.apply(edit self, step: Step, by: Signature, cliff: Cliff) {
     @line() == (old self).line().with_bolt_at(move.number, move.to)
   }
 
+  claim if succeeds and step is :set_plan(line) { @plan == line and @line() == line }
+
   // In a closed area no yes is taken, and no step leads out of one with the village's consent
   // intact.
   claim if not avoids_closed_areas((old self).line(), cliff) {
@@ -56,7 +58,8 @@ pub fn Route.apply(edit self, step: Step, by: Signature, cliff: Cliff) {
   }
 
   claim every ruling in @rulings {
-    (old @rulings).has(ruling) or (step is :rule(_) and ruling.by == by)
+    (old @rulings).has(ruling)
+      or (step is :rule(new) and ruling == Ruling { fall: new.fall, reason: new.reason, by })
   }
 
   // A verdict is saved just as it was given, so a no never becomes a yes.
@@ -84,6 +87,28 @@ pub fn Route.apply(edit self, step: Step, by: Signature, cliff: Cliff) {
       and by.member == @proposer.member
       and (@plan != old @plan or @plan != (old self).line())
   }
+
+  // The saved measurement is the line that was sent, and only its proposer's next one changes it.
+  claim if succeeds and step is :measure(sent) {
+    sent.revision == @revision and @survey == Survey { line: sent.line, revision: @revision, by }
+  }
+
+  claim if @survey != old @survey { step is :measure(_) and by.member == @proposer.member }
+
+  // A ruling is saved as it was written, and is on one of the route's falls as they are now. It
+  // stays until it's replaced, or its stretch is in neither the plan nor the measured line.
+  claim if succeeds and step is :rule(new) {
+    @falls(cliff).has(new.fall) and @rulings.has(Ruling { fall: new.fall, reason: new.reason, by })
+  }
+
+  claim every ruling in old @rulings {
+    @rulings.has(ruling)
+      or (step is :rule(new) and new.fall.stretch == ruling.fall.stretch)
+      or not (@plan.stretches().has(ruling.fall.stretch)
+        or @line().stretches().has(ruling.fall.stretch))
+  }
+
+  claim @is_withdrawn == (old @is_withdrawn or (succeeds and step is :withdraw))
 
   if @is_withdrawn { fail Refusal.withdrawn }
 
