@@ -2,7 +2,7 @@
 //
 // Its falls and its status are never stored. They're worked out from the cliff as it is now, so a
 // new closure, ledge or allowance applies to every route at once.
-part status, steps
+part status, steps, turns
 
 import json { Json }
 import server/store

@@ -24,7 +24,7 @@ fn Status.has_reached(self, stage: Status) -> Bool { Int(self) >= Int(stage) }
 
 pub fn Route.status(self, cliff: Cliff) -> Status {
   spec is_clear = not @is_withdrawn and avoids_closed_areas(@line(), cliff)
-  spec are_falls_settled = every fall in falls.along(@line(), cliff) { is_settled(fall, @rulings) }
+  spec are_falls_settled = @are_falls_settled(cliff)
   spec may_be_drilled = is_clear and are_falls_settled and @has_every_approval()
   claim (result is :withdrawn | :in_closed_area) == not is_clear
   claim (result is :has_flagged_falls) == (is_clear and not are_falls_settled)
@@ -66,6 +66,10 @@ spec fn Route.has_every_approval(self) -> Bool {
     and @reviews.size >= 2
     and (every _, review in @reviews { review.approves })
     and @test_climb?.approves == true
+}
+
+spec fn Route.are_falls_settled(self, cliff: Cliff) -> Bool {
+  every fall in falls.along(@line(), cliff) { is_settled(fall, @rulings) }
 }
 
 // This spells the rule out, so that a slip in `is_flagged` or `ruling_for` can't pass.

@@ -24,6 +24,7 @@ pub data Verdict is Json { revision: Int, approves: Bool, note: Note? = none }
 pub data Measurement is Json { revision: Int, line: Line }
 
 pub fn Route.apply(edit self, step: Step, by: Signature, cliff: Cliff) {
+  claim succeeds == (old self).allows(step, by.member, cliff)
   claim if fails { identical(self, old self) }
   claim if succeeds and step is :move_bolt(move) {
     @line() == (old self).line().with_bolt_at(move.number, move.to)

@@ -1,0 +1,39 @@
+// Whose turn it is. `Route.apply` is proved to accept just the steps that `Route.allows` describes.
+// This leaves `status` out on purpose, so that a slip in the order of its cases can't pass.
+part of route
+
+spec fn Route.allows(self, step: Step, member: Text, cliff: Cliff) -> Bool {
+  is_proposer = member == @proposer.member
+  is_clear = avoids_closed_areas(@line(), cliff)
+  is_checked = is_clear and @are_falls_settled(cliff)
+  has_consent = is_checked and @consent?.approves == true
+  is_reviewed = has_consent
+    and @reviews.size >= 2
+    and every _, review in @reviews { review.approves }
+  is_climbed = is_reviewed and @test_climb?.approves == true
+  is_test_climber = @test_climb?.by.member == member
+
+  not @is_withdrawn and match step {
+    :move_bolt(move) => is_proposer
+      and 1 <= move.number <= @line().bolts.size
+      and move.to.y > @line().start.y
+      and avoids_closed_areas(@line().with_bolt_at(move.number, move.to), cliff)
+    :set_plan(line) => is_proposer and avoids_closed_areas(line, cliff)
+    :rule(new) =>
+      not is_proposer and is_clear and new.fall.is_flagged() and @falls(cliff).has(new.fall)
+    :consent(verdict) =>
+      not is_proposer and verdict.revision == @revision and (is_checked or not verdict.approves)
+    :review(verdict) => not is_proposer
+      and not is_test_climber
+      and verdict.revision == @revision
+      and (has_consent or not verdict.approves)
+    :test_climb(verdict) => not is_proposer
+      and not @reviews.has(member)
+      and (@test_climb is none or is_test_climber)
+      and verdict.revision == @revision
+      and (is_reviewed or (is_test_climber and not verdict.approves))
+    :measure(sent) =>
+      is_proposer and sent.revision == @revision and is_clear and (is_climbed or @is_measured())
+    :withdraw => is_proposer
+  }
+}
