@@ -53,8 +53,20 @@ pub fn Line.with_bolt_at(self, number: Int, position: Point) -> Line {
 
 // Whether this has the plan's points, each within `tolerance` of its place.
 pub fn Line.follows(self, plan: Line, tolerance: Length) -> Bool {
+  claim result
+    == (@bolts.size == plan.bolts.size
+      and is_within(@start, plan.start, tolerance)
+      and is_within(@anchor, plan.anchor, tolerance)
+      and every i in 0..@bolts.size { is_within(@bolts[i], plan.bolts[i], tolerance) })
+
   (actual, planned) = (@points(), plan.points())
   actual.size == planned.size and every i in 0..actual.size {
     squared_distance(actual[i], planned[i]) <= tolerance * tolerance
   }
+}
+
+// This doesn't call `squared_distance`, so that a slip there can't pass.
+spec fn is_within(actual: Point, planned: Point, tolerance: Int) -> Bool {
+  (across, up) = (actual.x - planned.x, actual.y - planned.y)
+  across * across + up * up <= tolerance * tolerance
 }

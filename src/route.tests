@@ -238,6 +238,39 @@ test "a line that's drilled off its plan needs approvals of its own" {
   expect crag.status() == :awaiting_consent
 }
 
+// Point 0 is the start, and the last is the anchor.
+fn with_point_shifted(line: Line, index: Int, across: Int, up: Int) -> Line {
+  var points = line.points()
+  points[index] = at(points[index].x + across, points[index].y + up)
+  last = points.size - 1
+  Line { start: points[0], bolts: copy points[1..last], anchor: points[last] }
+}
+
+test "one point that's past the tolerance holds a route back, whichever way it's off" {
+  // This starts off the ground and is closely bolted, so any point can shift without a flagged
+  // fall.
+  plan = Line { ..vertical([400, 450, 500, 550]), start: at(1_000, 50) }
+  var crag = Crag(plan)
+  crag.gather_approvals()
+
+  (index, x_sign, y_sign) = (each(0..5), each(-1, 1), each(-1, 1))
+  (at_limit, past_limit) = each(((30, 0), (31, 0)), ((0, 30), (0, 31)), ((18, 24), (19, 24)))
+  crag.measure(with_point_shifted(plan, index, at_limit.0 * x_sign, at_limit.1 * y_sign))
+  expect crag.status() == :open
+  crag.measure(with_point_shifted(plan, index, past_limit.0 * x_sign, past_limit.1 * y_sign))
+  expect crag.status() == :drilled_off_plan
+}
+
+test "a tighter tolerance takes an open route off the list" {
+  var crag = approved_crag()
+  crag.measure(with_point_shifted(safe_line(), 3, 0, 1))
+  expect crag.status() == :open
+  crag.cliff.allowances.drilling_tolerance = 0
+  expect crag.status() == :drilled_off_plan
+  crag.measure(safe_line())
+  expect crag.status() == :open
+}
+
 test "moving a bolt of an open route calls for a new measurement" {
   var crag = approved_crag()
   crag.measure(safe_line(1_010))
