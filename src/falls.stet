@@ -1,4 +1,6 @@
 // Estimates the worst fall on each stretch, which is the one just before the next bolt is clipped.
+part fall_proofs
+
 import json { Json }
 import ./cliff { Allowances, Cliff }
 import ./geometry { distance, Point, Segment }
@@ -30,6 +32,12 @@ pub fn along(line: Line, cliff: Cliff) -> List<Fall> {
     identical(result[i], estimate(line.start, line.stretches()[i], cliff))
   }
 
+  // The rope holds every fall but the first.
+  claim identical(result[0], unroped(line.stretches()[0], cliff))
+  claim every i in 1..result.size {
+    identical(result[i], roped(line.start, line.stretches()[i], cliff))
+  }
+
   line.stretches().map(stretch => estimate(line.start, stretch, cliff))
 }
 
@@ -57,6 +65,15 @@ pub fn estimate(start: Point, stretch: Segment, cliff: Cliff) -> Fall {
 fn unroped(stretch: Segment, cliff: Cliff) -> Fall {
   claim result.stretch == stretch
   claim result.hits_ground == (stretch.to.y - stretch.from.y > cliff.allowances.max_first_bolt)
+  claim result.length == stretch.to.y - stretch.from.y
+  claim result.is_too_long == (result.length > cliff.allowances.max_fall)
+  claim every id: Text {
+    result.ledges.has(id)
+      == (cliff.ledges.get(id) is some(ledge)
+        and stretch.from.y < ledge.height <= stretch.to.y
+        and ledge.left - cliff.allowances.clearance <= max(stretch.from.x, stretch.to.x)
+        and ledge.right + cliff.allowances.clearance >= min(stretch.from.x, stretch.to.x))
+  }
 
   Segment { from: start, to: bolt } = stretch
   length = bolt.y - start.y
@@ -93,6 +110,21 @@ fn roped(start: Point, stretch: Segment, cliff: Cliff) -> Fall {
     if is_below and feet <= ledge.height { result.ledges.has(id) }
   }
 
+  // Just what's within the body's clearance of the drop and the swing is reported.
+  spec clearance = cliff.allowances.clearance
+  spec swing = (stretch.to.x - stretch.from.x).abs()
+  claim result.length
+    == stretch.to.y - stretch.from.y + hanging_rope(start, stretch, cliff.allowances)
+  claim result.hits_ground == (stretch.to.y - result.length - clearance <= start.y)
+  claim every id: Text {
+    result.ledges.has(id)
+      == (cliff.ledges.get(id) is some(ledge)
+        and start.y < ledge.height <= max(stretch.from.y, stretch.to.y)
+        and ledge.height + clearance >= stretch.to.y - result.length
+        and ledge.left - clearance <= stretch.from.x + swing
+        and ledge.right + clearance >= stretch.from.x - swing)
+  }
+
   Segment { from: bolt, to: climber } = stretch
   harness_height = bolt.y - hanging_rope(start, stretch, cliff.allowances)
   length = climber.y - harness_height
@@ -117,6 +149,11 @@ fn roped(start: Point, stretch: Segment, cliff: Cliff) -> Fall {
 // is taken to run straight to the belayer, so a fall depends on no bolts but its own two.
 fn hanging_rope(start: Point, stretch: Segment, allowances: Allowances) -> Int {
   claim result >= stretch.to.y - stretch.from.y + allowances.slack
+
+  // All the rope that's out is stretched by the club's percentage, rounded up to a centimeter.
+  spec unstretched = distance(stretch.from, stretch.to) + allowances.slack
+  spec hundredths = (distance(start, stretch.from) + unstretched) * allowances.stretch_percent
+  claim hundredths <= (result - unstretched) * 100 < hundredths + 100
 
   past_bolt = distance(stretch.from, stretch.to) + allowances.slack
   rope_out = distance(start, stretch.from) + past_bolt

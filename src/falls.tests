@@ -43,6 +43,26 @@ test "a fall from a traverse swings past the bolt" {
   expect not estimate(at(1_000, 0), traverse, with_ledge(500, 599, 800)).is_flagged()
 }
 
+test "a swing is the same from either side, and reaches ledges on both" {
+  diagonal = Segment { from: at(1_000, 2_000), to: at(each(880, 1_120), 2_160) }
+  (reached, missed) = each((780, 779), (1_220, 1_221))
+  fall = estimate(at(1_000, 0), diagonal, with_ledge(reached, reached, 1_600))
+  expect fall.length == 160 + 200 + 50 + 225 and fall.ledges.has("shelf")
+  expect not estimate(at(1_000, 0), diagonal, with_ledge(missed, missed, 1_600)).is_flagged()
+}
+
+test "the rope's stretch alone can drop a climber onto a ledge" {
+  // The route starts off the ground and to one side, so 500 + 100 + 50 cm of rope is out.
+  stretch = Segment { from: at(1_000, 1_400), to: at(1_000, 1_500) }
+  var cliff = with_ledge(900, 1_100, 1_143)
+  cliff.allowances.stretch_percent = 0
+  expect not estimate(at(700, 1_000), stretch, cliff).is_flagged()
+
+  cliff.allowances.stretch_percent = 1
+  fall = estimate(at(700, 1_000), stretch, cliff)
+  expect fall.length == 250 + 7 and fall.ledges.has("shelf")
+}
+
 test "bolts that are listed out of order are flagged, and no fall is negative" {
   falls = along(vertical([850, 350, 650, 480, 1_050]), Cliff {})
   expect falls[0].hits_ground and falls[2].hits_ground and falls.all(fall => fall.length > 0)

@@ -21,8 +21,10 @@ pub fn squared_distance(a: Point, b: Point) -> Int {
 
 // Rounded up, so that rounding never shortens a fall.
 pub fn distance(a: Point, b: Point) -> Int {
-  claim result >= 0 and result * result >= squared_distance(a, b)
-  claim result == 0 or (result - 1) * (result - 1) < squared_distance(a, b)
+  spec across = b.x - a.x
+  spec up = b.y - a.y
+  claim result >= 0 and result * result >= across * across + up * up
+  claim result == 0 or (result - 1) * (result - 1) < across * across + up * up
   claim result >= b.y - a.y
 
   square = squared_distance(a, b)
