@@ -1,5 +1,7 @@
 // Shapes on the flat drawing of the cliff. Every length is in whole centimeters, so whether two
 // shapes touch never depends on rounding.
+part crossing_proofs
+
 import json { Json }
 
 // The drawing is 2 km wide and 500 m high.
@@ -64,6 +66,31 @@ pub proof fn no_spot_is_missed(segment: Segment, area: Rectangle, part: Int, who
   claim segment.touches(area)
 }
 
+// A spot on each of two segments, `a` and `b`. The first is `on_a / whole` of the way along `a`.
+// These numbers have no limit, so a spot can be anywhere between the whole centimeters.
+spec data Spots { on_a: Int, on_b: Int, whole: Int }
+
+spec fn Spots.are_in_range(self) -> Bool {
+  @whole > 0 and 0 <= @on_a <= @whole and 0 <= @on_b <= @whole
+}
+
+// These two are how far the first spot is from the second, times `whole`.
+spec fn Spots.across(self, a: Segment, b: Segment) -> Int {
+  (a.from.x - b.from.x) * @whole + (a.to.x - a.from.x) * @on_a - (b.to.x - b.from.x) * @on_b
+}
+
+spec fn Spots.up(self, a: Segment, b: Segment) -> Int {
+  (a.from.y - b.from.y) * @whole + (a.to.y - a.from.y) * @on_a - (b.to.y - b.from.y) * @on_b
+}
+
+spec fn Spots.coincide(self, a: Segment, b: Segment) -> Bool {
+  @across(a, b) == 0 and @up(a, b) == 0
+}
+
+pub spec fn share_a_spot(a: Segment, b: Segment) -> Bool {
+  any spots: Spots { spots.are_in_range() and spots.coincide(a, b) }
+}
+
 // Whether the boxes around the two segments are more than `gap` apart.
 pub fn Segment.is_clear_of(self, other: Segment, gap: Int) -> Bool {
   min(@from.x, @to.x) - max(other.from.x, other.to.x) > gap
@@ -73,6 +100,8 @@ pub fn Segment.is_clear_of(self, other: Segment, gap: Int) -> Bool {
 }
 
 pub fn Segment.meets(self, other: Segment) -> Bool {
+  claim result == share_a_spot(self, other) by { crossing_test_is_exact(self, other) }
+
   not @is_clear_of(other, 0) and @splits(other) and other.splits(self)
 }
 

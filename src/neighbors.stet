@@ -1,7 +1,7 @@
 // Finds lines that cross or crowd each other.
 import json { Json }
 import ./cliff { Length }
-import ./geometry { Segment }
+import ./geometry { Segment, share_a_spot }
 import ./line { Line }
 import ./state { State }
 
@@ -46,10 +46,15 @@ fn Search.compare(edit self, id: Str, name: Str, other: Line, is_drilled: Bool) 
 // Lines that meet anywhere cross, even at a shared start or anchor. Otherwise they crowd each other
 // if they come closer than `min_spacing`.
 fn conflict(a: Line, b: Line, min_spacing: Length) -> Conflict? {
+  claim (result == :crosses) == any ours in a.stretches() {
+    any theirs in b.stretches() { share_a_spot(ours, theirs) }
+  }
+
   their_stretches = b.stretches()
   var is_crowded = false
   for ours in a.stretches() {
     for theirs in their_stretches {
+      prove ours.meets(theirs) == share_a_spot(ours, theirs)
       if ours.is_clear_of(theirs, min_spacing) { continue }
       if ours.meets(theirs) { return :crosses }
       is_crowded = is_crowded or are_close(ours, theirs, min_spacing)
