@@ -1,6 +1,6 @@
 // Shapes on the flat drawing of the cliff. Every length is in whole centimeters, so whether two
 // shapes touch never depends on rounding.
-part crossing_proofs
+part crossing_proofs, crowding_proofs
 
 import json { Json }
 
@@ -88,7 +88,17 @@ spec fn Spots.coincide(self, a: Segment, b: Segment) -> Bool {
 }
 
 pub spec fn share_a_spot(a: Segment, b: Segment) -> Bool {
+  opaque
   any spots: Spots { spots.are_in_range() and spots.coincide(a, b) }
+}
+
+spec fn Spots.are_closer_than(self, gap: Int, a: Segment, b: Segment) -> Bool {
+  @across(a, b) * @across(a, b) + @up(a, b) * @up(a, b) < (gap * @whole) * (gap * @whole)
+}
+
+pub spec fn come_closer_than(gap: Int, a: Segment, b: Segment) -> Bool {
+  opaque
+  any spots: Spots { spots.are_in_range() and spots.are_closer_than(gap, a, b) }
 }
 
 // Whether the boxes around the two segments are more than `gap` apart.
