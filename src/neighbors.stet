@@ -13,13 +13,32 @@ pub data Neighbor is Json { id: Text, name: Text, is_drilled: Bool, conflict: Co
 // Returns the other lines that a route's line crosses or crowds. Drilled bolts stay in the rock, so
 // they count even if their route has since been withdrawn or has a new plan.
 pub fn of_route(own_id: Str, line: Line, state: State) -> List<Neighbor> {
+  claim every neighbor: Neighbor {
+    result.has(neighbor)
+      == (neighbor.is_old_route(line, state) or neighbor.is_other_route(own_id, line, state))
+  }
+
   var search = Search { line, min_spacing: state.allowances.min_spacing }
   for row in state.old_routes.all() {
+    invariant search.line == line and search.min_spacing == state.allowances.min_spacing
+    invariant every neighbor: Neighbor {
+      search.found.has(neighbor)
+        == (neighbor.is_old_route(line, state) and not _rest.rows_left().has(neighbor.id))
+    }
+
     other = row.value()
     search.compare(row.key(), other.name, other.line, is_drilled: true)
   }
 
   for row in state.routes.all() {
+    invariant search.line == line and search.min_spacing == state.allowances.min_spacing
+    invariant every neighbor: Neighbor {
+      search.found.has(neighbor)
+        == (neighbor.is_old_route(line, state)
+          or (neighbor.is_other_route(own_id, line, state)
+            and not _rest.rows_left().has(neighbor.id)))
+    }
+
     id = row.key()
     other = row.value()
     if id == own_id { continue }
@@ -35,9 +54,40 @@ pub fn of_route(own_id: Str, line: Line, state: State) -> List<Neighbor> {
   search.found
 }
 
+spec fn Neighbor.is_old_route(self, line: Line, state: State) -> Bool {
+  state.old_routes.row(@id) is some(other)
+    and @name == other.name
+    and @is_drilled
+    and conflict(line, other.line, state.allowances.min_spacing) == @conflict
+}
+
+spec fn Neighbor.is_other_route(self, own_id: Str, line: Line, state: State) -> Bool {
+  other = state.routes.row(@id) else return false
+  spacing = state.allowances.min_spacing
+  @id != own_id
+    and @name == other.name
+    and if @is_drilled {
+      other.survey is some(survey) and conflict(line, survey.line, spacing) == @conflict
+    } else {
+      not other.is_measured()
+        and not other.is_withdrawn
+        and conflict(line, other.plan, spacing) == @conflict
+    }
+}
+
 type Search { line: Line, min_spacing: Length, found: List<Neighbor> = [] }
 
 fn Search.compare(edit self, id: Str, name: Str, other: Line, is_drilled: Bool) {
+  claim @line == old @line and @min_spacing == old @min_spacing
+  claim every neighbor: Neighbor {
+    @found.has(neighbor)
+      == ((old @found).has(neighbor)
+        or (neighbor.id == id
+          and neighbor.name == name
+          and neighbor.is_drilled == is_drilled
+          and conflict(@line, other, @min_spacing) == neighbor.conflict))
+  }
+
   if conflict(@line, other, @min_spacing) is some(kind) {
     @found.push(Neighbor { id, name, is_drilled, conflict: kind })
   }

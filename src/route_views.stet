@@ -52,6 +52,13 @@ pub data FallCheck {
 pub data RulingView { reason: Text, by: Signature }
 
 pub fn report(id: Str, route: Route, state: State) -> Report {
+  claim result.status == route.status(state.cliff())
+  claim result.neighbors == neighbors.of_route(id, route.line(), state)
+  claim identical(result.checks, fall_checks(route, state.cliff()))
+
+  // A verdict names this revision, so it has to be shown beside its own plan.
+  claim result.revision == route.revision and result.plan == route.plan
+
   (cliff, line) = (state.cliff(), route.line())
   Report {
     id,
@@ -71,6 +78,14 @@ pub fn report(id: Str, route: Route, state: State) -> Report {
 }
 
 fn fall_checks(route: Route, cliff: Cliff) -> List<FallCheck> {
+  spec expected = falls.along(route.line(), cliff)
+  claim result.size == expected.size
+  claim every i, shown in result { identical(shown.fall, expected[i]) }
+  claim every shown in result {
+    shown.is_flagged
+      == (shown.fall.is_too_long or shown.fall.hits_ground or not shown.fall.ledges.is_empty())
+  }
+
   estimates = route.falls(cliff)
   List.filled_by(estimates.size, i => {
     fall = estimates[i]
