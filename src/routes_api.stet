@@ -79,6 +79,7 @@ fn add(caller: SignedIn<Text>, request: Request, proposal: Proposal) -> Response
     }
 
     id = tx.new_id()
+    if state.routes.has(id) { panic("no route has a new id") }
     state.save_route(edit tx, id, route, :set_plan(proposal.plan), by)
     Created(route_views.report(id, route, state)).respond()
   })

@@ -5,6 +5,7 @@ import server/saved_state { Tx }
 import server/store
 import ./cliff { Allowances, Cliff, Closure, Ledge, placeholder_allowances }
 import ./line { Line }
+import ./replay
 import ./route { Route, Step }
 import ./signature { Name, Signature }
 
@@ -102,6 +103,11 @@ pub State is saved_state.Stored {
     history_is_fixed = history.all_old_rows(before.history, _ => false)
     kept_history_is_fixed = tx.keeps_rule("history is never rewritten", history_is_fixed)
     proved require kept_history_is_fixed
+
+    // This is only proved, since checking it would take each step a second time.
+    if not tx.skips_proof {
+      proved require replay.follows_history(before, after)
+    }
 
     tx.guard_rule("ledge quota", ledges.size() <= 1_000, message: "There are too many ledges.")
     tx.guard_rule(
