@@ -3,7 +3,7 @@
 // never runs this code.
 import ./route { propose, Route, Step }
 import ./signature { Name, Signature }
-import ./state { State }
+import ./state { Role, State }
 
 // A change adds at most one event to a route, and saves just what that event's step gives.
 pub spec fn follows_history(before: State, after: State) -> Bool {
@@ -15,6 +15,27 @@ pub spec fn follows_history(before: State, after: State) -> Bool {
         and event.revision == saved.revision
         and identical(replayed(before, id, saved.name, event.step, event.by), some(saved))
     }
+  }
+}
+
+// Each new event is in the name of whoever made the change, and is a step that their role allows.
+pub spec fn is_signed_by(member: Text, before: State, after: State) -> Bool {
+  every key: (Text, Text) {
+    if after.history.row(key) is some(event) and before.history.row(key) is none {
+      event.by.member == member
+        and before.roles.row(member) is some(role)
+        and may_take(role, event.step)
+    }
+  }
+}
+
+// This doesn't use the tables in src/access.stet, so that a slip in those can't pass.
+spec fn may_take(role: Role, step: Step) -> Bool {
+  match step {
+    :consent(_) => role is :village
+    :rule(_) | :review(_) => role is :bolter
+    :move_bolt(_) | :set_plan(_) | :test_climb(_) | :measure(_) | :withdraw =>
+      role is :volunteer | :bolter
   }
 }
 

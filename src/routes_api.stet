@@ -10,7 +10,7 @@ import ./paging { Listing, Wanted }
 import ./route { BoltMove, Measurement, NewRuling, propose, Step, Verdict }
 import ./route_views { OpenRoute, Report, Summary }
 import ./signature { Name }
-import ./state { database, Event }
+import ./state { database, Event, State }
 
 pub fn add_routes(edit router: http.Router<Text>) {
   router.read("GET /open-routes", list_open)
@@ -72,6 +72,10 @@ fn history(caller: SignedIn<Text>, request: Request, id: Str, wanted: Wanted) ->
 data Proposal is Json { name: Name, plan: Line }
 
 fn add(caller: SignedIn<Text>, request: Request, proposal: Proposal) -> Response {
+  claim before State.save_route(_, _, _, saved, _, _) {
+    saved.name == proposal.name and saved.plan == proposal.plan
+  }
+
   database.write(request, caller, (state, tx) => {
     by = access.sign(state, tx, :propose)
     route = propose(proposal.name, proposal.plan, by, state.cliff()) catch refusal {
@@ -126,6 +130,10 @@ fn withdraw(caller: SignedIn<Text>, request: Request, id: Str) -> Response {
 // The role, the cliff and the route are read in the change that saves the step, so a step can't
 // slip past a closure or a moved bolt that arrives at the same moment.
 fn take_step(caller: SignedIn<Text>, request: Request, id: Str, step: Step) -> Response {
+  claim before State.save_route(_, _, saved_id, _, recorded, _) {
+    saved_id == id and identical(recorded, step)
+  }
+
   database.write(request, caller, (state, tx) => {
     by = access.sign(state, tx, access.duty_for(step))
     var route = error.found(state.routes.get(id))

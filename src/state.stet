@@ -104,9 +104,10 @@ pub State is saved_state.Stored {
     kept_history_is_fixed = tx.keeps_rule("history is never rewritten", history_is_fixed)
     proved require kept_history_is_fixed
 
-    // This is only proved, since checking it would take each step a second time.
+    // These are only proved, since checking the first would take each step a second time.
     if not tx.skips_proof {
       proved require replay.follows_history(before, after)
+      proved require replay.is_signed_by(tx.user_id, before, after)
     }
 
     tx.guard_rule("ledge quota", ledges.size() <= 1_000, message: "There are too many ledges.")
