@@ -4,6 +4,7 @@ import tasks
 import server/access_test { Customer }
 import server/request_search
 import server/scenarios { anonymous, power_loss, Reply, start, TestClient }
+import server/two_worlds
 import ./cliff { Ledge, placeholder_allowances }
 import ./club { admin_settings, Club, enroll, log_in, sign_up }
 import ./drawing { at, runout_line, safe_line, vertical }
@@ -168,6 +169,7 @@ test "a proposer moves a bolt or adds one, and gets the new falls" with scenario
 }
 
 const yes = `{"revision":1,"approves":true}`
+const no = `{"revision":1,"approves":false}`
 
 test "each approval has to come from its own role" with scenarios {
   with_server(() => {
@@ -257,6 +259,134 @@ test "a route's history keeps the decisions that a moved bolt has ended" with sc
   })
 }
 
+// Expects this to be the route's newest event, and its `number`th. `body` is what the request sent.
+fn expect_event(history: Reply, number: Int, name: Str, kind: Str, body: Str) {
+  expect history.int_at("items.size") == number
+  expect history.text_at("items.{number - 1}.by.name") == name
+  step = history.json_at("items.{number - 1}.step")
+  expect step == "\{\"type\":\"{kind}\"{if body.is_empty() { "}" } else { "," + body[1..] }}"
+}
+
+test "each request is recorded as it was sent, and changes only the route in its path"
+    with scenarios {
+  with_server(() => {
+    Club { admin, ann, bo, cy, kham, .. } = Club()
+    eve = enroll(admin, "eve", "bolter").client
+    earlier = propose(ann, safe_line(5_000))
+    path = path_of(propose(ann, safe_line()))
+    later = propose(ann, safe_line(9_000))
+
+    plan = json.encode(vertical([350, 480, 650, 840, 1_200]))
+    expect ann.put("{path}/plan", plan).status() == 200
+    expect_event(ann.get("{path}/history"), 2, "ann", "set_plan", plan)
+
+    moved = ann.put("{path}/bolts/4", `{"x":1000,"y":850}`)
+    expect_event(
+      ann.get("{path}/history"),
+      3,
+      "ann",
+      "move_bolt",
+      `{"number":4,"to":{"x":1000,"y":850}}`,
+    )
+
+    expect bo.post("{path}/rulings", ruling_on(moved, 4)).status() == 200
+    expect_event(ann.get("{path}/history"), 4, "bo", "rule", ruling_on(moved, 4))
+
+    // Each of them says no, and then yes.
+    var events = 4
+    for (client, name, kind, refused) in [
+      (kham, "kham", "consent", "consent_refused"),
+      (bo, "bo", "review", "reviewer_objects"),
+      (cy, "cy", "review", "reviewer_objects"),
+      (eve, "eve", "test_climb", "test_climb_failed"),
+    ] {
+      for approves in [false, true] {
+        verdict =
+          json.object().put("revision", 3).put("approves", approves).put("note", name).finish()
+        reply = client.put("{path}/{kind.replace("_", "-")}", verdict)
+        expect (reply.text_at("status") == refused) != approves
+        events += 1
+        expect_event(ann.get("{path}/history"), events, name, kind, verdict)
+      }
+    }
+
+    expect measure(ann, path, runout_line()).text_at("error") == "stale_revision"
+    measured = json.object().put("revision", 3).put("line", runout_line()).finish()
+    expect ann.put("{path}/measurement", measured).text_at("status") == "open"
+    expect_event(ann.get("{path}/history"), 13, "ann", "measure", measured)
+
+    expect ann.post("{path}/withdrawal", "").status() == 200
+    expect_event(ann.get("{path}/history"), 14, "ann", "withdraw", "")
+
+    for other in [earlier, later] {
+      expect ann.get(path_of(other)).body == other.body
+      expect_event(ann.get("{path_of(other)}/history"), 1, "ann", "set_plan", other.json_at("plan"))
+    }
+  })
+}
+
+test "a route that doesn't exist can't be read, or made by a step" with scenarios {
+  with_server(() => {
+    ann = Club().ann
+    expect ann.put("/routes/none/plan", json.encode(safe_line())).status() == 404
+    expect ann.get("/routes/none").status() == 404
+    expect ann.get("/routes/none/history").status() == 404
+  })
+}
+
+test "an objection stands after its author loses their role" with scenarios {
+  with_server(() => {
+    Club { admin, ann, bo, cy, kham, .. } = Club()
+    eve = enroll(admin, "eve", "bolter")
+    path = path_of(propose(ann, safe_line()))
+    expect kham.put("{path}/consent", yes).status() == 200
+    expect eve.client.put("{path}/review", no).status() == 200
+    expect admin.delete("/members/{eve.id}/role").status() == 204
+
+    for bolter in [bo, cy] { expect bolter.put("{path}/review", yes).status() == 200 }
+    expect eve.client.put("{path}/review", yes).status() == 403
+    expect ann.get(path).text_at("status") == "reviewer_objects"
+  })
+}
+
+test "the public list's pages have each open route once, and skip the rest" with scenarios {
+  with_server(() => {
+    people = Club()
+    for x in 1_000..=5_000 by 1_000 {
+      path = path_of(propose(people.ann, safe_line(x)))
+      gather_approvals(people, path)
+      off_plan = if x is 2_000 | 4_000 { 0 } else { 31 }
+      expect measure(people.ann, path, safe_line(x + off_plan)).status() == 200
+    }
+
+    first = anonymous().get("/open-routes?limit=1")
+    expect first.int_at("items.size") == 1 and first.int_at("items.0.line.start.x") == 2_000
+    rest = anonymous().get("/open-routes?from={first.text_at("next")}")
+    expect rest.int_at("items.size") == 1 and rest.int_at("items.0.line.start.x") == 4_000
+  })
+}
+
+test "someone with no role can't tell that a route has been proposed" with scenarios {
+  two_worlds.run(with_server, worlds => {
+    (people, stranger) = (Club(), sign_up("stranger").client)
+    path = path_of(propose(people.ann, safe_line()))
+    gather_approvals(people, path)
+    expect measure(people.ann, path, safe_line()).text_at("status") == "open"
+    proposal = worlds.secretly(
+      owner: people.ann,
+      outsiders: [stranger, anonymous()],
+      () => propose(people.ann, safe_line(1_100)),
+    )
+
+    for outsider in [stranger, anonymous()] {
+      _ = outsider.put("{path_of(proposal)}/bolts/1", json.encode(at(1_100, 340)))
+      _ = outsider.post("/old-routes", old_route(safe_line(1_100)))
+    }
+
+    worlds.also_get(["/open-routes?limit=1"])
+  })
+}
+
 fn old_route(line: Line) -> Text {
   json.object().put("name", "Tufa King").put("line", line).finish()
 }
@@ -334,6 +464,22 @@ test "two reviews that arrive together both count" with scenarios {
     reviewers = [bo, cy]
     _ = simulate(only: [], () => tasks.map_index(2, i => reviewers[i].put("{path}/review", yes)))
     expect ann.get(path).text_at("status") == "awaiting_test_climb"
+  })
+}
+
+test "an objection that races with two approvals is never lost" with scenarios {
+  with_server(() => {
+    Club { admin, ann, bo, cy, kham, .. } = Club()
+    reviewers = [bo, enroll(admin, "eve", "bolter").client, cy]
+    path = path_of(propose(ann, safe_line()))
+    expect kham.put("{path}/consent", yes).status() == 200
+    replies = simulate(only: [], () => tasks.map_index(3, i => {
+      reviewers[i].put("{path}/review", if i == 1 { no } else { yes })
+    }))
+
+    expect replies.all(reply => reply.status() == 200)
+    report = ann.get(path)
+    expect report.text_at("status") == "reviewer_objects" and report.int_at("reviews.size") == 3
   })
 }
 
