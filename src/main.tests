@@ -224,6 +224,19 @@ test "a route is listed once it's measured, and not while the village closes its
   })
 }
 
+test "reopening one area leaves a route held by another" with scenarios {
+  with_server(() => {
+    Club { ann, kham, .. } = Club()
+    path = path_of(propose(ann, safe_line()))
+    first = kham.post("/closures", shrine).text_at("id")
+    second = kham.post("/closures", shrine).text_at("id")
+    (reopened, kept) = each((first, second), (second, first))
+    expect kham.delete("/closures/{reopened}").status() == 204
+    expect ann.get(path).json_at("closures") == "[{json.quote(kept)}]"
+    expect kham.put("{path}/consent", yes).text_at("error") == "closed_area"
+  })
+}
+
 test "a proposer withdraws a route for good" with scenarios {
   with_server(() => {
     people = Club()
