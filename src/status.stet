@@ -25,9 +25,13 @@ fn Status.has_reached(self, stage: Status) -> Bool { Int(self) >= Int(stage) }
 pub fn Route.status(self, cliff: Cliff) -> Status {
   spec is_clear = not @is_withdrawn and avoids_closed_areas(@line(), cliff)
   spec are_falls_settled = @are_falls_settled(cliff)
+  spec has_consent = is_clear and are_falls_settled and @consent?.approves == true
   spec may_be_drilled = is_clear and are_falls_settled and @has_every_approval()
   claim (result is :withdrawn | :in_closed_area) == not is_clear
   claim (result is :has_flagged_falls) == (is_clear and not are_falls_settled)
+  claim result.has_reached(:awaiting_reviews) == has_consent
+  claim result.has_reached(:awaiting_test_climb)
+    == (has_consent and @reviews.size >= 2 and every _, review in @reviews { review.approves })
   claim (result is :awaiting_measurement | :drilled_off_plan | :open) == may_be_drilled
   claim (result is :open) == (may_be_drilled and @was_measured_on_plan(cliff))
 
