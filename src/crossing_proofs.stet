@@ -68,8 +68,6 @@ proof fn slanted_segments_cross(a: Segment, b: Segment) {
   require a.splits(b), b.splits(a), a.side(b.from.x, b.from.y) != a.side(b.to.x, b.to.y)
   claim share_a_spot(a, b)
 
-  prove a.side(b.from.x, b.from.y) - a.side(b.to.x, b.to.y)
-    == b.side(a.to.x, a.to.y) - b.side(a.from.x, a.from.y)
   prove crossing(a, b).are_in_range() and crossing(a, b).coincide(a, b)
 }
 
@@ -114,10 +112,9 @@ proof fn segments_in_line_overlap(a: Segment, b: Segment) {
   require a.side(b.from.x, b.from.y) == a.side(b.to.x, b.to.y)
   claim share_a_spot(a, b)
 
-  prove b.side(a.to.x, a.to.y) == b.side(a.from.x, a.from.y)
   prove a.side(b.from.x, b.from.y) == 0 and b.side(a.from.x, a.from.y) == 0
   prove a.holds(b.from) or a.holds(b.to) or b.holds(a.from) or b.holds(a.to)
 
   an_end_is_shared(a, b)
-  an_end_is_shared(b, a)
+  an_end_is_shared(b, a)  // The end may be either segment's.
 }

@@ -6,14 +6,14 @@ pub proof fn closest_at_an_end(gap: Across, a: Segment, b: Segment) {
   claim share_a_spot(a, b) or is_end_near == come_closer_than(gap, a, b)
 
   if a.passes_an_end_of(b, gap) { near_end_is_close(gap, a, b) }
-  if b.passes_an_end_of(a, gap) { near_end_is_close(gap, b, a) }
+  if b.passes_an_end_of(a, gap) { near_end_is_close(gap, b, a) }  // the same, the other way round
   prove every spots: Spots {
     if not share_a_spot(a, b) and spots.are_in_range() and spots.are_closer_than(gap, a, b) {
       is_end_near
     }
   } by {
     spec at_end = slid_to_an_end(gap, a, b, spots)
-    close_end_is_found(gap, a, b, at_end)
+    close_end_is_found(gap, a, b, at_end)  // The end may be either segment's.
     close_end_is_found(gap, b, a, at_end.swapped())
   }
 }
@@ -27,7 +27,6 @@ pub proof fn far_boxes_are_not_close(gap: Across, a: Segment, b: Segment) {
   } by {
     spot_is_in_box(a, spots.on_a, spots.whole)
     spot_is_in_box(b, spots.on_b, spots.whole)
-    prove max(spots.across(a, b).abs(), spots.up(a, b).abs()) >= gap * spots.whole
     diagonal_is_longest(spots.across(a, b), spots.up(a, b), gap * spots.whole)
   }
 }
@@ -113,9 +112,6 @@ proof fn foot_is_near(dx: Int, dy: Int, x: Int, y: Int, gap: Int) {
   claim if side * side < gap * gap * whole {
     across * across + up * up < (gap * whole) * (gap * whole)
   }
-
-  prove across * across + up * up == side * side * whole
-  if side * side < gap * gap * whole { mul_monotonic(side * side + 1, gap * gap * whole, whole) }
 }
 
 proof fn end_is_nearest(dx: Int, dy: Int, x: Int, y: Int, gap: Int, part: Int, whole: Int) {
@@ -126,10 +122,6 @@ proof fn end_is_nearest(dx: Int, dy: Int, x: Int, y: Int, gap: Int, part: Int, w
   require across * across + up * up < (gap * whole) * (gap * whole)
 
   claim x * x + y * y < gap * gap
-
-  mul_nonnegative(part * whole, -(dx * x + dy * y))
-  prove (dx * part) * (dx * part) + (dy * part) * (dy * part) >= 0
-  prove (x * x + y * y) * (whole * whole) <= across * across + up * up
 }
 
 proof fn line_is_nearest(dx: Int, dy: Int, x: Int, y: Int, gap: Int, part: Int, whole: Int) {
@@ -143,14 +135,14 @@ proof fn line_is_nearest(dx: Int, dy: Int, x: Int, y: Int, gap: Int, part: Int, 
 
   claim side * side < gap * gap * squared_length
 
-  // This is Pythagoras' theorem, along the segment and across it.
   spec along = dx * across + dy * up
+
+  // This is Pythagoras' theorem, along the segment and across it.
   prove (across * across + up * up) * squared_length
     == side * side * (whole * whole) + along * along
   diagonal_is_longest(along, 0, 0)
   prove (across * across + up * up) * squared_length
     < (gap * whole) * (gap * whole) * squared_length
-  prove side * side * (whole * whole) < gap * gap * squared_length * (whole * whole)
 }
 
 // Two spots can slide along their segments without getting farther apart: toward the place where
@@ -210,8 +202,6 @@ proof fn scaling_keeps_it_close(
   claim (scale * across) * (scale * across) + (scale * up) * (scale * up)
     < (gap * larger) * (gap * larger)
 
-  mul_monotonic(across * across + up * up + 1, (gap * whole) * (gap * whole), scale * scale)
-  mul_monotonic(scale * whole, larger, gap)
   product_grows(gap * scale * whole, gap * scale * whole, gap * larger, gap * larger)
 }
 

@@ -20,7 +20,6 @@ pub fn of_route(own_id: Str, line: Line, state: State) -> List<Neighbor> {
 
   var search = Search { line, min_spacing: state.allowances.min_spacing }
   for row in state.old_routes.all() {
-    invariant search.line == line and search.min_spacing == state.allowances.min_spacing
     invariant every neighbor: Neighbor {
       search.found.has(neighbor)
         == (neighbor.is_old_route(line, state) and not _rest.rows_left().has(neighbor.id))
@@ -31,7 +30,6 @@ pub fn of_route(own_id: Str, line: Line, state: State) -> List<Neighbor> {
   }
 
   for row in state.routes.all() {
-    invariant search.line == line and search.min_spacing == state.allowances.min_spacing
     invariant every neighbor: Neighbor {
       search.found.has(neighbor)
         == (neighbor.is_old_route(line, state)
