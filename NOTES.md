@@ -2,6 +2,8 @@
 
 ## Open questions about the spec
 - **What are the club's allowances?** The spec gives no numbers and no formula. The service starts with placeholders, which the club has to confirm or replace before it trusts an estimate.
+- **Is the fall model cautious enough?** It takes the rope below the last bolt to be straight, so a zigzag line has more rope to stretch than it counts. It also ends a swing as far past the bolt as it began, though a slack rope can carry a climber farther. The club's `slack` and `clearance` have to cover both.
+- **Should a no outlast a new plan?** It doesn't, so a proposer can end an objection by moving a bolt and moving it back. Every approval then has to be given again, and the no stays in the history.
 - **Does a crossing or a crowded neighbor stop a route?** The spec demands a moved bolt or a ruling only for falls. So these are flagged for the reviewers to weigh, and stop nothing by themselves.
 - **Is the test climb before the drilling?** It's taken to be, on a top rope, since the spec names it first.
 - **Who writes a ruling?** Any one experienced bolter, other than the route's proposer.

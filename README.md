@@ -95,14 +95,33 @@ The climber falls just before clipping a bolt, and ends up hanging below the las
 
 ## What's proved
 
-- A route that touches a closed area anywhere, even between two bolts, isn't listed as open, and takes no approval, ruling or measurement. Any step that gets it out of that area ends its consent.
-- Only the village's representative closes an area, reopens one or gives consent. Only a bolter reviews or rules.
-- A route is open exactly when it's clear of closed areas, isn't withdrawn, has been measured within tolerance, has a ruling for each flagged fall of the measured line, and has consent, two reviewers' approval, no objection and a passed test climb. The comparison with the tolerance is only tested.
-- A proposer gives none of those rulings or approvals, and the test climber isn't a reviewer.
-- Moving a bolt gives new estimates for the stretches on both sides of it, and changes no other. No consent, review, test climb or measurement carries over to a new plan.
-- The estimate of a fall onto a bolt is at least twice the climber's height above it, plus the slack. The ground, and any ledge directly below the climber, is reported if it's within that reach.
-- Each change to a route adds to its history, which is never rewritten.
+**Opening a route**
+- A route that touches a closed area anywhere, even between two bolts, isn't open, and takes no approval, ruling or measurement. Any step that gets it out of that area ends its consent.
+- A route is open exactly when it's clear of closed areas, isn't withdrawn, has been measured within tolerance, has a ruling for each flagged fall of the measured line, and has consent, two reviewers' approval, no objection and a passed test climb.
+- A line is within tolerance exactly when it has as many bolts as its plan, and its start, each bolt and its anchor are that close to their places, in any direction.
 
-**Only tested:** the exact fall formula, swings and ledges below the first bolt; crossings and crowding; that a line which misses a closed area isn't held up; the other roles' limits; that each HTTP handler passes on the right route and step, and its paging and JSON; and what survives races, crashes and disk faults.
+**Steps and decisions**
+- A proposer neither rules on their own route nor approves it, and the test climber isn't a reviewer.
+- A route accepts a step exactly when it's that person's turn, as src/turns.stet spells out. A refused step changes nothing.
+- A plan, a ruling, a verdict or a measurement is saved as it was given. A verdict or a measurement has to name the current revision, and only the proposer's measurement changes the saved one.
+- Within a revision, only its own author changes a review or a test climb, and only the village changes its answer. Only the proposer makes a new revision.
+- A ruling stays until another replaces it, or its stretch is in neither the plan nor that revision's measured line.
+- Moving a bolt gives new estimates for the stretches on both sides of it, and changes no other. No consent, review, test climb or measurement carries over to a new plan.
+
+**Falls and neighbors**
+- Each fall has the length that's described above, with the rope's stretch rounded up. One onto a bolt is at least twice the climber's height above it, plus the slack.
+- The ground and the ledges that are reported are just those within the clearance of the box around the drop and the swing. None is missed that a body could touch on that rope, so long as it goes no higher and no farther to either side than where it fell from. Before the first bolt, each ledge within the clearance of the way up is reported.
+- Allowing for more slack, stretch or clearance never shortens a fall or clears a flag.
+- Two lines are said to cross exactly when they share a spot. Otherwise they're said to crowd exactly when some spot on one is closer than `min_spacing` to a spot on the other, even between bolts.
+- A route's report has each of its falls and each such neighbor, and no others.
+
+**Whatever the request**
+- Only the village's representative closes an area, reopens one or gives consent. Only a bolter reviews or rules, and only a volunteer or a bolter takes the other steps.
+- Each change to a route adds one event to its history, under the caller's account. The saved route is just what that event's step makes of the one before, on the cliff as it was then. So no request gets around the rules on steps.
+- History is never rewritten.
+
+**Where the proofs stop.** They show that the estimate follows its model, and not that real falls do. They take Stet's store and its sign-in on trust.
+
+**Only tested:** that a line which misses a closed area isn't held up; that each HTTP handler turns its path and body into the right step, and gives a report or the public list the right route and cliff; which error a refusal gives, and whether a status says "awaiting" or that someone said no; the closures, rulings, verdicts and measurement that a report shows; that closures, ledges, old routes and allowances are saved as they're sent; who may draw or read, and that someone with no role can't tell that a route has been proposed; paging and JSON; and what survives races, crashes and disk faults.
 
 **Checked on every write:** that only an admin gives roles, sets the allowances or erases from the drawing, and the quotas in NOTES.md.
