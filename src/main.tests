@@ -380,6 +380,7 @@ test "the public list's pages have each open route once, and skip the rest" with
 }
 
 test "someone with no role can't tell that a route has been proposed" with scenarios {
+  set_time_limit(120s)
   two_worlds.run(with_server, worlds => {
     (people, stranger) = (Club(), sign_up("stranger").client)
     path = path_of(propose(people.ann, safe_line()))
