@@ -362,6 +362,20 @@ test "an objection stands after its author loses their role" with scenarios {
   })
 }
 
+test "whoever consented for the village can't test climb, even in a new role" with scenarios {
+  with_server(() => {
+    Club { admin, ann, bo, cy, .. } = Club()
+    noy = enroll(admin, "noy", "village")
+    path = path_of(propose(ann, safe_line()))
+    expect noy.client.put("{path}/consent", yes).status() == 200
+    for bolter in [bo, cy] { expect bolter.put("{path}/review", yes).status() == 200 }
+    expect admin.put("/members/{noy.id}/role", `{"role":"volunteer"}`).status() == 200
+
+    expect noy.client.put("{path}/test-climb", yes).status() == 403
+    expect ann.get(path).text_at("status") == "awaiting_test_climb"
+  })
+}
+
 test "the public list's pages have each open route once, and skip the rest" with scenarios {
   with_server(() => {
     people = Club()
