@@ -63,6 +63,9 @@ pub fn Route.apply(edit self, step: Step, by: Signature, cliff: Cliff) {
       or (step is :rule(new) and ruling == Ruling { fall: new.fall, reason: new.reason, by })
   }
 
+  // No step leaves one person as both the village's yes and the test climber, whatever their roles.
+  claim (old self).has_consent_from_climber() or not @has_consent_from_climber()
+
   // A verdict is saved just as it was given, so a no never becomes a yes.
   claim if succeeds and step is :consent(verdict) { records(@consent, verdict, by) }
   claim if succeeds and step is :review(verdict) { records(@reviews.get(by.member), verdict, by) }
@@ -130,6 +133,10 @@ spec fn records(decision: Decision?, verdict: Verdict, by: Signature) -> Bool {
     and saved.approves == verdict.approves
     and saved.note == verdict.note
     and saved.by == by
+}
+
+spec fn Route.has_consent_from_climber(self) -> Bool {
+  @consent is some(given) and given.approves and @test_climb?.by.member == given.by.member
 }
 
 spec fn is_progress(step: Step) -> Bool {
