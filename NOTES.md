@@ -30,6 +30,7 @@
 - A yes has to wait for the steps before it. A no can be given at any time, even on an open route, except that a first test climb always waits.
 - A reviewer's objection or a failed test climb can't be outvoted: only its author can change it. Any representative can change the village's answer.
 - A measurement can be sent again to correct it, and the approvals stay. To keep a line that was drilled off plan, its proposer makes it the plan, and sends the measurement again once that's approved.
+- A new role doesn't let whoever consented to a route be its test climber, or its test climber consent to it.
 - What someone decided stands after they lose their role. Accounts can't be deleted, since decisions are signed with them.
 - A route can't be handed to another proposer, and withdrawing it is final.
 - Neighbors are old routes, other live plans, and each route's last measured line, even if it's withdrawn. Lines that share a start or an anchor count as crossing.

@@ -10,7 +10,7 @@ pub table Refusal | status: u16 | message: Literal {
   no_such_fall    | 409         | "that isn't one of the route's flagged falls, as they are now"
   stale_revision  | 409         | "that isn't the route's current revision"
   too_early       | 409         | "the route hasn't reached this step, as its status shows"
-  same_person     | 403         | "nobody can both review a route and test climb it"
+  same_person     | 403         | "the test climber can't also review the route or consent to it"
   already_climbed | 409         | "someone else has test climbed this revision"
   withdrawn       | 409         | "the route has been withdrawn"
 }

@@ -144,6 +144,15 @@ test "nobody approves their own route" {
   expect crag.act("ann", :test_climb(crag.yes())) fails :own_route
 }
 
+test "a test climber who comes to speak for the village can refuse a route, but not consent to it" {
+  var crag = approved_crag()
+  expect crag.act("dao", :consent(crag.yes())) fails :same_person
+  crag.act("dao", :consent(crag.no()))
+  expect crag.status() == :consent_refused
+  crag.act("kham", :consent(crag.yes()))
+  expect crag.status() == :awaiting_measurement
+}
+
 test "a no can't be outvoted" {
   var crag = approved_crag()
   crag.act("dao", :test_climb(crag.no()))

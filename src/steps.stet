@@ -120,7 +120,7 @@ pub fn Route.apply(edit self, step: Step, by: Signature, cliff: Cliff) {
     :move_bolt(move) => @set_plan(moved(@line(), move), by, cliff)
     :set_plan(line) => @set_plan(line, by, cliff)
     :rule(ruling) => @rule(ruling, by, cliff)
-    :consent(verdict) => @consent = @decide(verdict, :awaiting_consent, by, cliff)
+    :consent(verdict) => @answer_for_village(verdict, by, cliff)
     :review(verdict) => @review(verdict, by, cliff)
     :test_climb(verdict) => @report_climb(verdict, by, cliff)
     :measure(measurement) => @measure(measurement, by, cliff)
@@ -185,6 +185,13 @@ fn Route.rule(edit self, new: NewRuling, by: Signature, cliff: Cliff) {
   @rulings.push(Ruling { fall: new.fall, reason: new.reason, by })
 }
 
+// A member's role can change, so having this one doesn't show that they aren't the test climber.
+fn Route.answer_for_village(edit self, verdict: Verdict, by: Signature, cliff: Cliff) {
+  if verdict.approves and @test_climb?.by.member == by.member { fail Refusal.same_person }
+
+  @consent = @decide(verdict, :awaiting_consent, by, cliff)
+}
+
 fn Route.review(edit self, verdict: Verdict, by: Signature, cliff: Cliff) {
   if @test_climb is some(climb) and climb.by.member == by.member { fail Refusal.same_person }
 
@@ -193,6 +200,7 @@ fn Route.review(edit self, verdict: Verdict, by: Signature, cliff: Cliff) {
 
 fn Route.report_climb(edit self, verdict: Verdict, by: Signature, cliff: Cliff) {
   if @reviews.has(by.member) { fail Refusal.same_person }
+  if @test_climb is none and @consent?.by.member == by.member { fail Refusal.same_person }
 
   // Otherwise a failed climb could be replaced by a friendlier climber's.
   if @test_climb is some(climb) and climb.by.member != by.member { fail Refusal.already_climbed }

@@ -21,15 +21,16 @@ spec fn Route.allows(self, step: Step, member: Text, cliff: Cliff) -> Bool {
     :set_plan(line) => is_proposer and avoids_closed_areas(line, cliff)
     :rule(new) =>
       not is_proposer and is_clear and new.fall.is_flagged() and @falls(cliff).has(new.fall)
-    :consent(verdict) =>
-      not is_proposer and verdict.revision == @revision and (is_checked or not verdict.approves)
+    :consent(verdict) => not is_proposer
+      and verdict.revision == @revision
+      and ((is_checked and not is_test_climber) or not verdict.approves)
     :review(verdict) => not is_proposer
       and not is_test_climber
       and verdict.revision == @revision
       and (has_consent or not verdict.approves)
     :test_climb(verdict) => not is_proposer
       and not @reviews.has(member)
-      and (@test_climb is none or is_test_climber)
+      and ((@test_climb is none and @consent?.by.member != member) or is_test_climber)
       and verdict.revision == @revision
       and (is_reviewed or (is_test_climber and not verdict.approves))
     :measure(sent) =>
