@@ -298,3 +298,17 @@ test "a line that's drilled into a closed area can't be measured back out of it"
   crag.act("ann", :set_plan(safe_line()))
   expect crag.status() == :awaiting_consent
 }
+
+// A fall before its second bolt just brushes the ground, if that's at height 0.
+fn low_line(ground: Int) -> Line {
+  Line { ..vertical([350, 495, 650]), start: at(1_000, ground) }
+}
+
+test "a ruling on a ground fall doesn't cover ground that turns out to be higher" {
+  var crag = Crag(low_line(0))
+  crag.act("bo", crag.ruling_on(1))
+  crag.gather_approvals()
+  measurement = Measurement { revision: 1, line: low_line(30) }
+  crag.act("ann", each(Step.measure(measurement), Step.set_plan(low_line(105))))
+  expect crag.status() == :has_flagged_falls and crag.unsettled()[1]
+}
