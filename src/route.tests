@@ -312,3 +312,34 @@ test "a ruling on a ground fall doesn't cover ground that turns out to be higher
   crag.act("ann", each(Step.measure(measurement), Step.set_plan(low_line(105))))
   expect crag.status() == :has_flagged_falls and crag.unsettled()[1]
 }
+
+type LowGround = Int where 0 <= it < 350
+
+// How far past the ground each fall would carry the climber's harness.
+fn Crag.overshoots(self) -> List<Int> {
+  ground = @route.line().start.y
+  @route.falls(@cliff).map(fall => ground - (fall.stretch.to.y - fall.length))
+}
+
+test "a ruling never covers a harder landing than the one that its author saw" (
+  first: LowGround,
+  measured: List<LowGround>,
+  redrawn: List<LowGround>,
+) {
+  var crag = Crag(low_line(first))
+  for i, is_flagged in crag.unsettled() {
+    if is_flagged { crag.act("bo", crag.ruling_on(i)) }
+  }
+
+  accepted = crag.overshoots()
+  crag.gather_approvals()
+  for n, ground in measured + redrawn {
+    line = low_line(ground)
+    if n < measured.size { crag.measure(line) } else { crag.act("ann", :set_plan(line)) }
+    for i, fall in crag.route.falls(crag.cliff) {
+      if fall.hits_ground and crag.route.ruling_for(fall) is not none {
+        expect crag.overshoots()[i] <= accepted[i]
+      }
+    }
+  }
+}
