@@ -105,7 +105,7 @@ The climber falls just before clipping a bolt, and ends up hanging below the las
 - A route accepts a step exactly when it's that person's turn, as src/turns.stet spells out. A refused step changes nothing.
 - A plan, a ruling, a verdict or a measurement is saved as it was given. A verdict or a measurement has to name the current revision, and only the proposer's measurement changes the saved one.
 - Within a revision, only its own author changes a review or a test climb, and only the village changes its answer. Only the proposer makes a new revision.
-- A ruling stays until another replaces it, or its stretch is in neither the plan nor that revision's measured line.
+- A ruling stays until another replaces it, or its stretch is in neither the plan nor that revision's measured line. One on a ground fall also ends whenever the start is measured or redrawn higher.
 - Moving a bolt gives new estimates for the stretches on both sides of it, and changes no other. No consent, review, test climb or measurement carries over to a new plan.
 
 **Falls and neighbors**

@@ -343,3 +343,10 @@ test "a ruling never covers a harder landing than the one that its author saw" (
     }
   }
 }
+
+test "higher ground leaves the rulings on falls that don't reach it" {
+  var crag = Crag(runout_line())
+  crag.act("bo", crag.ruling_on(4))
+  crag.act("ann", :set_plan(Line { ..runout_line(), start: at(1_000, 10) }))
+  expect crag.status() == :awaiting_consent
+}

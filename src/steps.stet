@@ -100,7 +100,8 @@ pub fn Route.apply(edit self, step: Step, by: Signature, cliff: Cliff) {
   claim if @survey != old @survey { step is :measure(_) and by.member == @proposer.member }
 
   // A ruling is saved as it was written, and is on one of the route's falls as they are now. It
-  // stays until it's replaced, or its stretch is in neither the plan nor the measured line.
+  // stays until it's replaced, or its stretch is in neither the plan nor the measured line, or the
+  // ground that its fall hits is raised.
   claim if succeeds and step is :rule(new) {
     @falls(cliff).has(new.fall) and @rulings.has(Ruling { fall: new.fall, reason: new.reason, by })
   }
@@ -110,6 +111,11 @@ pub fn Route.apply(edit self, step: Step, by: Signature, cliff: Cliff) {
       or (step is :rule(new) and new.fall.stretch == ruling.fall.stretch)
       or not (@plan.stretches().has(ruling.fall.stretch)
         or @line().stretches().has(ruling.fall.stretch))
+      or (ruling.fall.hits_ground and @line().start.y > (old self).line().start.y)
+  }
+
+  claim if @line().start.y > (old self).line().start.y {
+    every ruling in @rulings { not ruling.fall.hits_ground }
   }
 
   claim @is_withdrawn == (old @is_withdrawn or (succeeds and step is :withdraw))
@@ -162,18 +168,22 @@ fn Route.set_plan(edit self, line: Line, by: Signature, cliff: Cliff) {
 }
 
 fn Route.revise(edit self, plan: Line) {
+  ground = @line().start.y
   @plan = plan
   @revision += 1
   @consent = none
   @reviews = Map()
   @test_climb = none
-  @drop_stale_rulings()
+  @drop_stale_rulings(ground)
 }
 
 // The plan's rulings are kept beside the measured line's, in case a measurement was mistyped.
-fn Route.drop_stale_rulings(edit self) {
+fn Route.drop_stale_rulings(edit self, earlier_ground: Int) {
   stretches = @plan.stretches() + @line().stretches()
   @rulings.retain(ruling => stretches.has(ruling.fall.stretch))
+
+  // Higher ground is hit harder, though the fall is no longer and has the same flags.
+  if @line().start.y > earlier_ground { @rulings.retain(ruling => not ruling.fall.hits_ground) }
 }
 
 fn Route.rule(edit self, new: NewRuling, by: Signature, cliff: Cliff) {
@@ -221,8 +231,9 @@ fn Route.measure(edit self, measurement: Measurement, by: Signature, cliff: Clif
   if is_closed(@line(), cliff) { fail Refusal.closed_area }
   if not @is_measured() { @check_reached(:awaiting_measurement, cliff) }
 
+  ground = @line().start.y
   @survey = Survey { line: measurement.line, revision: @revision, by }
-  @drop_stale_rulings()
+  @drop_stale_rulings(ground)
 }
 
 fn Route.withdraw(edit self, by: Signature) {
