@@ -36,6 +36,19 @@ test "a flagged fall is settled by someone else's ruling" {
   expect crag.status() == :awaiting_consent
 }
 
+test "a ruling with nothing to read settles no fall" {
+  var crag = Crag(runout_line())
+  fall = crag.route.falls(crag.cliff)[4]
+
+  // Lao is typed with zero-width spaces, so a box that looks empty can still have some.
+  reason: Note = each("\u{200b}", " \u{200b}\u{200b} ", "\u{feff}", "\u{0}", "\u{3164}", "...")
+  expect crag.act("bo", :rule(NewRuling { fall, reason })) fails _
+  expect crag.status() == :has_flagged_falls
+
+  crag.act("bo", :rule(NewRuling { fall, reason: "ຕົກ\u{200b}ປອດໄພ" }))
+  expect crag.status() == :awaiting_consent
+}
+
 test "a ruling stands while its fall gets no worse" {
   var crag = Crag(runout_line())
   crag.act("bo", crag.ruling_on(4))
