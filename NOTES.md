@@ -25,6 +25,7 @@
 - A plan that enters a closed area is refused. A measurement that enters one is recorded, and holds the route until the area is reopened or the route gets a new plan.
 - The rope below the last bolt is taken to run straight to the start, so that a fall depends only on its own two bolts.
 - A ruling covers one fall between two exact points, for as long as that fall gets no longer and gains no hazard. So a flagged stretch that's measured even 1 cm from its plan needs a new ruling. So does a ground fall, once the start is measured or redrawn any higher, even by mistake.
+- A ruling's reason has to have a letter in it, of any script.
 - Any change to a plan makes a new revision, and ends every verdict, including each no. Rulings on the other stretches stay. Sending an unchanged plan does nothing, unless the route was measured somewhere else.
 - Once a route is measured, moving one bolt makes a plan with the others where they were measured.
 - A yes has to wait for the steps before it. A no can be given at any time, even on an open route, except that a first test climb always waits.

@@ -8,6 +8,7 @@ pub table Refusal | status: u16 | message: Literal {
   not_proposer    | 403         | "only the route's proposer can do this"
   own_route       | 403         | "someone other than the route's proposer has to do this"
   no_such_fall    | 409         | "that isn't one of the route's flagged falls, as they are now"
+  no_reason       | 400         | "a ruling's reason has to be written in words"
   stale_revision  | 409         | "that isn't the route's current revision"
   too_early       | 409         | "the route hasn't reached this step, as its status shows"
   same_person     | 403         | "the test climber can't also review the route or consent to it"

@@ -11,7 +11,7 @@ import ./falls { Fall }
 import ./geometry { Point }
 import ./line { Line }
 import ./refusal { Refusal }
-import ./signature { Name, Note, Signature }
+import ./signature { has_letters, Name, Note, Signature }
 
 pub type Route {
   pub readonly name: Name,

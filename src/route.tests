@@ -42,7 +42,7 @@ test "a ruling with nothing to read settles no fall" {
 
   // Lao is typed with zero-width spaces, so a box that looks empty can still have some.
   reason: Note = each("\u{200b}", " \u{200b}\u{200b} ", "\u{feff}", "\u{0}", "\u{3164}", "...")
-  expect crag.act("bo", :rule(NewRuling { fall, reason })) fails _
+  expect crag.act("bo", :rule(NewRuling { fall, reason })) fails :no_reason
   expect crag.status() == :has_flagged_falls
 
   crag.act("bo", :rule(NewRuling { fall, reason: "ຕົກ\u{200b}ປອດໄພ" }))

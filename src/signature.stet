@@ -11,6 +11,11 @@ pub type Note = Text
 
 fn has_words(text: Str) -> Bool { not unicode.trim(text).is_empty() }
 
+// Unlike a Note's own test, this can't be passed by characters that show as nothing.
+pub fn has_letters(text: Str) -> Bool {
+  text.char_list().any(c => unicode.is_letter(c) and not unicode.is_default_ignorable(c))
+}
+
 // `member` is the id of an account, and `name` is that account's name.
 pub data Signature is Json { member: Text, name: Text, at: Moment }
 

@@ -190,6 +190,7 @@ fn Route.rule(edit self, new: NewRuling, by: Signature, cliff: Cliff) {
   if by.member == @proposer.member { fail Refusal.own_route }
   if is_closed(@line(), cliff) { fail Refusal.closed_area }
   if not (new.fall.is_flagged() and @falls(cliff).has(new.fall)) { fail Refusal.no_such_fall }
+  if not has_letters(new.reason) { fail Refusal.no_reason }
 
   @rulings.retain(ruling => ruling.fall.stretch != new.fall.stretch)
   @rulings.push(Ruling { fall: new.fall, reason: new.reason, by })

@@ -19,8 +19,11 @@ spec fn Route.allows(self, step: Step, member: Text, cliff: Cliff) -> Bool {
       and move.to.y > @line().start.y
       and avoids_closed_areas(@line().with_bolt_at(move.number, move.to), cliff)
     :set_plan(line) => is_proposer and avoids_closed_areas(line, cliff)
-    :rule(new) =>
-      not is_proposer and is_clear and new.fall.is_flagged() and @falls(cliff).has(new.fall)
+    :rule(new) => not is_proposer
+      and is_clear
+      and new.fall.is_flagged()
+      and @falls(cliff).has(new.fall)
+      and has_letters(new.reason)
     :consent(verdict) => not is_proposer
       and verdict.revision == @revision
       and ((is_checked and not is_test_climber) or not verdict.approves)
