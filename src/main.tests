@@ -376,6 +376,21 @@ test "whoever consented for the village can't test climb, even in a new role" wi
   })
 }
 
+test "one member can't fill the store by sending a plan again and again" with scenarios {
+  set_time_limit(120s)
+  with_server(() => {
+    Club { ann, bo, .. } = Club()
+    path = path_of(propose(ann, safe_line()))
+    plan = json.encode(safe_line())
+    for _ in 1..1_000 { expect ann.put("{path}/plan", plan).status() == 200 }
+
+    expect ann.put("{path}/plan", plan).status() == 409
+    expect propose(bo, safe_line()).status() == 201
+    scenarios.wait(24h)
+    expect ann.put("{path}/plan", plan).status() == 200
+  })
+}
+
 test "the public list's pages have each open route once, and skip the rest" with scenarios {
   with_server(() => {
     people = Club()

@@ -126,3 +126,30 @@ test "only a bolter reviews or rules" {
   id = each("rice", "new")
   expect who_may(state => state.record(id, route)) == ["bo"]
 }
+
+// Saves a step as a handler does, but without the rules. A new id proposes a route.
+fn State.save_step(edit self, id: Str, step: Step, by: Signature) {
+  var route = @routes.get(id) else propose("Sticky Rice", safe_line(), by, Cliff {})
+  route.apply(step, by, @cliff())
+  @routes.put(id, route)
+  @history.insert((id, "{@history.size()}"), Event { step, revision: route.revision, by })
+}
+
+fn State.accepts(self, id: Str, step: Step, by: Signature) -> Bool {
+  var after = copy self, tx = saved_state.fake_tx(by.member, by.at)
+  after.save_step(id, step, by)
+  saved_state.run_rules(self, after, edit tx)
+  tx.broken_rule is none
+}
+
+fn on_day(day: Int, name: Str) -> Signature {
+  Signature { ..signed(name), at: Moment.epoch() + 24h * day }
+}
+
+test "one member can't use up the club's routes, however slowly they propose" {
+  var state = club_state()
+  proposal = Step.set_plan(safe_line())
+  for day in 1..500 { state.save_step("{day}", proposal, on_day(day, "ann")) }
+  expect not state.accepts("another", proposal, on_day(500, "ann"))
+  expect state.accepts("another", proposal, on_day(500, "bo"))
+}
