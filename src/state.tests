@@ -1,9 +1,10 @@
 // These tests break each rule in `State.rules` on purpose. The handlers never do, so nothing else
 // would notice if a rule were weakened or removed.
 import ./club { signed }
-import ./drawing { safe_line, with_ledge }
+import ./drawing { at, runout_line, safe_line, with_ledge }
 import ./geometry { Rectangle }
-import ./route { NewRuling, propose, Verdict }
+import ./route { BoltMove, Measurement, NewRuling, propose, Verdict }
+import ./falls
 
 fn closure(x: Int) -> Closure {
   area = Rectangle { left: x, right: x + 100, bottom: 0, top: 3_000 }
@@ -129,7 +130,11 @@ test "only a bolter reviews or rules" {
 
 // Saves a step as a handler does, but without the rules. A new id proposes a route.
 fn State.save_step(edit self, id: Str, step: Step, by: Signature) {
-  var route = @routes.get(id) else propose("Sticky Rice", safe_line(), by, Cliff {})
+  var route = @routes.get(id) else {
+    :set_plan(plan) = step else panic("a route begins with its plan")
+    propose("Sticky Rice", plan, by, @cliff())
+  }
+
   route.apply(step, by, @cliff())
   @routes.put(id, route)
   @history.insert((id, "{@history.size()}"), Event { step, revision: route.revision, by })
@@ -152,4 +157,45 @@ test "one member can't use up the club's routes, however slowly they propose" {
   for day in 1..500 { state.save_step("{day}", proposal, on_day(day, "ann")) }
   expect not state.accepts("another", proposal, on_day(500, "ann"))
   expect state.accepts("another", proposal, on_day(500, "bo"))
+}
+
+const no = Verdict { revision: 1, approves: false }
+
+fn runout_ruling() -> Step {
+  :rule(NewRuling { fall: falls.along(runout_line(), Cliff {})[4], reason: "It's steep" })
+}
+
+// Adds Ann's route "runout", which is ready for any step, since it was approved on day 0.
+fn state_with_approved_route() -> State {
+  var state = club_state()
+  state.roles.put("cy", :bolter)
+  state.roles.put("dao", :volunteer)
+  state.save_step("runout", :set_plan(runout_line()), signed("ann"))
+  state.save_step("runout", runout_ruling(), signed("bo"))
+  state.save_step("runout", :consent(yes), signed("kham"))
+  for name in ["bo", "cy"] { state.save_step("runout", :review(yes), signed(name)) }
+  state.save_step("runout", :test_climb(yes), signed("dao"))
+  state
+}
+
+test "whichever step a member repeats, they can store only 1,000 in a day" {
+  verdict = each(yes, no)
+  (name, step) = each(
+    ("ann", Step.set_plan(runout_line())),
+    ("ann", Step.move_bolt(BoltMove { number: 1, to: at(1_000, 340) })),
+    ("ann", Step.measure(Measurement { revision: 1, line: runout_line() })),
+    ("bo", runout_ruling()),
+    ("kham", Step.consent(verdict)),
+    ("bo", Step.review(verdict)),
+    ("dao", Step.test_climb(verdict)),
+  )
+
+  var state = state_with_approved_route()
+  for _ in 1..1_000 { state.save_step("runout", step, on_day(1, name)) }
+  expect state.accepts("runout", step, on_day(1, name))
+  state.save_step("runout", step, on_day(1, name))
+
+  expect not state.accepts("runout", step, on_day(1, name))
+  expect state.accepts("runout", step, on_day(2, name))
+  expect state.accepts("new", :set_plan(safe_line()), on_day(1, "cy"))
 }
