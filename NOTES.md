@@ -37,3 +37,4 @@
 - Neighbors are old routes, other live plans, and each route's last measured line, even if it's withdrawn. Lines that share a start or an anchor count as crossing.
 - The drawing is 2 km wide and 500 m high. A line has 1 to 60 bolts, and those and its anchor are above its start. An allowance is at most 50 m or 100%.
 - A name has up to 100 characters, and a note or a reason 2,000. The service holds 2,000 routes, including withdrawn ones, and 1,000 each of closures, ledges and old routes.
+- One member may propose 500 of those routes, and take 1,000 steps on routes in a day (UTC). A withdrawal, or a no that isn't on record yet, is taken even past that.

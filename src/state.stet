@@ -22,14 +22,33 @@ pub data OldRoute is Json { name: Name, line: Line }
 // A step that was taken on a route, and the revision that it left the route at.
 pub data Event is Json { step: Step, revision: Int, by: Signature }
 
+// Days are counted in UTC, from 1970.
+fn Event.author_and_day(self) -> (Text, Int) { (@by.member, @by.at.seconds().floor_div(86_400)) }
+
+pub data EventIndexes { author_and_day: store.Index<(Text, Int)> }
+
+pub EventIndexes is store.Indexes<(Text, Text), Event> {
+  fn add_keys(edit self, _key: (Text, Text), event: Event) {
+    @author_and_day.add(event.author_and_day())
+  }
+}
+
+pub data RouteIndexes { proposer: store.Index<Text> }
+
+pub RouteIndexes is store.Indexes<Text, Route> {
+  fn add_keys(edit self, _id: Text, route: Route) { @proposer.add(route.proposer.member) }
+}
+
 pub type State {
   pub roles: store.Table<Text, Role> = store.Table(),  // by member
   pub closures: store.Table<Text, Closure> = store.Table(),
   pub allowances: Allowances = placeholder_allowances,
   pub ledges: store.Table<Text, Ledge> = store.Table(),
   pub old_routes: store.Table<Text, OldRoute> = store.Table(),
-  pub routes: store.Table<Text, Route> = store.Table(),
-  pub history: store.Table<(Text, Text), Event> = store.Table(),  // by route, oldest first
+  pub routes: store.Table<Text, Route, store.InMemory, RouteIndexes> = store.Table(),
+
+  // By route, oldest first.
+  pub history: store.Table<(Text, Text), Event, store.InMemory, EventIndexes> = store.Table(),
 }
 
 pub State is store.Tables
@@ -122,6 +141,23 @@ pub State is saved_state.Stored {
       closures.size() <= 1_000,
       message: "There are too many closures.",
     )
+
+    // Routes and events are never removed, so no one member may use up the room for them.
+    within_share = routes.all_new_values(
+      before.routes,
+      route => route.proposer.member,
+      member => { routes.count_by(it => it.proposer, member) <= 500 },
+    )
+
+    tx.guard_rule("proposer quota", within_share, message: "You have proposed too many routes.")
+
+    within_day = history.all_changes(before.history, (key, _, added) => {
+      event = added else return true
+      history.count_by(it => it.author_and_day, event.author_and_day()) <= 1_000
+        or (before.routes.get(key.0) is some(route) and route.is_stopped_by(event.step, event.by))
+    })
+
+    tx.guard_rule("daily step quota", within_day, message: "You have taken too many steps today.")
   }
 }
 

@@ -102,8 +102,12 @@ test "a route changes only along with its history, which is never rewritten" {
 }
 
 test "there are at most 2,000 routes" {
-  expect is_allowed("ann", state => for i in 1..2_000 { state.record("{i}", anns_route()) })
-  expect not is_allowed("ann", state => for i in 1..2_001 { state.record("{i}", anns_route()) })
+  proposal = Step.set_plan(safe_line())
+  var state = club_state()
+  for i in 2..2_000 { state.save_step("{i}", proposal, signed("member {i % 4}")) }
+  expect state.accepts("last", proposal, signed("ann"))
+  state.save_step("last", proposal, signed("ann"))
+  expect not state.accepts("another", proposal, signed("ann"))
 }
 
 const yes = Verdict { revision: 1, approves: true }
@@ -154,7 +158,9 @@ fn on_day(day: Int, name: Str) -> Signature {
 test "one member can't use up the club's routes, however slowly they propose" {
   var state = club_state()
   proposal = Step.set_plan(safe_line())
-  for day in 1..500 { state.save_step("{day}", proposal, on_day(day, "ann")) }
+  for day in 1..499 { state.save_step("{day}", proposal, on_day(day, "ann")) }
+  expect state.accepts("last", proposal, on_day(499, "ann"))
+  state.save_step("last", proposal, on_day(499, "ann"))
   expect not state.accepts("another", proposal, on_day(500, "ann"))
   expect state.accepts("another", proposal, on_day(500, "bo"))
 }
@@ -198,4 +204,26 @@ test "whichever step a member repeats, they can store only 1,000 in a day" {
   expect not state.accepts("runout", step, on_day(1, name))
   expect state.accepts("runout", step, on_day(2, name))
   expect state.accepts("new", :set_plan(safe_line()), on_day(1, "cy"))
+}
+
+test "a withdrawal or a new no is saved even past the day's limit" {
+  (name, usual, stop) = each(
+    ("ann", Step.set_plan(runout_line()), Step.withdraw),
+    ("kham", Step.consent(yes), Step.consent(no)),
+    ("bo", Step.review(yes), Step.review(no)),
+    ("dao", Step.test_climb(yes), Step.test_climb(no)),
+  )
+
+  var state = state_with_approved_route()
+  for _ in 0..1_000 { state.save_step("runout", usual, on_day(1, name)) }
+  expect state.accepts("runout", stop, on_day(1, name))
+}
+
+test "a member who was over their share before it had a limit can still work on their routes" {
+  var state = club_state()
+  for i in 0..600 {
+    state.save_step("{i}", :set_plan(safe_line()), signed("ann"))
+  }
+
+  expect state.accepts("rice", :set_plan(runout_line()), on_day(1, "ann"))
 }

@@ -134,6 +134,18 @@ pub fn Route.apply(edit self, step: Step, by: Signature, cliff: Cliff) {
   }
 }
 
+// Whether the step is a withdrawal, or a no that isn't on record yet. Nobody can keep taking such
+// steps without others in between, so they can be let past a limit.
+pub fn Route.is_stopped_by(self, step: Step, by: Signature) -> Bool {
+  match step {
+    :withdraw => true
+    :consent(verdict) => not verdict.approves and @consent?.approves != false
+    :review(verdict) => not verdict.approves and @reviews.get(by.member)?.approves != false
+    :test_climb(verdict) => not verdict.approves and @test_climb?.approves != false
+    :move_bolt(_) | :set_plan(_) | :rule(_) | :measure(_) => false
+  }
+}
+
 spec fn records(decision: Decision?, verdict: Verdict, by: Signature) -> Bool {
   decision is some(saved)
     and saved.approves == verdict.approves

@@ -64,12 +64,14 @@ fn longest_line(x: Int) -> Line {
   Line { start: Point { x, y: 0 }, bolts, anchor: Point { x, y: 50_000 } }
 }
 
-fn fill_cliff(bolter: web.Client, village: web.Client) {
-  area = Area { left: 200, right: 200_000, bottom: 0, top: 50_000 }
-  for _ in 1..2_000 {
-    _ = send(bolter, "POST", "/routes", Proposal { name: "Plan", plan: longest_line(0) })
+fn fill_cliff(admin: web.Client, bolter: web.Client, village: web.Client) {
+  // Each of these may propose 500 routes.
+  planners = List.filled_by(4, i => enroll(admin, "planner{i}", "volunteer"))
+  for i in 1..2_000 {
+    _ = send(planners[i % 4], "POST", "/routes", Proposal { name: "Plan", plan: longest_line(0) })
   }
 
+  area = Area { left: 200, right: 200_000, bottom: 0, top: 50_000 }
   for _ in 0..1_000 {
     _ = send(bolter, "POST", "/old-routes", OldRoute { name, line: longest_line(0) })
     _ = send(bolter, "POST", "/ledges", Ledge { name, left: 0, right: 200, height: 290 })
@@ -81,7 +83,7 @@ fn open_longest_route(admin: web.Client) {
   (ann, dao) = (enroll(admin, "ann", "volunteer"), enroll(admin, "dao", "volunteer"))
   (bo, cy) = (enroll(admin, "bo", "bolter"), enroll(admin, "cy", "bolter"))
   kham = enroll(admin, "kham", "village")
-  fill_cliff(bo, kham)
+  fill_cliff(admin, bo, kham)
 
   line = longest_line(100)
   report = send(ann, "POST", "/routes", Proposal { name, plan: line })
