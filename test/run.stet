@@ -2,61 +2,11 @@
 // That route strikes every ledge and has every other line for a neighbor.
 import exec
 import json
-import settings
 import unix
 import web
-
-const password: Literal = "a long password"
-
-// Starts the server, and waits until it says that it's ready.
-fn start() -> exec.Child {
-  program = settings.program("PROGRAM") else panic("PROGRAM isn't set")
-  options = exec.Start {
-    output: :pipe,
-    overrides: exec.any_environment(),
-    settings: [
-      exec.EnvVar { name: "ADMIN_NAME", value: "admin" },
-      exec.EnvVar { name: "ADMIN_PASSWORD", value: "{password}" },
-    ],
-  }
-
-  :started(server) = exec.start(program, options) else panic("the server didn't start")
-  if Exec.stream(server, :output)?.next() is none { panic("the server didn't start") }
-  server
-}
-
-fn client(token: Str? = none) -> web.Client {
-  url = settings.url("URL") else panic("URL isn't set")
-  var api = web.Client { site: web.site(url) }
-  if token is some(secret) { api.auth = web.bearer_from_secret(copy secret, url) }
-  api
-}
-
-fn send<T: json.Json>(api: web.Client, method: Literal, path: Url, body: T) -> json.Doc {
-  request = web.Request { method, body: :json(json.encode(body)) }
-  json.parse(api.request(path, request).body)
-}
-
-data Login is json.Json { name: Text, password: Text }
-data Appointment is json.Json { role: Text }
-data Point { x: Int, y: Int }
-data Line { start: Point, bolts: List<Point>, anchor: Point }
-data Area { left: Int, right: Int, bottom: Int, top: Int }
-data Closure is json.Json { area: Area, reason: Text }
-data Ledge is json.Json { name: Text, left: Int, right: Int, height: Int }
-data OldRoute is json.Json { name: Text, line: Line }
-data Proposal is json.Json { name: Text, plan: Line }
-data Ruling is json.Json { fall: json.RawJson, reason: Text }
-data Verdict is json.Json { revision: Int, approves: Bool, note: Text }
-data Measurement is json.Json { revision: Int, line: Line }
-
-const name: Text = "ກ".repeat(100)
-const note: Text = "ກ".repeat(2_000)
-
-fn enroll(admin: web.Client, member: Str, role: Str) -> web.Client {
-  joined = send(client(), "POST", "/join", Login { name: member, password })
-  _ = send(admin, "PUT", "/members/{joined.at("id").text()}/role", Appointment { role })
-  client(joined.at("token").text())
+import ./api {
+  Area, client, Closure, enroll, Ledge, Line, log_in_admin, Measurement, name, note, OldRoute,
+  Point, Proposal, Ruling, send, start, Verdict,
 }
 
 fn longest_line(x: Int) -> Line {
@@ -105,8 +55,7 @@ fn open_longest_route(admin: web.Client) {
 
 fn main() {
   var server = start()
-  admin = send(client(), "POST", "/login", Login { name: "admin", password })
-  open_longest_route(client(admin.at("token").text()))
+  open_longest_route(log_in_admin())
 
   // It's really on the disk.
   _ = exec.stop(server, :kill, 0s)
