@@ -7,7 +7,7 @@ import web
 const password: Literal = "a long password"
 
 // Starts the server, and waits until it says that it's ready.
-pub fn start() -> exec.Child {
+pub fn start(more_settings: List<exec.EnvVar> = []) -> exec.Child {
   program = settings.program("PROGRAM") else panic("PROGRAM isn't set")
   options = exec.Start {
     output: :pipe,
@@ -15,7 +15,7 @@ pub fn start() -> exec.Child {
     settings: [
       exec.EnvVar { name: "ADMIN_NAME", value: "admin" },
       exec.EnvVar { name: "ADMIN_PASSWORD", value: "{password}" },
-    ],
+    ] + more_settings,
   }
 
   :started(server) = exec.start(program, options) else panic("the server didn't start")

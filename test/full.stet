@@ -1,0 +1,83 @@
+// Fills the built server's memory, and checks that an open route can still be taken off the list.
+import exec
+import json
+import web
+import ./api {
+  Area, client, Closure, enroll, Line, log_in_admin, Measurement, name, note, Point, Proposal, send,
+  start, Verdict,
+}
+
+data Club {
+  admin: web.Client,
+  ann: web.Client,
+  bo: web.Client,
+  cy: web.Client,
+  dao: web.Client,
+  kham: web.Client,
+}
+
+const yes = Verdict { revision: 1, approves: true, note }
+const no = Verdict { revision: 1, approves: false, note }
+
+fn short_line(x: Int) -> Line {
+  Line { start: Point { x, y: 0 }, bolts: [Point { x, y: 350 }], anchor: Point { x, y: 480 } }
+}
+
+fn Club.propose(self, x: Int) -> Text {
+  send(@ann, "POST", "/routes", Proposal { name, plan: short_line(x) }).at("id").text()
+}
+
+fn Club.open_route(self, x: Int) -> Text {
+  id = @propose(x)
+  _ = send(@kham, "PUT", "/routes/{id}/consent", yes)
+  _ = send(@bo, "PUT", "/routes/{id}/review", yes)
+  _ = send(@cy, "PUT", "/routes/{id}/review", yes)
+  _ = send(@dao, "PUT", "/routes/{id}/test-climb", yes)
+  _ = send(@ann, "PUT", "/routes/{id}/measurement", Measurement {
+    revision: 1,
+    line: short_line(x),
+  })
+
+  id
+}
+
+// It takes several members, since each may take only 1,000 steps in a day.
+fn Club.fill_memory(self) {
+  id = @propose(0)
+  objection = web.Request { method: "PUT", body: :json(json.encode(no)) }
+  for bolter in List.filled_by(12, i => enroll(@admin, "bolter{i}", "bolter")) {
+    for _ in 0..1_000 {
+      :response(reply) = bolter.send("/routes/{id}/review", objection) else panic("no reply came")
+      if reply.status == 507 { return }
+      if reply.status != 200 { panic("an objection was refused") }
+    }
+  }
+
+  panic("the memory didn't fill")
+}
+
+fn open_count() -> Int {
+  json.parse(client().get("/open-routes").body).at("items").items().count()
+}
+
+fn main() {
+  var server = start([exec.EnvVar { name: "STET_MEMORY", value: "48M" }])
+  admin = log_in_admin()
+  club = Club {
+    admin,
+    ann: enroll(admin, "ann", "volunteer"),
+    bo: enroll(admin, "bo", "bolter"),
+    cy: enroll(admin, "cy", "bolter"),
+    dao: enroll(admin, "dao", "volunteer"),
+    kham: enroll(admin, "kham", "village"),
+  }
+
+  _ = club.open_route(1_000)
+  club.fill_memory()
+  if open_count() != 1 { panic("the route should be open") }
+
+  area = Area { left: 1_000, right: 1_000, bottom: 0, top: 500 }
+  _ = send(club.kham, "POST", "/closures", Closure { area, reason: note })
+  if open_count() != 0 { panic("a route is still open") }
+  _ = exec.stop(server, :term, 10s)
+}
