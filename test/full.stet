@@ -3,8 +3,8 @@ import exec
 import json
 import web
 import ./api {
-  Area, client, Closure, enroll, Line, log_in_admin, Measurement, name, note, Point, Proposal, send,
-  start, Verdict,
+  Area, client, Closure, enroll, Ledge, Line, log_in_admin, Measurement, name, note, Point,
+  Proposal, send, start, Verdict,
 }
 
 data Club {
@@ -56,6 +56,22 @@ fn Club.fill_memory(self) {
   panic("the memory didn't fill")
 }
 
+// Each way in which a member can take a route off the list.
+type Stop = closure | refusal | objection | failed_climb | withdrawal | ledge
+
+fn Club.stop(self, way: Stop, id: Str, x: Int) {
+  area = Area { left: x, right: x, bottom: 0, top: 500 }
+  _ = match way {
+    :closure => send(@kham, "POST", "/closures", Closure { area, reason: note })
+    :refusal => send(@kham, "PUT", "/routes/{id}/consent", no)
+    :objection => send(@bo, "PUT", "/routes/{id}/review", no)
+    :failed_climb => send(@dao, "PUT", "/routes/{id}/test-climb", no)
+    :withdrawal =>
+      json.parse(@ann.request("/routes/{id}/withdrawal", web.Request { method: "POST" }).body)
+    :ledge => send(@bo, "POST", "/ledges", Ledge { name, left: x, right: x, height: 300 })
+  }
+}
+
 fn open_count() -> Int {
   json.parse(client().get("/open-routes").body).at("items").items().count()
 }
@@ -72,12 +88,13 @@ fn main() {
     kham: enroll(admin, "kham", "village"),
   }
 
-  _ = club.open_route(1_000)
+  ids = List.filled_by(Stop.all.size, i => club.open_route(1_000 * (i + 1)))
   club.fill_memory()
-  if open_count() != 1 { panic("the route should be open") }
+  for i, way in Stop.all {
+    if open_count() != ids.size - i { panic("the wrong routes are open") }
+    club.stop(way, ids[i], 1_000 * (i + 1))
+  }
 
-  area = Area { left: 1_000, right: 1_000, bottom: 0, top: 500 }
-  _ = send(club.kham, "POST", "/closures", Closure { area, reason: note })
   if open_count() != 0 { panic("a route is still open") }
   _ = exec.stop(server, :term, 10s)
 }
