@@ -38,3 +38,4 @@
 - The drawing is 2 km wide and 500 m high. A line has 1 to 60 bolts, and those and its anchor are above its start. An allowance is at most 50 m or 100%.
 - A name has up to 100 characters, and a note or a reason 2,000. The service holds 2,000 routes, including withdrawn ones, and 1,000 each of closures, ledges and old routes.
 - One member may propose 500 of those routes, and take 1,000 steps on routes in a day (UTC). A withdrawal, or a no that isn't on record yet, is taken even past that.
+- When the server's memory or disk is full, it refuses most writes, but has a small reserve for a closure, a ledge, a withdrawal or a new no. One whose note or reason is much over 100 characters may still get 507, and has to be shortened.

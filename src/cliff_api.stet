@@ -58,6 +58,7 @@ fn list_ledges(caller: SignedIn<Text>, request: Request, wanted: Wanted) -> List
 fn draw_ledge(caller: SignedIn<Text>, request: Request, ledge: Ledge) -> Response {
   database.write(request, caller, (state, tx) => {
     access.permit(state, tx, :draw)
+    tx.allow_when_full()  // A full store mustn't hide a hazard.
     id = tx.new_id()
     state.ledges.insert(id, ledge)
     Created(ledge_view(id, ledge)).respond()

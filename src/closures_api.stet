@@ -34,6 +34,7 @@ data NewClosure is Json { area: Rectangle, reason: Note }
 fn close(caller: SignedIn<Text>, request: Request, new: NewClosure) -> Response {
   database.write(request, caller, (state, tx) => {
     by = access.sign(state, tx, :speak_for_village)
+    tx.allow_when_full()  // A full store mustn't keep a route open.
     (id, closure) = (tx.new_id(), Closure { area: new.area, reason: new.reason, by })
     state.closures.insert(id, closure)
     Created(view(id, closure)).respond()

@@ -137,6 +137,7 @@ fn take_step(caller: SignedIn<Text>, request: Request, id: Str, step: Step) -> R
   database.write(request, caller, (state, tx) => {
     by = access.sign(state, tx, access.duty_for(step))
     var route = error.found(state.routes.get(id))
+    if route.is_stopped_by(step, by) { tx.allow_when_full() }
     route.apply(step, by, state.cliff()) catch refusal { fail refusal.error() }
     state.save_route(edit tx, id, route, step, by)
     http.json_of(200, route_views.report(id, route, state))

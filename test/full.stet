@@ -16,8 +16,10 @@ data Club {
   kham: web.Client,
 }
 
-const yes = Verdict { revision: 1, approves: true, note }
-const no = Verdict { revision: 1, approves: false, note }
+// The store's reserve takes only small changes.
+const short_note: Text = "ກ".repeat(100)
+const yes = Verdict { revision: 1, approves: true, note: "OK" }
+const no = Verdict { revision: 1, approves: false, note: short_note }
 
 fn short_line(x: Int) -> Line {
   Line { start: Point { x, y: 0 }, bolts: [Point { x, y: 350 }], anchor: Point { x, y: 480 } }
@@ -44,7 +46,7 @@ fn Club.open_route(self, x: Int) -> Text {
 // It takes several members, since each may take only 1,000 steps in a day.
 fn Club.fill_memory(self) {
   id = @propose(0)
-  objection = web.Request { method: "PUT", body: :json(json.encode(no)) }
+  objection = web.Request { method: "PUT", body: :json(json.encode(Verdict { ..no, note })) }
   for bolter in List.filled_by(12, i => enroll(@admin, "bolter{i}", "bolter")) {
     for _ in 0..1_000 {
       :response(reply) = bolter.send("/routes/{id}/review", objection) else panic("no reply came")
@@ -62,7 +64,7 @@ type Stop = closure | refusal | objection | failed_climb | withdrawal | ledge
 fn Club.stop(self, way: Stop, id: Str, x: Int) {
   area = Area { left: x, right: x, bottom: 0, top: 500 }
   _ = match way {
-    :closure => send(@kham, "POST", "/closures", Closure { area, reason: note })
+    :closure => send(@kham, "POST", "/closures", Closure { area, reason: short_note })
     :refusal => send(@kham, "PUT", "/routes/{id}/consent", no)
     :objection => send(@bo, "PUT", "/routes/{id}/review", no)
     :failed_climb => send(@dao, "PUT", "/routes/{id}/test-climb", no)
