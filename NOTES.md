@@ -2,13 +2,17 @@
 
 ## Open questions about the spec
 - **What are the club's allowances?** The spec gives no numbers and no formula. The service starts with placeholders, which the club has to confirm or replace before it trusts an estimate.
-- **Is the fall model cautious enough?** It takes the rope below the last bolt to be straight, so a zigzag line has more rope to stretch than it counts. It also ends a swing as far past the bolt as it began, though a slack rope can carry a climber farther. The club's `slack` and `clearance` have to cover both.
-- **Should a no outlast a new plan?** It doesn't, so a proposer can end an objection by moving a bolt and moving it back. Every approval then has to be given again, and the no stays in the history.
-- **Does a crossing or a crowded neighbor stop a route?** The spec demands a moved bolt or a ruling only for falls. So these are flagged for the reviewers to weigh, and stop nothing by themselves.
+- **Should a fall count the rope in a zigzag?** It takes the rope below the last bolt to be straight, so that moving a bolt changes only the two stretches beside it. On a 21 m line that weaves 60 cm to each side, that leaves a fall 33 cm short, which can miss a ledge. The club's `slack` has to cover it. Counting all the rope would let a moved bolt end the rulings above it too.
+- **How far does a climber swing?** It's taken to be as far past the bolt as they began. From 2 m to the side and 1 m up, a swing with no friction goes 124 cm farther, which is more than the placeholder `clearance`. The club's own has to cover that, or the estimate needs a wider swing.
+- **Can a route start on a ledge, or above a drop?** The ground is taken to be level with the start, and nothing lower counts. So a climber who steps off the side of a high ledge, toward a first bolt 390 cm up, gets an unflagged fall of 390 cm, however far down the real ground is. Only the reviewers would catch it. The other way is to draw the ground.
+- **Should a no outlast a new plan?** It doesn't, so a proposer can end an objection or a failed test climb by moving a bolt and moving it back, or by sending the same plan once the route has been measured 1 cm from it. Every approval then has to be given again, but the no shows only in the history. If it lasted, someone who has left the club could hold a route for good.
+- **Does a crossing or a crowded neighbor stop a route?** The spec demands a moved bolt or a ruling only for falls. So these are flagged for the reviewers to weigh, and stop nothing by themselves. But one that first appears in the measurement comes after the reviews, so that route opens with nobody having weighed it. The other way is to ask for a ruling on each.
 - **Is the test climb before the drilling?** It's taken to be, on a top rope, since the spec names it first.
 - **Who writes a ruling?** Any one experienced bolter, other than the route's proposer.
 - **How far may a drilled bolt be from its plan?** The club sets a tolerance. Past it, the drilled line needs consent, reviews and a test climb of its own.
-- **Who says who speaks for the village?** The club's admin, who can't hold a role. The service can't tell if an admin appoints the wrong person, or if one person has two accounts.
+- **Who says who speaks for the village?** The club's admin, who can't hold a role. The service can't tell if an admin appoints the wrong person, or if one person has two accounts. A reviewer who is made the representative can reopen areas, and consent to a route that they reviewed, even over the village's earlier no.
+- **How does someone recover a lost or stolen password?** They can't. The admin can move a member's role to a new account, but nobody can take the admin's own rights away.
+- **Should an admin be able to clear out abandoned proposals?** Only a proposer withdraws one, so a departed member's plans stay as neighbors, and count toward the 2,000 routes.
 
 ## Rules that must always hold
 1. No route proceeds through an area that the village has closed, whatever any reviewer says.
