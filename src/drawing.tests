@@ -14,7 +14,10 @@ pub fn vertical(heights: [Height], x: Across = 1_000) -> Line {
 // With the placeholder allowances, this has no flagged fall.
 pub fn safe_line(x: Across = 1_000) -> Line { vertical([350, 480, 650, 850, 1_050], x) }
 
-// This has one, before the anchor.
+// Nor has this, which has only two bolts.
+pub fn short_line(x: Across = 1_000) -> Line { vertical([350, 480, 650], x) }
+
+// This has a flagged fall, before the anchor.
 pub fn runout_line() -> Line { vertical([350, 480, 650, 850, 1_200]) }
 
 pub fn with_ledge(left: Across, right: Across, height: Height) -> Cliff {

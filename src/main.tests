@@ -7,7 +7,7 @@ import server/scenarios { anonymous, power_loss, Reply, start, TestClient }
 import server/two_worlds
 import ./cliff { Ledge, placeholder_allowances }
 import ./club { admin_settings, Club, enroll, log_in, sign_up }
-import ./drawing { at, runout_line, safe_line, vertical }
+import ./drawing { at, runout_line, safe_line, short_line, vertical }
 import ./line { Line }
 
 fn with_server(scene: fn()) { scenarios.run(main, settings: admin_settings, scene) }
@@ -191,11 +191,19 @@ test "each approval has to come from its own role" with scenarios {
   })
 }
 
-fn gather_approvals(people: Club, path: Str) {
-  expect people.kham.put("{path}/consent", yes).status() == 200
-  expect people.bo.put("{path}/review", yes).status() == 200
-  expect people.cy.put("{path}/review", yes).status() == 200
-  expect people.dao.put("{path}/test-climb", yes).status() == 200
+fn yes_on(revision: Int) -> Text {
+  json.object().put("revision", revision).put("approves", true).finish()
+}
+
+fn gather_consent_and_reviews(people: Club, path: Str, revision: Int = 1) {
+  expect people.kham.put("{path}/consent", yes_on(revision)).status() == 200
+  expect people.bo.put("{path}/review", yes_on(revision)).status() == 200
+  expect people.cy.put("{path}/review", yes_on(revision)).status() == 200
+}
+
+fn gather_approvals(people: Club, path: Str, revision: Int = 1) {
+  gather_consent_and_reviews(people, path, revision)
+  expect people.dao.put("{path}/test-climb", yes_on(revision)).status() == 200
 }
 
 fn measure(client: TestClient, path: Str, line: Line) -> Reply {
@@ -359,6 +367,53 @@ test "an objection stands after its author loses their role" with scenarios {
     for bolter in [bo, cy] { expect bolter.put("{path}/review", yes).status() == 200 }
     expect eve.client.put("{path}/review", yes).status() == 403
     expect ann.get(path).text_at("status") == "reviewer_objects"
+  })
+}
+
+fn expect_refusal(reply: Reply, status: Int, code: Str) {
+  expect reply.status() == status and reply.text_at("error") == code
+}
+
+test "an objection holds a route through a new plan, until its author approves" with scenarios {
+  with_server(() => {
+    people = Club()
+    eve = enroll(people.admin, "eve", "bolter").client
+    path = path_of(propose(people.ann, short_line()))
+    objection = `{"revision":1,"approves":false,"note":"bolt 2 is in hollow tufa"}`
+    objected = eve.put("{path}/review", objection)
+
+    moved = people.ann.put("{path}/bolts/1", json.encode(at(1_001, 350)))
+    expect moved.int_at("revision") == 2 and moved.text_at("status") == "awaiting_consent"
+    expect moved.json_at("reviews") == objected.json_at("reviews")
+    expect moved.text_at("reviews.0.note") == "bolt 2 is in hollow tufa"
+    expect_refusal(eve.put("{path}/review", yes_on(2)), 409, "too_early")
+
+    gather_consent_and_reviews(people, path, revision: 2)
+    expect people.ann.get(path).text_at("status") == "reviewer_objects"
+    expect_refusal(people.dao.put("{path}/test-climb", yes_on(2)), 409, "too_early")
+    expect eve.put("{path}/review", yes_on(2)).text_at("status") == "awaiting_test_climb"
+  })
+}
+
+test "a failed test climb holds a route through a new plan, until that climber passes it"
+    with scenarios {
+  with_server(() => {
+    people = Club()
+    eve = enroll(people.admin, "eve", "volunteer").client
+    path = path_of(propose(people.ann, short_line()))
+    gather_consent_and_reviews(people, path)
+    failed = people.dao.put("{path}/test-climb", no)
+
+    moved = people.ann.put("{path}/bolts/1", json.encode(at(1_001, 350)))
+    expect moved.text_at("status") == "awaiting_consent" and moved.int_at("reviews.size") == 0
+    expect moved.json_at("test_climb") == failed.json_at("test_climb")
+    expect_refusal(people.dao.put("{path}/test-climb", yes_on(2)), 409, "too_early")
+
+    gather_consent_and_reviews(people, path, revision: 2)
+    expect people.ann.get(path).text_at("status") == "test_climb_failed"
+    expect_refusal(eve.put("{path}/test-climb", yes_on(2)), 409, "already_climbed")
+    passed = people.dao.put("{path}/test-climb", yes_on(2))
+    expect passed.text_at("status") == "awaiting_measurement"
   })
 }
 
