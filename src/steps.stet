@@ -84,7 +84,18 @@ pub fn Route.apply(edit self, step: Step, by: Signature, cliff: Cliff) {
     step is :test_climb(_) and if old @test_climb is some(climb) { climb.by.member == by.member }
   }
 
-  // Nobody else can end those by making a revision, and nor can a plan that changes nothing.
+  // Only its author ends an objection or a failed test climb, whatever happens to the plan.
+  claim every member, review in old @reviews {
+    review.approves
+      or @reviews.get(member) == review
+      or (step is :review(_) and member == by.member)
+  }
+
+  claim if old @test_climb is some(climb) and not climb.approves {
+    @test_climb == climb or (step is :test_climb(_) and climb.by.member == by.member)
+  }
+
+  // Only the proposer makes a revision, and a plan that changes nothing doesn't.
   claim @proposer == old @proposer and @name == old @name
   claim if @revision != old @revision {
     (step is :move_bolt(_) | :set_plan(_))
