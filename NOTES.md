@@ -5,7 +5,6 @@
 - **Should a fall count the rope in a zigzag?** It takes the rope below the last bolt to be straight, so that moving a bolt changes only the two stretches beside it. On a 21 m line that weaves 60 cm to each side, that leaves a fall 33 cm short, which can miss a ledge. The club's `slack` has to cover it. Counting all the rope would let a moved bolt end the rulings above it too.
 - **How far does a climber swing?** It's taken to be as far past the bolt as they began. From 2 m to the side and 1 m up, a swing with no friction goes 124 cm farther, which is more than the placeholder `clearance`. The club's own has to cover that, or the estimate needs a wider swing.
 - **Can a route start on a ledge, or above a drop?** The ground is taken to be level with the start, and nothing lower counts. So a climber who steps off the side of a high ledge, toward a first bolt 390 cm up, gets an unflagged fall of 390 cm, however far down the real ground is. Only the reviewers would catch it. The other way is to draw the ground.
-- **Should a no outlast a new plan?** It doesn't, so a proposer can end an objection or a failed test climb by moving a bolt and moving it back, or by sending the same plan once the route has been measured 1 cm from it. Every approval then has to be given again, but the no shows only in the history. If it lasted, someone who has left the club could hold a route for good.
 - **Does a crossing or a crowded neighbor stop a route?** The spec demands a moved bolt or a ruling only for falls. So these are flagged for the reviewers to weigh, and stop nothing by themselves. But one that first appears in the measurement comes after the reviews, so that route opens with nobody having weighed it. The other way is to ask for a ruling on each.
 - **Is the test climb before the drilling?** It's taken to be, on a top rope, since the spec names it first.
 - **Who writes a ruling?** Any one experienced bolter, other than the route's proposer.
@@ -22,6 +21,7 @@
 5. No route opens without the village's consent, two experienced bolters' reviews and a test climb by someone else. Nobody approves their own route.
 6. No route is listed as open until its drilled positions have been measured, and have passed the same checks.
 7. What someone decided about a route is never lost or rewritten.
+8. Only its author ends an objection or a failed test climb, whatever happens to the plan.
 
 ## Other rules
 - A closed area is a rectangle, including its edges. An odd shape is closed as several, and a ramp or rising ground is drawn as several ledges.
@@ -30,10 +30,10 @@
 - The rope below the last bolt is taken to run straight to the start, so that a fall depends only on its own two bolts.
 - A ruling covers one fall between two exact points, for as long as that fall gets no longer and gains no hazard. So a flagged stretch that's measured even 1 cm from its plan needs a new ruling. So does a ground fall, once the start is measured or redrawn any higher, even by mistake.
 - A ruling's reason has to have a letter in it, of any script.
-- Any change to a plan makes a new revision, and ends every verdict, including each no. Rulings on the other stretches stay. Sending an unchanged plan does nothing, unless the route was measured somewhere else.
+- Any change to a plan makes a new revision, and ends every yes, and the village's no. Rulings on the other stretches stay. Sending an unchanged plan does nothing, unless the route was measured somewhere else.
 - Once a route is measured, moving one bolt makes a plan with the others where they were measured.
 - A yes has to wait for the steps before it. A no can be given at any time, even on an open route, except that a first test climb always waits.
-- A reviewer's objection or a failed test climb can't be outvoted: only its author can change it. Any representative can change the village's answer.
+- A reviewer's objection or a failed test climb can't be outvoted, and counts on each later revision as if it were given there. One that had already ended stays ended. Any representative can change the village's answer.
 - A measurement can be sent again to correct it, and the approvals stay. To keep a line that was drilled off plan, its proposer makes it the plan, and sends the measurement again once that's approved.
 - A new role doesn't let whoever consented to a route be its test climber, or its test climber consent to it.
 - What someone decided stands after they lose their role. Accounts can't be deleted, since decisions are signed with them.

@@ -77,6 +77,8 @@ Reading or changing a route returns its report, which has:
 - the `neighbors` that it `crosses` or `crowds`, and the `closures` that it enters.
 - its `plan` and `revision`, and its `consent`, `reviews`, `test_climb` and `measurement` so far.
 
+A reviewer's objection or a failed test climb stays through every new plan, with its note and signature, until its author gives a yes in its turn. If the author has left the club, the proposer has to withdraw the route and propose it afresh.
+
 A list is `{items, next}`, and takes `?from=NEXT&limit=50`. An error is `{error, message}`.
 
 ## How a fall is estimated
@@ -107,8 +109,9 @@ Before the first bolt, the fall is that bolt's height above the start. The groun
 - A route accepts a step exactly when it's that person's turn, as src/turns.stet spells out. A refused step changes nothing.
 - A plan, a ruling, a verdict or a measurement is saved as it was given. A verdict or a measurement has to name the current revision, and only the proposer's measurement changes the saved one.
 - Within a revision, only its own author changes a review or a test climb, and only the village changes its answer. Only the proposer makes a new revision.
+- Only its author ends an objection or a failed test climb, whatever happens to the plan.
 - A ruling stays until another replaces it, or its stretch is in neither the plan nor that revision's measured line. One on a ground fall also ends whenever the start is measured or redrawn higher.
-- Moving a bolt gives new estimates for the stretches on both sides of it, and changes no other. No consent, review, test climb or measurement carries over to a new plan.
+- Moving a bolt gives new estimates for the stretches on both sides of it, and changes no other. No yes, answer from the village or measurement carries over to a new plan.
 
 **Falls and neighbors**
 - Each fall has the length that's described above, with the rope's stretch rounded up. One onto a bolt is at least twice the climber's height above it, plus the slack.

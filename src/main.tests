@@ -554,6 +554,23 @@ test "a review that races with a moved bolt never counts for the new plan" with 
   })
 }
 
+test "an objection that races with a moved bolt is either refused or kept" with scenarios {
+  with_server(() => {
+    Club { ann, bo, .. } = Club()
+    path = path_of(propose(ann, safe_line()))
+    replies = simulate(only: [], () => tasks.map_index(2, i => match i {
+      0 => bo.put("{path}/review", no)
+      else => ann.put("{path}/bolts/4", `{"x":1000,"y":860}`)
+    }))
+
+    is_taken = replies[0].status() == 200
+    if not is_taken { expect_refusal(replies[0], 409, "stale_revision") }
+    report = ann.get(path)
+    expect report.int_at("revision") == 2
+    expect report.int_at("reviews.size") == if is_taken { 1 } else { 0 }
+  })
+}
+
 test "two reviews that arrive together both count" with scenarios {
   with_server(() => {
     Club { ann, bo, cy, kham, .. } = Club()

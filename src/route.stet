@@ -20,7 +20,8 @@ pub type Route {
   pub readonly revision: Int = 1,  // counts the plans that it has had
   pub readonly rulings: List<Ruling> = [],
 
-  // These three are about the current revision.
+  // These three count for the current revision, though an objection or a failed test climb may have
+  // been given on an earlier one.
   pub readonly consent: Decision? = none,
   pub readonly reviews: Map<Text, Decision> = Map(),  // by reviewer, so nobody counts twice
   pub readonly test_climb: Decision? = none,

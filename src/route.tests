@@ -201,6 +201,35 @@ test "moving a bolt ends every approval, and one for the old plan is refused" {
   expect crag.act("kham", :consent(late)) fails :stale_revision
 }
 
+test "each kind of new plan keeps an objection and a failed climb, and ends the other verdicts" {
+  var crag = approved_crag()
+  crag.measure(safe_line(1_001))
+  crag.act("dao", :test_climb(crag.no()))
+  crag.act("bo", :review(crag.no()))
+  crag.act("kham", :consent(crag.no()))
+  (objection, climb) = (crag.route.reviews["bo"], crag.route.test_climb)
+
+  steps: List<Step> = each(
+    [move(4, at(1_001, 851)), move(4, at(1_001, 850))],
+    [Step.set_plan(safe_line(5_000))],
+    [Step.set_plan(safe_line())],  // This is new only because the route was measured elsewhere.
+  )
+
+  for step in steps { crag.act("ann", step) }
+  expect crag.route.reviews.values() == [objection] and crag.route.test_climb == climb
+  expect crag.status() == :awaiting_consent
+}
+
+test "a no that its author took back doesn't return with a new plan" {
+  var crag = approved_crag()
+  crag.act("dao", :test_climb(crag.no()))
+  crag.act("bo", :review(crag.no()))
+  crag.act("ann", move(4, at(1_000, 851)))
+  crag.gather_approvals()
+  crag.act("ann", move(4, at(1_000, 850)))
+  expect crag.route.reviews.is_empty() and crag.route.test_climb is none
+}
+
 test "in a closed area a yes is refused, but a no is heard" {
   var crag = approved_crag()
   crag.close(between_bolts)

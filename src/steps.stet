@@ -39,10 +39,13 @@ pub fn Route.apply(edit self, step: Step, by: Signature, cliff: Cliff) {
       and (@consent is none or not avoids_closed_areas(@line(), cliff))
   }
 
-  // Nothing that was said or measured for one plan counts for another.
+  // No yes, answer from the village or measurement for one plan counts for another.
   claim @revision >= old @revision and (@plan == old @plan or @revision > old @revision)
   claim if @revision > old @revision {
-    @consent is none and @reviews.is_empty() and @test_climb is none and not @is_measured()
+    @consent is none
+      and (every _, review in @reviews { not review.approves })
+      and @test_climb?.approves != true
+      and not @is_measured()
   }
 
   claim if succeeds and step is :consent(verdict) | :review(verdict) | :test_climb(verdict) {
@@ -56,6 +59,10 @@ pub fn Route.apply(edit self, step: Step, by: Signature, cliff: Cliff) {
 
   claim every member, review in @reviews {
     (old @reviews).get(member) == review or (step is :review(_) and member == by.member)
+  }
+
+  claim if @test_climb is some(climb) and @test_climb != old @test_climb {
+    step is :test_climb(_) and climb.by == by
   }
 
   claim every ruling in @rulings {
@@ -194,9 +201,9 @@ fn Route.revise(edit self, plan: Line) {
   ground = @line().start.y
   @plan = plan
   @revision += 1
-  @consent = none
-  @reviews = Map()
-  @test_climb = none
+  @consent = none  // Even its no ends, since the village has to answer again anyway.
+  @reviews.retain((_, review) => not review.approves)
+  if @test_climb?.approves == true { @test_climb = none }
   @drop_stale_rulings(ground)
 }
 
