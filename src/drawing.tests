@@ -20,6 +20,11 @@ pub fn short_line(x: Across = 1_000) -> Line { vertical([350, 480, 650], x) }
 // This has a flagged fall, before the anchor.
 pub fn runout_line() -> Line { vertical([350, 480, 650, 850, 1_200]) }
 
+// This starts at (1,000, `height`), and its one bolt is 390 cm higher, at `x`.
+pub fn high_line(x: Across, height: Height = 2_000) -> Line {
+  Line { start: at(1_000, height), bolts: [at(x, height + 390)], anchor: at(x, height + 500) }
+}
+
 pub fn with_ledge(left: Across, right: Across, height: Height) -> Cliff {
   Cliff { ledges: Map.of_pairs([("shelf", Ledge { name: "Shelf", left, right, height })]) }
 }

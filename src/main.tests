@@ -7,7 +7,7 @@ import server/scenarios { anonymous, power_loss, Reply, start, TestClient }
 import server/two_worlds
 import ./cliff { Ledge, placeholder_allowances }
 import ./club { admin_settings, Club, enroll, log_in, sign_up }
-import ./drawing { at, runout_line, safe_line, short_line, vertical }
+import ./drawing { at, high_line, runout_line, safe_line, short_line, vertical }
 import ./line { Line }
 
 fn with_server(scene: fn()) { scenarios.run(main, settings: admin_settings, scene) }
@@ -149,6 +149,29 @@ test "only an experienced bolter rules on a fall, and has to give a reason" with
     ruled = bo.post(path, ruling_on(report, 4))
     expect ruled.text_at("checks.4.ruling.by.name") == "bo"
     expect ruled.text_at("status") == "awaiting_consent"
+  })
+}
+
+const high_shelf = `{"name":"Shelf","left":900,"right":1100,"height":2000}`
+
+test "a first bolt that's out past the edge of the start's ledge is flagged" with scenarios {
+  with_server(() => {
+    Club { ann, bo, .. } = Club()
+    ledge = bo.post("/ledges", high_shelf).text_at("id")
+    for (x, y) in [(1_300, 2_000), (1_101, 2_000), (1_300, 2_100)] {
+      report = propose(ann, high_line(x, y))
+      expect report.int_at("checks.0.fall.length") == 390
+      expect report.json_at("checks.0.fall.hits_ground") == "true"
+      expect report.json_at("checks.0.fall.ledges") == "[{json.quote(ledge)}]"
+      expect report.text_at("status") == "has_flagged_falls"
+    }
+
+    for (x, y) in [(1_100, 2_000), (1_300, 2_101)] {
+      report = propose(ann, high_line(x, y))
+      expect report.int_at("checks.0.fall.length") == 390
+      expect report.json_at("checks.0.is_flagged") == "false"
+      expect report.text_at("status") == "awaiting_consent"
+    }
   })
 }
 
