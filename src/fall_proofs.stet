@@ -37,6 +37,24 @@ pub proof fn nothing_in_a_swing_is_missed(
   }
 }
 
+// Suppose that a climber sets off from a ledge, and is at `x` somewhere on the way to the first
+// bolt. If that ledge is no longer under them, the fall is flagged for it, whatever else is drawn.
+pub proof fn no_step_off_a_ledge_is_missed(line: Line, cliff: Cliff, id: Text, x: Int) {
+  spec start = line.start
+  spec bolt = line.bolts[0]
+
+  require min(start.x, bolt.x) <= x <= max(start.x, bolt.x)
+
+  spec fall = along(line, cliff)[0]
+  claim if cliff.ledges.get(id) is some(ledge) {
+    is_underfoot = ledge.left <= start.x <= ledge.right
+      and 0 <= start.y - ledge.height <= cliff.allowances.clearance
+    if is_underfoot and not (ledge.left <= x <= ledge.right) {
+      fall.hits_ground and fall.ledges.has(id)
+    }
+  }
+}
+
 // A club that allows for more slack, stretch or clearance never gets a shorter fall or fewer flags.
 pub proof fn caution_never_clears_a_flag(
   start: Point,
