@@ -4,7 +4,6 @@
 - **What are the club's allowances?** The spec gives no numbers and no formula. The service starts with placeholders, which the club has to confirm or replace before it trusts an estimate.
 - **Should a fall count the rope in a zigzag?** It takes the rope below the last bolt to be straight, so that moving a bolt changes only the two stretches beside it. On a 21 m line that weaves 60 cm to each side, that leaves a fall 33 cm short, which can miss a ledge. The club's `slack` has to cover it. Counting all the rope would let a moved bolt end the rulings above it too.
 - **How far does a climber swing?** It's taken to be as far past the bolt as they began. From 2 m to the side and 1 m up, a swing with no friction goes 124 cm farther, which is more than the placeholder `clearance`. The club's own has to cover that, or the estimate needs a wider swing.
-- **Can a route start on a ledge, or above a drop?** The ground is taken to be level with the start, and nothing lower counts. So a climber who steps off the side of a high ledge, toward a first bolt 390 cm up, gets an unflagged fall of 390 cm, however far down the real ground is. Only the reviewers would catch it. The other way is to draw the ground.
 - **Does a crossing or a crowded neighbor stop a route?** The spec demands a moved bolt or a ruling only for falls. So these are flagged for the reviewers to weigh, and stop nothing by themselves. But one that first appears in the measurement comes after the reviews, so that route opens with nobody having weighed it. The other way is to ask for a ruling on each.
 - **Is the test climb before the drilling?** It's taken to be, on a top rope, since the spec names it first.
 - **Who writes a ruling?** Any one experienced bolter, other than the route's proposer.

@@ -85,7 +85,9 @@ A list is `{items, next}`, and takes `?from=NEXT&limit=50`. An error is `{error,
 
 The climber falls just before clipping a bolt, and ends up hanging below the last one by the distance between the two, plus the slack, plus the stretch in the rope. That rope is taken to run straight from the start to the last bolt, so a zigzag line has more than is counted. They swing as far past that bolt as they were to its side.
 
-Before the first bolt, the fall is that bolt's height above the start. The ground is taken to be level with the start, and nothing below it is looked at.
+Before the first bolt, the fall is that bolt's height above the start. The ground is taken to be level with the start.
+
+A start stands on a ledge if it's between that ledge's ends, inclusive, and level with it or at most `clearance` above. If the first bolt is left or right of any such ledge, the fall before it hits the ground and names that ledge, whatever else is drawn. **A drop is only noticed beside a drawn ledge, and its depth isn't counted** in the fall's length. No later fall is checked for one.
 
 | Allowance | Placeholder | Meaning |
 |-|-:|-|
@@ -115,7 +117,8 @@ Before the first bolt, the fall is that bolt's height above the start. The groun
 
 **Falls and neighbors**
 - Each fall has the length that's described above, with the rope's stretch rounded up. One onto a bolt is at least twice the climber's height above it, plus the slack.
-- The ground and the ledges that are reported are just those within the clearance of the box around the drop and the swing. None is missed that a body could touch on that rope, so long as it goes no higher and no farther to either side than where it fell from. Before the first bolt, each ledge that's above the start, no higher than the bolt and within the clearance of the way up is reported.
+- For a fall onto a bolt, the ground and the ledges that are reported are just those within the clearance of the box around the drop and the swing. None is missed that a body could touch on that rope, so long as it goes no higher and no farther to either side than where it fell from.
+- Before the first bolt, each ledge that's above the start, no higher than the bolt and within the clearance of the way up is reported. So is each ledge that the start stands on and the way up leaves, and that fall then hits the ground.
 - Allowing for more slack, stretch or clearance never shortens a fall or clears a flag.
 - Two lines are said to cross exactly when they share a spot. Otherwise they're said to crowd exactly when some spot on one is closer than `min_spacing` to a spot on the other, even between bolts.
 - A route's report has each of its falls and each such neighbor, and no others.
@@ -127,6 +130,6 @@ Before the first bolt, the fall is that bolt's height above the start. The groun
 
 **Where the proofs stop.** They show that the estimate follows its model, and not that real falls do. They take Stet's store and its sign-in on trust.
 
-**Only tested:** that a line which misses a closed area isn't held up; what counts as a letter in a ruling's reason; that a closure, a ledge, a withdrawal or a new no gets through a full memory, and the last two past the day's limit; that each HTTP handler turns its path and body into the right step, and gives a report or the public list the right route and cliff; which error a refusal gives, and whether a status says "awaiting" or that someone said no; the closures, rulings, verdicts and measurement that a report shows; that closures, ledges, old routes and allowances are saved as they're sent; who may draw or read, and that someone with no role can't tell that a route has been proposed; paging and JSON; and what survives races, crashes and disk faults.
+**Only tested:** that a line which misses a closed area isn't held up, nor one that steps off no ledge; what counts as a letter in a ruling's reason; that a closure, a ledge, a withdrawal or a new no gets through a full memory, and the last two past the day's limit; that each HTTP handler turns its path and body into the right step, and gives a report or the public list the right route and cliff; which error a refusal gives, and whether a status says "awaiting" or that someone said no; the closures, rulings, verdicts and measurement that a report shows; that closures, ledges, old routes and allowances are saved as they're sent; who may draw or read, and that someone with no role can't tell that a route has been proposed; paging and JSON; and what survives races, crashes and disk faults.
 
 **Checked on every write:** that only an admin gives roles, sets the allowances or erases from the drawing, and the quotas in NOTES.md.

@@ -2,7 +2,7 @@
 part fall_proofs
 
 import json { Json }
-import ./cliff { Allowances, Cliff }
+import ./cliff { Allowances, Cliff, Ledge, Length }
 import ./geometry { distance, Point, Segment }
 import ./line { Line }
 
@@ -61,18 +61,22 @@ pub fn estimate(start: Point, stretch: Segment, cliff: Cliff) -> Fall {
   if stretch.from == start { unroped(stretch, cliff) } else { roped(start, stretch, cliff) }
 }
 
-// Every fall before the first bolt ends on the ground, so that only counts if the bolt is too high.
+// Every fall before the first bolt ends on the ground, so that only counts if the bolt is too high,
+// or is out past the ledge that the start stands on. The drop beside that ledge adds no length.
 fn unroped(stretch: Segment, cliff: Cliff) -> Fall {
   claim result.stretch == stretch
-  claim result.hits_ground == (stretch.to.y - stretch.from.y > cliff.allowances.max_first_bolt)
+  claim result.hits_ground
+    == (stretch.to.y - stretch.from.y > cliff.allowances.max_first_bolt
+      or any _, ledge in cliff.ledges { steps_off(ledge, stretch, cliff.allowances.clearance) })
   claim result.length == stretch.to.y - stretch.from.y
   claim result.is_too_long == (result.length > cliff.allowances.max_fall)
   claim every id: Text {
     result.ledges.has(id)
       == (cliff.ledges.get(id) is some(ledge)
-        and stretch.from.y < ledge.height <= stretch.to.y
-        and ledge.left - cliff.allowances.clearance <= max(stretch.from.x, stretch.to.x)
-        and ledge.right + cliff.allowances.clearance >= min(stretch.from.x, stretch.to.x))
+        and (steps_off(ledge, stretch, cliff.allowances.clearance)
+          or (stretch.from.y < ledge.height <= stretch.to.y
+            and ledge.left - cliff.allowances.clearance <= max(stretch.from.x, stretch.to.x)
+            and ledge.right + cliff.allowances.clearance >= min(stretch.from.x, stretch.to.x))))
   }
 
   Segment { from: start, to: bolt } = stretch
@@ -84,13 +88,37 @@ fn unroped(stretch: Segment, cliff: Cliff) -> Fall {
     top: bolt.y,
   }
 
+  left_behind = ledges_stepped_off(stretch, cliff)
   Fall {
     stretch,
     length,
     is_too_long: length > cliff.allowances.max_fall,
-    hits_ground: length > cliff.allowances.max_first_bolt,
-    ledges: ledges_in(zone, start, cliff),
+    hits_ground: length > cliff.allowances.max_first_bolt or not left_behind.is_empty(),
+    ledges: ledges_in(zone, start, cliff).union(left_behind),
   }
+}
+
+fn ledges_stepped_off(first: Segment, cliff: Cliff) -> Set<Text> {
+  claim every id: Text {
+    result.has(id)
+      == (cliff.ledges.get(id) is some(ledge)
+        and steps_off(ledge, first, cliff.allowances.clearance))
+  }
+
+  var left_behind = Set<Text>()
+  for id, ledge in cliff.ledges {
+    if steps_off(ledge, first, cliff.allowances.clearance) { left_behind.add(id) }
+  }
+
+  left_behind
+}
+
+// Whether the start stands on the ledge, and the first bolt is to the left or the right of it.
+fn steps_off(ledge: Ledge, first: Segment, clearance: Length) -> Bool {
+  Segment { from: start, to: bolt } = first
+  ledge.left <= start.x <= ledge.right
+    and ledge.height <= start.y <= ledge.height + clearance
+    and (bolt.x < ledge.left or bolt.x > ledge.right)
 }
 
 // The climber ends up hanging below the last bolt, and swings as far past it as they were to its
@@ -165,6 +193,14 @@ data FallZone { left: Int, right: Int, bottom: Int, top: Int }
 
 // A ledge that's no higher than the start is this route's ground, and isn't counted again.
 fn ledges_in(zone: FallZone, start: Point, cliff: Cliff) -> Set<Text> {
+  claim every id: Text {
+    result.has(id)
+      == (cliff.ledges.get(id) is some(ledge)
+        and ledge.left <= zone.right
+        and zone.left <= ledge.right
+        and max(zone.bottom, start.y + 1) <= ledge.height <= zone.top)
+  }
+
   var struck = Set<Text>()
   for id, ledge in cliff.ledges {
     is_in_reach = ledge.left <= zone.right and zone.left <= ledge.right

@@ -1,4 +1,4 @@
-import ./drawing { at, runout_line, safe_line, vertical, with_ledge }
+import ./drawing { at, high_line, runout_line, safe_line, vertical, with_ledge }
 
 fn flags(line: Line, cliff: Cliff) -> List<Bool> {
   along(line, cliff).map(fall => fall.is_flagged())
@@ -34,6 +34,39 @@ test "a ledge is struck before the first bolt too, unless the route starts from 
   expect flags(safe_line(), with_ledge(1_100, 1_200, 1))[0]
   expect not flags(safe_line(), with_ledge(1_101, 1_200, 1))[0]
   expect not flags(safe_line(), with_ledge(900, 1_100, 0))[0]
+}
+
+test "a start stands on a ledge from end to end, and up to the clearance above it" {
+  line = high_line(each(700, 1_300))
+  fall = along(line, with_ledge(each(900, 1_000), each(1_000, 1_100), each(1_900, 2_000)))[0]
+  expect fall.hits_ground and fall.ledges.has("shelf")
+
+  for cliff in [
+    with_ledge(1_001, 1_100, 2_000),
+    with_ledge(900, 999, 2_000),
+    with_ledge(900, 1_100, 1_899),
+  ] {
+    expect not flags(line, cliff)[0]
+  }
+
+  // One that's higher is in the way, and isn't the ground.
+  expect not along(line, with_ledge(900, 1_100, 2_001))[0].hits_ground
+}
+
+test "a first bolt is off a ledge only past one of its ends" {
+  cliff = with_ledge(900, 1_100, 2_000)
+  expect flags(high_line(each(899, 1_101)), cliff)[0]
+  expect not flags(high_line(each(900, 1_100)), cliff)[0]
+}
+
+test "stepping off a ledge is flagged even onto another, and changes nothing else" {
+  var cliff = with_ledge(900, 1_100, 2_000)
+  cliff.ledges["narrow"] = Ledge { name: "Narrow", left: 990, right: 1_010, height: 1_950 }
+  cliff.ledges["wide"] = Ledge { name: "Wide", left: 0, right: 2_000, height: 2_000 }
+  var expected = along(high_line(1_300), Cliff {})
+  expected[0].hits_ground = true
+  expected[0].ledges.extend(["shelf", "narrow"])
+  expect along(high_line(1_300), cliff) == expected
 }
 
 test "a fall from a traverse swings past the bolt" {

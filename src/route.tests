@@ -1,6 +1,6 @@
 import ./cliff { Closure }
 import ./club { signed }
-import ./drawing { at, runout_line, safe_line, vertical, with_ledge }
+import ./drawing { at, high_line, runout_line, safe_line, vertical, with_ledge }
 import ./geometry { Rectangle }
 
 // Ann's route, and the cliff that it's on.
@@ -384,6 +384,31 @@ test "a ruling never covers a harder landing than the one that its author saw" (
       }
     }
   }
+}
+
+test "an open route that turns out to step off a ledge needs a ruling or a moved bolt" {
+  var crag = Crag(high_line(1_300))
+  crag.gather_approvals()
+  crag.measure(high_line(1_300))
+  crag.cliff = with_ledge(900, 1_100, 2_000)
+  expect crag.status() == :has_flagged_falls
+
+  (name, remedy, status) = each(
+    ("bo", crag.ruling_on(0), Status.open),
+    ("ann", Step.set_plan(high_line(1_100)), Status.awaiting_consent),
+  )
+
+  crag.act(name, remedy)
+  expect crag.status() == status
+}
+
+test "a ruling on a high first bolt doesn't cover stepping off a ledge" {
+  var crag = Crag(high_line(1_300))
+  crag.cliff.allowances.max_first_bolt = 389
+  crag.act("bo", crag.ruling_on(0))
+  expect crag.status() == :awaiting_consent
+  crag.cliff.ledges = with_ledge(900, 1_100, 2_000).ledges
+  expect crag.status() == :has_flagged_falls
 }
 
 test "higher ground leaves the rulings on falls that don't reach it" {
