@@ -17,6 +17,9 @@ pub fn safe_line(x: Across = 1_000) -> Line { vertical([350, 480, 650, 850, 1_05
 // Nor has this, which has only two bolts.
 pub fn short_line(x: Across = 1_000) -> Line { vertical([350, 480, 650], x) }
 
+// The short line at 1,000, with its second bolt at `x`.
+pub fn bent_line(x: Across) -> Line { short_line().with_bolt_at(2, at(x, 480)) }
+
 // This has a flagged fall, before the anchor.
 pub fn runout_line() -> Line { vertical([350, 480, 650, 850, 1_200]) }
 

@@ -7,7 +7,7 @@ import server/scenarios { anonymous, power_loss, Reply, start, TestClient }
 import server/two_worlds
 import ./cliff { Ledge, placeholder_allowances }
 import ./club { admin_settings, Club, enroll, log_in, sign_up }
-import ./drawing { at, high_line, runout_line, safe_line, short_line, vertical }
+import ./drawing { at, bent_line, high_line, runout_line, safe_line, short_line, vertical }
 import ./line { Line }
 
 fn with_server(scene: fn()) { scenarios.run(main, settings: admin_settings, scene) }
@@ -229,8 +229,11 @@ fn gather_approvals(people: Club, path: Str, revision: Int = 1) {
   expect people.dao.put("{path}/test-climb", yes_on(revision)).status() == 200
 }
 
-fn measure(client: TestClient, path: Str, line: Line) -> Reply {
-  client.put("{path}/measurement", json.object().put("revision", 1).put("line", line).finish())
+fn measure(client: TestClient, path: Str, line: Line, revision: Int = 1) -> Reply {
+  client.put(
+    "{path}/measurement",
+    json.object().put("revision", revision).put("line", line).finish(),
+  )
 }
 
 fn open_count() -> Int { anonymous().get("/open-routes").int_at("items.size") }
@@ -549,6 +552,64 @@ test "a withdrawn route is still a neighbor if it was drilled, and where it was 
     report = propose(people.bo, safe_line(1_160))
     expect report.int_at("neighbors.size") == 1
     expect report.json_at("neighbors.0.is_drilled") == "true"
+  })
+}
+
+fn approved_short_line(people: Club) -> Text {
+  path = path_of(propose(people.ann, short_line()))
+  gather_approvals(people, path)
+  path
+}
+
+fn expect_outcome(report: Reply, status: Str, new_neighbors: List<Text>) {
+  expect report.text_at("status") == status
+  expect report.json_at("new_neighbors") == json.encode(new_neighbors)
+}
+
+test "a measurement that crowds a new neighbor has to be corrected, or made the plan"
+    with scenarios {
+  with_server(() => {
+    people = Club()
+    neighbor = people.bo.post("/old-routes", old_route(short_line(1_160))).text_at("id")
+    path = approved_short_line(people)
+    expect_outcome(measure(people.ann, path, bent_line(1_020)), "drilled_off_plan", [neighbor])
+    expect open_count() == 0
+
+    expect_outcome(measure(people.ann, path, bent_line(1_010)), "open", [])
+    expect_outcome(measure(people.ann, path, bent_line(1_020)), "drilled_off_plan", [neighbor])
+
+    redrawn = people.ann.put("{path}/plan", json.encode(bent_line(1_020)))
+    expect_outcome(redrawn, "awaiting_consent", [])
+    gather_approvals(people, path, revision: 2)
+    report = measure(people.ann, path, bent_line(1_020), revision: 2)
+    expect_outcome(report, "open", [])
+    expect report.text_at("neighbors.0.conflict") == "crowds"
+  })
+}
+
+test "a neighbor that the plan crowds is new only if the measurement crosses it" with scenarios {
+  with_server(() => {
+    people = Club()
+    neighbor = people.bo.post("/old-routes", old_route(short_line(1_020))).text_at("id")
+    path = approved_short_line(people)
+    expect_outcome(measure(people.ann, path, bent_line(1_010)), "open", [])
+    expect_outcome(measure(people.ann, path, bent_line(1_020)), "drilled_off_plan", [neighbor])
+  })
+}
+
+test "a later proposal doesn't take an open route off the list" with scenarios {
+  with_server(() => {
+    people = Club()
+    path = approved_short_line(people)
+    expect_outcome(measure(people.ann, path, bent_line(1_020)), "open", [])
+    expect_outcome(propose(people.bo, short_line(1_160)), "awaiting_consent", [])
+
+    report = people.ann.get(path)
+    expect_outcome(report, "open", [])
+    expect report.text_at("neighbors.0.conflict") == "crowds"
+    power_loss()
+    start([])
+    expect people.ann.get(path).body == report.body and open_count() == 1
   })
 }
 
