@@ -1,6 +1,7 @@
 // Ties the saved routes to their history. `State.rules` has every change prove `follows_history`,
 // so all that's claimed of `propose` and `Route.apply` is true of what the server saves. The server
 // never runs this code.
+import ./neighbors
 import ./route { propose, Route, Step }
 import ./signature { Name, Signature }
 import ./state { Role, State }
@@ -25,6 +26,28 @@ pub spec fn is_signed_by(member: Text, before: State, after: State) -> Bool {
       event.by.member == member
         and before.roles.row(member) is some(role)
         and may_take(role, event.step)
+    }
+  }
+}
+
+// If a measurement opens a route, its reviewers could have seen each of its neighbors beside the
+// plan, and in as bad a conflict.
+pub spec fn opens_with_known_neighbors(before: State, after: State) -> Bool {
+  every key: (Text, Text) {
+    id = key.0
+    is_measurement = after.history.row(key) is some(event)
+      and before.history.row(key) is none
+      and event.step is :measure(_)
+    if is_measurement
+        and after.routes.row(id) is some(saved)
+        and saved.status(before.cliff()) is :open {
+      every neighbor in neighbors.of_route(id, saved.line(), before) {
+        any seen in neighbors.of_route(id, saved.plan, before) {
+          seen.id == neighbor.id
+            and seen.is_drilled == neighbor.is_drilled
+            and (seen.conflict is :crosses or neighbor.conflict is :crowds)
+        }
+      }
     }
   }
 }

@@ -127,6 +127,7 @@ pub State is saved_state.Stored {
     if not tx.skips_proof {
       proved require replay.follows_history(before, after)
       proved require replay.is_signed_by(tx.user_id, before, after)
+      proved require replay.opens_with_known_neighbors(before, after)
     }
 
     tx.guard_rule("ledge quota", ledges.size() <= 1_000, message: "There are too many ledges.")
