@@ -4,7 +4,6 @@
 - **What are the club's allowances?** The spec gives no numbers and no formula. The service starts with placeholders, which the club has to confirm or replace before it trusts an estimate.
 - **Should a fall count the rope in a zigzag?** It takes the rope below the last bolt to be straight, so that moving a bolt changes only the two stretches beside it. On a 21 m line that weaves 60 cm to each side, that leaves a fall 33 cm short, which can miss a ledge. The club's `slack` has to cover it. Counting all the rope would let a moved bolt end the rulings above it too.
 - **How far does a climber swing?** It's taken to be as far past the bolt as they began. From 2 m to the side and 1 m up, a swing with no friction goes 124 cm farther, which is more than the placeholder `clearance`. The club's own has to cover that, or the estimate needs a wider swing.
-- **Does a crossing or a crowded neighbor stop a route?** The spec demands a moved bolt or a ruling only for falls. So these are flagged for the reviewers to weigh, and stop nothing by themselves. But one that first appears in the measurement comes after the reviews, so that route opens with nobody having weighed it. The other way is to ask for a ruling on each.
 - **Is the test climb before the drilling?** It's taken to be, on a top rope, since the spec names it first.
 - **Who writes a ruling?** Any one experienced bolter, other than the route's proposer.
 - **How far may a drilled bolt be from its plan?** The club sets a tolerance. Past it, the drilled line needs consent, reviews and a test climb of its own.
@@ -21,6 +20,7 @@
 6. No route is listed as open until its drilled positions have been measured, and have passed the same checks.
 7. What someone decided about a route is never lost or rewritten.
 8. Only its author ends an objection or a failed test climb, whatever happens to the plan.
+9. No route opens on a measurement that brought a new neighbor.
 
 ## Other rules
 - A closed area is a rectangle, including its edges. An odd shape is closed as several, and a ramp or rising ground is drawn as several ledges.
@@ -38,6 +38,8 @@
 - What someone decided stands after they lose their role. Accounts can't be deleted, since decisions are signed with them.
 - A route can't be handed to another proposer, and withdrawing it is final.
 - Neighbors are old routes, other live plans, and each route's last measured line, even if it's withdrawn. Lines that share a start or an anchor count as crossing.
+- A crossing or crowding that the plan already has is the reviewers' to weigh, and stops nothing by itself.
+- A route's drilled line and its newer plan are compared with a measurement one by one, and the route is a new neighbor if either is. It stays one until the measurement is sent again, even if it's erased or withdrawn, or `min_spacing` changes. A measurement that was saved before this rule has none.
 - The drawing is 2 km wide and 500 m high. A line has 1 to 60 bolts, and those and its anchor are above its start. An allowance is at most 50 m or 100%.
 - A name has up to 100 characters, and a note or a reason 2,000. The service holds 2,000 routes, including withdrawn ones, and 1,000 each of closures, ledges and old routes.
 - One member may propose 500 of those routes, and take 1,000 steps on routes in a day (UTC). A withdrawal, or a no that isn't on record yet, is taken even past that.

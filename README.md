@@ -75,9 +75,12 @@ Reading or changing a route returns its report, which has:
 - `status`, the first thing in its way: `withdrawn`, `in_closed_area`, `has_flagged_falls`, `awaiting_consent` or `consent_refused`, `awaiting_reviews` or `reviewer_objects`, `awaiting_test_climb` or `test_climb_failed`, and `awaiting_measurement` or `drilled_off_plan`. If there's nothing, it's `open`.
 - `checks`, with the `fall` before each bolt and the anchor, whether it `is_flagged`, and any `ruling`.
 - the `neighbors` that it `crosses` or `crowds`, and the `closures` that it enters.
+- `new_neighbors`, the ids of those that its measurement brought, each once and in ascending order. It's empty unless the current revision is measured.
 - its `plan` and `revision`, and its `consent`, `reviews`, `test_climb` and `measurement` so far.
 
 A reviewer's objection or a failed test climb stays through every new plan, with its note and signature, until its author gives a yes in its turn. If the author has left the club, the proposer has to withdraw the route and propose it afresh.
+
+When a measurement is sent, it and the plan are compared with every neighboring line, drilled or planned. A neighbor is *new* if the measured line crowds it and the plan is clear of it, or the measured line crosses it and the plan doesn't. The measurement is recorded, but the route is off plan, even within the tolerance: its proposer has to correct the measurement, or make it the plan. This is judged only when a measurement is sent, so a later proposal never takes an open route off the list.
 
 A list is `{items, next}`, and takes `?from=NEXT&limit=50`. An error is `{error, message}`.
 
@@ -103,7 +106,7 @@ A start stands on a ledge if it's between that ledge's ends, inclusive, and leve
 
 **Opening a route**
 - A route that touches a closed area anywhere, even between two bolts, isn't open, and takes no approval, ruling or measurement. Any step that gets it out of that area ends its consent.
-- A route is open exactly when it's clear of closed areas, isn't withdrawn, has been measured within tolerance, has a ruling for each flagged fall of the measured line, and has consent, two reviewers' approval, no objection and a passed test climb.
+- A route is open exactly when it's clear of closed areas, isn't withdrawn, has been measured within tolerance and with no new neighbor, has a ruling for each flagged fall of the measured line, and has consent, two reviewers' approval, no objection and a passed test climb.
 - A line is within tolerance exactly when it has as many bolts as its plan, and its start, each bolt and its anchor are that close to their places, in any direction.
 
 **Steps and decisions**
@@ -122,10 +125,12 @@ A start stands on a ledge if it's between that ledge's ends, inclusive, and leve
 - Allowing for more slack, stretch or clearance never shortens a fall or clears a flag.
 - Two lines are said to cross exactly when they share a spot. Otherwise they're said to crowd exactly when some spot on one is closer than `min_spacing` to a spot on the other, even between bolts.
 - A route's report has each of its falls and each such neighbor, and no others.
+- A measurement's new neighbors are just those that are described above, each once and in order. They stay as they were saved until the next measurement or the next plan, which starts with none.
 
 **Whatever the request**
 - Only the village's representative closes an area, reopens one or gives consent. Only a bolter reviews or rules, and only a volunteer or a bolter takes the other steps.
 - Each change to a route adds one event to its history, under the caller's account. The saved route is just what that event's step makes of the one before, on the cliff as it was then. So no request gets around the rules on steps.
+- A measurement never opens a route beside a line that its plan is clear of, or across one that its plan doesn't cross.
 - History is never rewritten.
 
 **Where the proofs stop.** They show that the estimate follows its model, and not that real falls do. They take Stet's store and its sign-in on trust.

@@ -5,6 +5,7 @@
 // - `Route.apply` refuses a step out of turn, and ends approvals when a plan changes (1, 4 and 5).
 //   It keeps each verdict as it was given (7), and carries objections and failed climbs over (8).
 // - `falls.along` estimates each stretch afresh, whenever a route is read or changed (3, 4 and 6).
+// - `neighbors.brought_by` finds a measurement's new neighbors, which keep a route off plan (9).
 // - `State.rules` keeps each decision to its role, and protects the history (2, 5 and 7).
 //   With src/replay.stet, it proves that a route is saved only as its recorded step leaves it.
 

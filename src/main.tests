@@ -613,6 +613,55 @@ test "a later proposal doesn't take an open route off the list" with scenarios {
   })
 }
 
+test "a route's drilled line and its plan are each compared, and its id is given once"
+    with scenarios {
+  with_server(() => {
+    people = Club()
+    other = propose(people.ann, short_line(1_160))
+    gather_approvals(people, path_of(other))
+    expect measure(people.ann, path_of(other), short_line(1_160)).status() == 200
+
+    // The line at 1,000 is clear of the first of these plans, crowds the second and crosses the
+    // third.
+    redrawn = json.encode(short_line(each(1_165, 1_100, 1_000)))
+    expect people.ann.put("{path_of(other)}/plan", redrawn).status() == 200
+    report = measure(people.ann, approved_short_line(people), bent_line(1_020))
+    expect_outcome(report, "drilled_off_plan", [other.text_at("id")])
+  })
+}
+
+test "new neighbors are listed in order, and judged again only by another measurement"
+    with scenarios {
+  with_server(() => {
+    people = Club()
+    path = approved_short_line(people)
+    planned = propose(people.bo, short_line(1_160)).text_at("id")
+    drilled = people.bo.post("/old-routes", old_route(short_line(1_165))).text_at("id")
+    both = [planned, drilled].sorted()
+    expect_outcome(measure(people.ann, path, bent_line(1_020)), "drilled_off_plan", both)
+
+    expect people.bo.post("/routes/{planned}/withdrawal", "").status() == 200
+    expect people.admin.delete("/old-routes/{drilled}").status() == 204
+    power_loss()
+    start([])
+    expect_outcome(people.ann.get(path), "drilled_off_plan", both)
+    expect_outcome(measure(people.ann, path, bent_line(1_020)), "open", [])
+  })
+}
+
+test "a new neighbor still holds a route once what was earlier in its way is settled"
+    with scenarios {
+  with_server(() => {
+    people = Club()
+    neighbor = people.bo.post("/old-routes", old_route(short_line(1_160))).text_at("id")
+    path = approved_short_line(people)
+    flagged = measure(people.ann, path, short_line().with_bolt_at(2, at(1_020, 500)))
+    expect_outcome(flagged, "has_flagged_falls", [neighbor])
+    ruled = people.bo.post("{path}/rulings", ruling_on(flagged, 1))
+    expect_outcome(ruled, "drilled_off_plan", [neighbor])
+  })
+}
+
 // With `only: []`, `simulate` adds no faults, and just tries other orders of the server's tasks.
 test "a review that races with a moved bolt never counts for the new plan" with scenarios {
   with_server(() => {
@@ -679,6 +728,25 @@ test "an objection that races with two approvals is never lost" with scenarios {
     expect replies.all(reply => reply.status() == 200)
     report = ann.get(path)
     expect report.text_at("status") == "reviewer_objects" and report.int_at("reviews.size") == 3
+  })
+}
+
+test "a proposal that races with a measurement is a new neighbor just if it came first"
+    with scenarios {
+  with_server(() => {
+    people = Club()
+    path = approved_short_line(people)
+    replies = simulate(only: [], () => tasks.map_index(2, i => match i {
+      0 => propose(people.bo, short_line(1_160))
+      else => measure(people.ann, path, bent_line(1_020))
+    }))
+
+    // The proposal is clear of the plan, so it has a neighbor only if it came second.
+    if replies[0].int_at("neighbors.size") == 0 {
+      expect_outcome(people.ann.get(path), "drilled_off_plan", [replies[0].text_at("id")])
+    } else {
+      expect_outcome(people.ann.get(path), "open", [])
+    }
   })
 }
 

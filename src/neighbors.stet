@@ -3,6 +3,7 @@ import json { Json }
 import ./cliff { Length }
 import ./geometry { come_closer_than, Segment, share_a_spot }
 import ./line { Line }
+import ./route { Step }
 import ./state { State }
 
 pub type Conflict = crosses | crowds
@@ -50,6 +51,47 @@ pub fn of_route(own_id: Str, line: Line, state: State) -> List<Neighbor> {
   }
 
   search.found
+}
+
+// Returns the ids of the neighbors that are new in a measurement. Other steps bring none.
+pub fn brought_by(step: Step, own_id: Str, plan: Line, state: State) -> List<Text> {
+  :measure(sent) = step else return []
+  new_ids(of_route(own_id, sent.line, state), of_route(own_id, plan, state))
+}
+
+// A route that has a drilled line and a plan is two neighbors, and is new if either of them is.
+fn new_ids(measured: [Neighbor], planned: [Neighbor]) -> List<Text> {
+  claim every neighbor in measured { result.has(neighbor.id) or neighbor.is_known_from(planned) }
+  claim every id in result {
+    any neighbor in measured { neighbor.id == id and not neighbor.is_known_from(planned) }
+  }
+
+  claim every i in 1..result.size { result[i - 1] < result[i] }
+
+  known = Set.of(planned)
+  var ids = Set<Text>()
+  for i, neighbor in measured {
+    invariant every done in measured[..i] { ids.has(done.id) or done.is_known_from(planned) }
+    invariant every id in ids {
+      any done in measured { done.id == id and not done.is_known_from(planned) }
+    }
+
+    if not known.has(neighbor) and not known.has(Neighbor { ..neighbor, conflict: :crosses }) {
+      ids.add(neighbor.id)
+    }
+  }
+
+  ids.keys().sorted()
+}
+
+// Whether the plan has this same line for a neighbor, in a conflict that's at least as bad.
+spec fn Neighbor.is_known_from(self, planned: [Neighbor]) -> Bool {
+  any seen in planned {
+    seen.id == @id
+      and seen.name == @name
+      and seen.is_drilled == @is_drilled
+      and (seen.conflict is :crosses or @conflict is :crowds)
+  }
 }
 
 spec fn Neighbor.is_old_route(self, line: Line, state: State) -> Bool {

@@ -69,6 +69,7 @@ fn replayed(state: State, id: Str, name: Name, step: Step, by: Signature) -> Rou
     return propose(name, plan, by, state.cliff()) catch _ { return none }
   }
 
-  route.apply(step, by, state.cliff()) catch _ { return none }
+  new_neighbors = neighbors.brought_by(step, id, route.plan, state)
+  route.apply(step, by, state.cliff(), new_neighbors) catch _ { return none }
   route
 }

@@ -28,6 +28,10 @@ pub type Route {
 
   pub readonly survey: Survey? = none,  // the latest, which may be of an earlier revision
   pub readonly is_withdrawn: Bool = false,
+
+  // The ids of the neighbors that the current revision's measurement brought. They're stored as
+  // they were when it was sent, so that a later proposal can't take this route off the list.
+  pub readonly new_neighbors: List<Text> = [],
 }
   // Nobody approves their own route, and its test climber is never one of its reviewers.
   claim every ruling in @rulings { ruling.by.member != @proposer.member }
@@ -36,6 +40,7 @@ pub type Route {
     climb.by.member != @proposer.member and not @reviews.has(climb.by.member)
   }
   claim if @survey is some(survey) { survey.revision <= @revision }
+  claim @new_neighbors.is_empty() or @survey?.revision == @revision
 
 pub Route is store.Row
 

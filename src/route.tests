@@ -12,7 +12,9 @@ fn Crag.new(line: Line) -> Crag {
 
 fn Crag.status(self) -> Status { @route.status(@cliff) }
 
-fn Crag.act(edit self, name: Str, step: Step) { @route.apply(step, signed(name), @cliff) }
+fn Crag.act(edit self, name: Str, step: Step) {
+  @route.apply(step, signed(name), @cliff, new_neighbors: [])
+}
 
 fn Crag.ruling_on(self, stretch: Int) -> Step {
   :rule(NewRuling {

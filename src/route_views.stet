@@ -36,6 +36,7 @@ pub data Report is Json {
   closures: List<Text>,  // the ids of those that the line enters
   checks: List<FallCheck>,
   neighbors: List<Neighbor>,
+  new_neighbors: List<Text>,
   consent: Decision?,
   reviews: List<Decision>,
   test_climb: Decision?,
@@ -54,6 +55,7 @@ pub data RulingView { reason: Text, by: Signature }
 pub fn report(id: Str, route: Route, state: State) -> Report {
   claim result.status == route.status(state.cliff())
   claim result.neighbors == neighbors.of_route(id, route.line(), state)
+  claim result.new_neighbors == route.new_neighbors
   claim identical(result.checks, fall_checks(route, state.cliff()))
 
   // A verdict names this revision, so it has to be shown beside its own plan.
@@ -70,6 +72,7 @@ pub fn report(id: Str, route: Route, state: State) -> Report {
     closures: cliff.closures.filter((_, closure) => line.enters(closure.area)).keys(),
     checks: fall_checks(route, cliff),
     neighbors: neighbors.of_route(id, line, state),
+    new_neighbors: route.new_neighbors,
     consent: route.consent,
     reviews: route.reviews.values(),
     test_climb: route.test_climb,

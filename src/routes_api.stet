@@ -6,6 +6,7 @@ import server/verbs { Verbs }
 import ./access
 import ./geometry { Point }
 import ./line { Line }
+import ./neighbors
 import ./paging { Listing, Wanted }
 import ./route { BoltMove, Measurement, NewRuling, propose, Step, Verdict }
 import ./route_views { OpenRoute, Report, Summary }
@@ -127,8 +128,8 @@ fn withdraw(caller: SignedIn<Text>, request: Request, id: Str) -> Response {
   take_step(caller, request, id, :withdraw)
 }
 
-// The role, the cliff and the route are read in the change that saves the step, so a step can't
-// slip past a closure or a moved bolt that arrives at the same moment.
+// The role, the cliff, the route and its neighbors are read in the change that saves the step, so a
+// step can't slip past a closure, a moved bolt or a proposal that arrives at the same moment.
 fn take_step(caller: SignedIn<Text>, request: Request, id: Str, step: Step) -> Response {
   claim before State.save_route(_, _, saved_id, _, recorded, _) {
     saved_id == id and identical(recorded, step)
@@ -138,7 +139,8 @@ fn take_step(caller: SignedIn<Text>, request: Request, id: Str, step: Step) -> R
     by = access.sign(state, tx, access.duty_for(step))
     var route = error.found(state.routes.get(id))
     if route.is_stopped_by(step, by) { tx.allow_when_full() }
-    route.apply(step, by, state.cliff()) catch refusal { fail refusal.error() }
+    new_neighbors = neighbors.brought_by(step, id, route.plan, state)
+    route.apply(step, by, state.cliff(), new_neighbors) catch refusal { fail refusal.error() }
     state.save_route(edit tx, id, route, step, by)
     http.json_of(200, route_views.report(id, route, state))
   })

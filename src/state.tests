@@ -3,6 +3,7 @@
 import ./club { signed }
 import ./drawing { at, runout_line, safe_line, with_ledge }
 import ./geometry { Rectangle }
+import ./neighbors
 import ./route { BoltMove, Measurement, NewRuling, propose, Verdict }
 import ./falls
 
@@ -114,7 +115,7 @@ const yes = Verdict { revision: 1, approves: true }
 
 test "only the village consents" {
   var route = anns_route()
-  route.apply(:consent(yes), signed("kham"), Cliff {})
+  route.apply(:consent(yes), signed("kham"), Cliff {}, new_neighbors: [])
   id = each("rice", "new")
   expect who_may(state => state.record(id, route)) == ["kham"]
 }
@@ -127,6 +128,7 @@ test "only a bolter reviews or rules" {
     each(Step.rule(ruling), Step.review(Verdict { ..yes, approves: false })),
     signed("bo"),
     cliff,
+    new_neighbors: [],
   )
   id = each("rice", "new")
   expect who_may(state => state.record(id, route)) == ["bo"]
@@ -139,7 +141,7 @@ fn State.save_step(edit self, id: Str, step: Step, by: Signature) {
     propose("Sticky Rice", plan, by, @cliff())
   }
 
-  route.apply(step, by, @cliff())
+  route.apply(step, by, @cliff(), neighbors.brought_by(step, id, route.plan, self))
   @routes.put(id, route)
   @history.insert((id, "{@history.size()}"), Event { step, revision: route.revision, by })
 }

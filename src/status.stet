@@ -51,7 +51,7 @@ pub fn Route.status(self, cliff: Cliff) -> Status {
   if not climb.approves { return :test_climb_failed }
 
   if not @is_measured() { return :awaiting_measurement }
-  if @line().follows(@plan, cliff.allowances.drilling_tolerance) {
+  if @new_neighbors.is_empty() and @line().follows(@plan, cliff.allowances.drilling_tolerance) {
     :open
   } else {
     :drilled_off_plan
@@ -63,6 +63,7 @@ spec fn Route.was_measured_on_plan(self, cliff: Cliff) -> Bool {
     and survey.revision == @revision
     and survey.line == @line()
     and survey.line.follows(@plan, cliff.allowances.drilling_tolerance)
+    and @new_neighbors.is_empty()
 }
 
 spec fn Route.has_every_approval(self) -> Bool {

@@ -23,7 +23,8 @@ pub data Verdict is Json { revision: Int, approves: Bool, note: Note? = none }
 
 pub data Measurement is Json { revision: Int, line: Line }
 
-pub fn Route.apply(edit self, step: Step, by: Signature, cliff: Cliff) {
+// `new_neighbors` is what `neighbors.brought_by` gives for this step.
+pub fn Route.apply(edit self, step: Step, by: Signature, cliff: Cliff, new_neighbors: [Text]) {
   claim succeeds == (old self).allows(step, by.member, cliff)
   claim if fails { identical(self, old self) }
   claim if succeeds and step is :move_bolt(move) {
@@ -117,6 +118,13 @@ pub fn Route.apply(edit self, step: Step, by: Signature, cliff: Cliff) {
 
   claim if @survey != old @survey { step is :measure(_) and by.member == @proposer.member }
 
+  // Its new neighbors are saved with it, and stay until the next measurement or the next plan.
+  claim if succeeds and step is :measure(_) {
+    @new_neighbors == new_neighbors
+  } else {
+    @new_neighbors == old @new_neighbors or @revision > old @revision
+  }
+
   // A ruling is saved as it was written, and is on one of the route's falls as they are now. It
   // stays until it's replaced, or its stretch is in neither the plan nor the measured line, or the
   // ground that its fall hits is raised.
@@ -147,7 +155,7 @@ pub fn Route.apply(edit self, step: Step, by: Signature, cliff: Cliff) {
     :consent(verdict) => @answer_for_village(verdict, by, cliff)
     :review(verdict) => @review(verdict, by, cliff)
     :test_climb(verdict) => @report_climb(verdict, by, cliff)
-    :measure(measurement) => @measure(measurement, by, cliff)
+    :measure(measurement) => @measure(measurement, by, cliff, new_neighbors)
     :withdraw => @withdraw(by)
   }
 }
@@ -204,6 +212,7 @@ fn Route.revise(edit self, plan: Line) {
   @consent = none  // Even its no ends, since the village has to answer again anyway.
   @reviews.retain((_, review) => not review.approves)
   if @test_climb?.approves == true { @test_climb = none }
+  @new_neighbors = []
   @drop_stale_rulings(ground)
 }
 
@@ -253,7 +262,13 @@ fn Route.report_climb(edit self, verdict: Verdict, by: Signature, cliff: Cliff) 
 }
 
 // A measurement is recorded however bad it is, and `status` then holds the route back.
-fn Route.measure(edit self, measurement: Measurement, by: Signature, cliff: Cliff) {
+fn Route.measure(
+  edit self,
+  measurement: Measurement,
+  by: Signature,
+  cliff: Cliff,
+  new_neighbors: [Text],
+) {
   if by.member != @proposer.member { fail Refusal.not_proposer }
   if measurement.revision != @revision { fail Refusal.stale_revision }
 
@@ -264,6 +279,7 @@ fn Route.measure(edit self, measurement: Measurement, by: Signature, cliff: Clif
 
   ground = @line().start.y
   @survey = Survey { line: measurement.line, revision: @revision, by }
+  @new_neighbors = new_neighbors
   @drop_stale_rulings(ground)
 }
 

@@ -50,6 +50,11 @@ fn open_longest_route(admin: web.Client) {
   _ = send(bo, "PUT", "/routes/{id}/review", yes)
   _ = send(cy, "PUT", "/routes/{id}/review", yes)
   _ = send(dao, "PUT", "/routes/{id}/test-climb", yes)
+
+  // The plan only crowds the other lines, but this shares their anchor.
+  crossing = Measurement { revision: 1, line: Line { ..line, anchor: longest_line(0).anchor } }
+  held = send(ann, "PUT", "/routes/{id}/measurement", crossing)
+  if held.at("new_neighbors").items().count() != 2_999 { panic("a new neighbor was missed") }
   _ = send(ann, "PUT", "/routes/{id}/measurement", Measurement { revision: 1, line })
 }
 
