@@ -457,6 +457,37 @@ test "whoever consented for the village can't test climb, even in a new role" wi
   })
 }
 
+test "a reviewer who comes to speak for the village can refuse the route, but not consent to it"
+    with scenarios {
+  with_server(() => {
+    Club { admin, ann, bo, dao, kham, .. } = Club()
+    eve = enroll(admin, "eve", "bolter")
+    path = path_of(propose(ann, short_line()))
+    expect kham.put("{path}/consent", yes).status() == 200
+    for bolter in [bo, eve.client] { expect bolter.put("{path}/review", yes).status() == 200 }
+    expect dao.put("{path}/test-climb", yes).status() == 200
+    expect kham.put("{path}/consent", no).status() == 200
+    expect admin.put("/members/{eve.id}/role", `{"role":"village"}`).status() == 200
+
+    expect_refusal(eve.client.put("{path}/consent", yes), 403, "same_person")
+    expect ann.get(path).text_at("status") == "consent_refused"
+    expect eve.client.put("{path}/consent", no).text_at("consent.by.name") == "eve"
+  })
+}
+
+test "whoever consented for the village can object as a bolter, but not approve" with scenarios {
+  with_server(() => {
+    Club { admin, ann, .. } = Club()
+    noy = enroll(admin, "noy", "village")
+    path = path_of(propose(ann, short_line()))
+    expect noy.client.put("{path}/consent", yes).status() == 200
+    expect admin.put("/members/{noy.id}/role", `{"role":"bolter"}`).status() == 200
+
+    expect_refusal(noy.client.put("{path}/review", yes), 403, "same_person")
+    expect noy.client.put("{path}/review", no).text_at("status") == "reviewer_objects"
+  })
+}
+
 test "one member can't fill the store by sending a plan again and again" with scenarios {
   set_time_limit(120s)
   with_server(() => {
