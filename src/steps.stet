@@ -74,6 +74,11 @@ pub fn Route.apply(edit self, step: Step, by: Signature, cliff: Cliff, new_neigh
   // No step leaves one person as both the village's yes and the test climber, whatever their roles.
   claim (old self).has_consent_from_climber() or not @has_consent_from_climber()
 
+  // Nor as both the village's yes and an approving reviewer.
+  claim every member: Text {
+    (old self).has_consent_and_approval_from(member) or not @has_consent_and_approval_from(member)
+  }
+
   // A verdict is saved just as it was given, so a no never becomes a yes.
   claim if succeeds and step is :consent(verdict) { records(@consent, verdict, by) }
   claim if succeeds and step is :review(verdict) { records(@reviews.get(by.member), verdict, by) }
@@ -181,6 +186,13 @@ spec fn records(decision: Decision?, verdict: Verdict, by: Signature) -> Bool {
 
 spec fn Route.has_consent_from_climber(self) -> Bool {
   @consent is some(given) and given.approves and @test_climb?.by.member == given.by.member
+}
+
+spec fn Route.has_consent_and_approval_from(self, member: Text) -> Bool {
+  @consent is some(given)
+    and given.approves
+    and given.by.member == member
+    and @reviews.get(member)?.approves == true
 }
 
 spec fn is_progress(step: Step) -> Bool {
