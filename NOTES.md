@@ -7,7 +7,7 @@
 - **Is the test climb before the drilling?** It's taken to be, on a top rope, since the spec names it first.
 - **Who writes a ruling?** Any one experienced bolter, other than the route's proposer.
 - **How far may a drilled bolt be from its plan?** The club sets a tolerance. Past it, the drilled line needs consent, reviews and a test climb of its own.
-- **Who says who speaks for the village?** The club's admin, who can't hold a role. The service can't tell if an admin appoints the wrong person, or if one person has two accounts. A reviewer who is made the representative can reopen areas, and consent to a route that they reviewed, even over the village's earlier no.
+- **Who says who speaks for the village?** The club's admin, who can't hold a role. The service can't tell if an admin appoints the wrong person, or if one person has two accounts. A reviewer who is made the representative can reopen areas.
 - **How does someone recover a lost or stolen password?** They can't. The admin can move a member's role to a new account, but nobody can take the admin's own rights away.
 - **Should an admin be able to clear out abandoned proposals?** Only a proposer withdraws one, so a departed member's plans stay as neighbors, and count toward the 2,000 routes.
 
@@ -21,6 +21,7 @@
 7. What someone decided about a route is never lost or rewritten.
 8. Only its author ends an objection or a failed test climb, whatever happens to the plan.
 9. No route opens on a measurement that brought a new neighbor.
+10. No step makes one person both the village's yes and an approving reviewer.
 
 ## Other rules
 - A closed area is a rectangle, including its edges. An odd shape is closed as several, and a ramp or rising ground is drawn as several ledges.
@@ -35,6 +36,7 @@
 - A reviewer's objection or a failed test climb can't be outvoted, and counts on each later revision as if it were given there. One that had already ended stays ended. Any representative can change the village's answer.
 - A measurement can be sent again to correct it, and the approvals stay. To keep a line that was drilled off plan, its proposer makes it the plan, and sends the measurement again once that's approved.
 - A new role doesn't let whoever consented to a route be its test climber, or its test climber consent to it.
+- While someone's approving review stands, their consenting yes gets 403 `same_person`, and so does the reverse. A no is heard from either. A route that was already saved with both from one person keeps them.
 - What someone decided stands after they lose their role. Accounts can't be deleted, since decisions are signed with them.
 - A route can't be handed to another proposer, and withdrawing it is final.
 - Neighbors are old routes, other live plans, and each route's last measured line, even if it's withdrawn. Lines that share a start or an anchor count as crossing.

@@ -110,7 +110,7 @@ A start stands on a ledge if it's between that ledge's ends, inclusive, and leve
 - A line is within tolerance exactly when it has as many bolts as its plan, and its start, each bolt and its anchor are that close to their places, in any direction.
 
 **Steps and decisions**
-- A proposer neither rules on their own route nor approves it, and the test climber isn't a reviewer. No step makes one person both the test climber and the village's yes.
+- A proposer neither rules on their own route nor approves it, and the test climber isn't a reviewer. No step makes one person both the village's yes and either the test climber or an approving reviewer.
 - A route accepts a step exactly when it's that person's turn, as src/turns.stet spells out. A refused step changes nothing.
 - A plan, a ruling, a verdict or a measurement is saved as it was given. A verdict or a measurement has to name the current revision, and only the proposer's measurement changes the saved one.
 - Within a revision, only its own author changes a review or a test climb, and only the village changes its answer. Only the proposer makes a new revision.

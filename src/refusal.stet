@@ -11,7 +11,7 @@ pub table Refusal | status: u16 | message: Literal {
   no_reason       | 400         | "a ruling's reason has to be written in words"
   stale_revision  | 409         | "that isn't the route's current revision"
   too_early       | 409         | "the route hasn't reached this step, as its status shows"
-  same_person     | 403         | "the test climber can't also review the route or consent to it"
+  same_person     | 403         | "consent, review and test climb have to come from different people"
   already_climbed | 409         | "someone else has test climbed this revision"
   withdrawn       | 409         | "the route has been withdrawn"
 }

@@ -168,6 +168,26 @@ test "a test climber who comes to speak for the village can refuse a route, but 
   expect crag.status() == :awaiting_measurement
 }
 
+test "a yes as the village or as a reviewer bars the other only while it stands" {
+  var crag = approved_crag()
+  expect crag.act("bo", :consent(crag.yes())) fails :same_person
+  crag.act("bo", :review(crag.no()))
+  crag.act("bo", :consent(crag.yes()))
+  crag.act("kham", :review(crag.yes()))
+
+  expect crag.act("bo", :review(crag.yes())) fails :same_person
+  crag.act("noy", :consent(crag.yes()))
+  crag.act("bo", :review(crag.yes()))
+  expect crag.status() == :awaiting_measurement
+}
+
+test "a consent and a review that were saved from one person still count" {
+  var crag = approved_crag()
+  crag.route = Route { ..crag.route, consent: crag.route.reviews["bo"] }
+  crag.measure(safe_line())
+  expect crag.status() == :open
+}
+
 test "a no can't be outvoted" {
   var crag = approved_crag()
   crag.act("dao", :test_climb(crag.no()))

@@ -247,15 +247,23 @@ fn Route.rule(edit self, new: NewRuling, by: Signature, cliff: Cliff) {
   @rulings.push(Ruling { fall: new.fall, reason: new.reason, by })
 }
 
-// A member's role can change, so having this one doesn't show that they aren't the test climber.
+// A member's role can change, so having this one doesn't show that they aren't the test climber or
+// a reviewer.
 fn Route.answer_for_village(edit self, verdict: Verdict, by: Signature, cliff: Cliff) {
   if verdict.approves and @test_climb?.by.member == by.member { fail Refusal.same_person }
+  if verdict.approves and @reviews.get(by.member)?.approves == true { fail Refusal.same_person }
 
   @consent = @decide(verdict, :awaiting_consent, by, cliff)
 }
 
 fn Route.review(edit self, verdict: Verdict, by: Signature, cliff: Cliff) {
   if @test_climb is some(climb) and climb.by.member == by.member { fail Refusal.same_person }
+  if verdict.approves
+      and @consent is some(given)
+      and given.approves
+      and given.by.member == by.member {
+    fail Refusal.same_person
+  }
 
   @reviews[by.member] = @decide(verdict, :awaiting_reviews, by, cliff)
 }

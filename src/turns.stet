@@ -12,6 +12,8 @@ spec fn Route.allows(self, step: Step, member: Text, cliff: Cliff) -> Bool {
     and every _, review in @reviews { review.approves }
   is_climbed = is_reviewed and @test_climb?.approves == true
   is_test_climber = @test_climb?.by.member == member
+  is_approving_reviewer = @reviews.get(member)?.approves == true
+  is_consenter = @consent?.approves == true and @consent?.by.member == member
 
   not @is_withdrawn and match step {
     :move_bolt(move) => is_proposer
@@ -26,11 +28,12 @@ spec fn Route.allows(self, step: Step, member: Text, cliff: Cliff) -> Bool {
       and has_letters(new.reason)
     :consent(verdict) => not is_proposer
       and verdict.revision == @revision
-      and ((is_checked and not is_test_climber) or not verdict.approves)
+      and ((is_checked and not is_test_climber and not is_approving_reviewer)
+        or not verdict.approves)
     :review(verdict) => not is_proposer
       and not is_test_climber
       and verdict.revision == @revision
-      and (has_consent or not verdict.approves)
+      and ((has_consent and not is_consenter) or not verdict.approves)
     :test_climb(verdict) => not is_proposer
       and not @reviews.has(member)
       and ((@test_climb is none and @consent?.by.member != member) or is_test_climber)
