@@ -1,15 +1,7 @@
 # Notes
 
 ## Open questions about the spec
-- **What are the club's allowances?** The spec gives no numbers and no formula. The service starts with placeholders, which the club has to confirm or replace before it trusts an estimate.
-- **Should a fall count the rope in a zigzag?** It takes the rope below the last bolt to be straight, so that moving a bolt changes only the two stretches beside it. On a 21 m line that weaves 60 cm to each side, that leaves a fall 33 cm short, which can miss a ledge. The club's `slack` has to cover it. Counting all the rope would let a moved bolt end the rulings above it too.
-- **How far does a climber swing?** It's taken to be as far past the bolt as they began. From 2 m to the side and 1 m up, a swing with no friction goes 124 cm farther, which is more than the placeholder `clearance`. The club's own has to cover that, or the estimate needs a wider swing.
-- **Is the test climb before the drilling?** It's taken to be, on a top rope, since the spec names it first.
-- **Who writes a ruling?** Any one experienced bolter, other than the route's proposer.
-- **How far may a drilled bolt be from its plan?** The club sets a tolerance. Past it, the drilled line needs consent, reviews and a test climb of its own.
-- **Who says who speaks for the village?** The club's admin, who can't hold a role. The service can't tell if an admin appoints the wrong person, or if one person has two accounts. A reviewer who is made the representative can reopen areas.
-- **How does someone recover a lost or stolen password?** They can't. The admin can move a member's role to a new account, but nobody can take the admin's own rights away.
-- **Should an admin be able to clear out abandoned proposals?** Only a proposer withdraws one, so a departed member's plans stay as neighbors, and count toward the 2,000 routes.
+None.
 
 ## Rules that must always hold
 1. No route proceeds through an area that the village has closed, whatever any reviewer says.
@@ -24,10 +16,14 @@
 10. No step makes one person both the village's yes and an approving reviewer.
 
 ## Other rules
+- The service starts with placeholder allowances, which stand until the admin sets the club's own.
+- The test climb comes before the drilling, on a top rope.
+- A ruling is written by any one experienced bolter, other than the route's proposer.
+- The club sets the drilling tolerance. Past it, the drilled line needs consent, reviews and a test climb of its own.
+- The club's admin, who can't hold a role, says who speaks for the village. A reviewer who is made the representative can reopen areas.
 - A closed area is a rectangle, including its edges. An odd shape is closed as several, and a ramp or rising ground is drawn as several ledges.
 - A closure, a ledge or an allowance applies at once to every route, and can take an open one off the list. Undoing it puts the route back, with its approvals. A reopened area leaves no record in the API.
 - A plan that enters a closed area is refused. A measurement that enters one is recorded, and holds the route until the area is reopened or the route gets a new plan.
-- The rope below the last bolt is taken to run straight to the start, so that a fall depends only on its own two bolts.
 - A ruling covers one fall between two exact points, for as long as that fall gets no longer and gains no hazard. So a flagged stretch that's measured even 1 cm from its plan needs a new ruling. So does a ground fall, once the start is measured or redrawn any higher, even by mistake.
 - A ruling's reason has to have a letter in it, of any script.
 - Any change to a plan makes a new revision, and ends every yes, and the village's no. Rulings on the other stretches stay. Sending an unchanged plan does nothing, unless the route was measured somewhere else.
@@ -38,7 +34,7 @@
 - A new role doesn't let whoever consented to a route be its test climber, or its test climber consent to it.
 - While someone's approving review stands, their consenting yes gets 403 `same_person`, and so does the reverse. A no is heard from either. A route that was already saved with both from one person keeps them.
 - What someone decided stands after they lose their role. Accounts can't be deleted, since decisions are signed with them.
-- A route can't be handed to another proposer, and withdrawing it is final.
+- A route can't be handed to another proposer, and withdrawing it is final. Only its proposer withdraws it, so a departed member's plans stay as neighbors, and count toward the 2,000 routes.
 - Neighbors are old routes, other live plans, and each route's last measured line, even if it's withdrawn. Lines that share a start or an anchor count as crossing.
 - A crossing or crowding that the plan already has is the reviewers' to weigh, and stops nothing by itself.
 - A route's drilled line and its newer plan are compared with a measurement one by one, and the route is a new neighbor if either is. It stays one until the measurement is sent again, even if it's erased or withdrawn, or `min_spacing` changes. A measurement that was saved before this rule has none.

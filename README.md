@@ -2,7 +2,7 @@
 
 An HTTP service for a climbing club. Volunteers propose routes as bolt positions on a flat drawing of the cliff. It flags long falls, ground falls, ledge strikes, and lines that cross or crowd their neighbors. It then gathers the village's consent, two bolters' reviews and a test climb, and checks the drilled positions before it lists a route as open.
 
-Its falls are estimates from a flat drawing, which knows nothing of overhangs or rock quality. **It starts with placeholder allowances, so set the club's own first.** NOTES.md has the open questions and the finer rules.
+Its falls are estimates from a flat drawing, which knows nothing of overhangs or rock quality. **It starts with placeholder allowances, so set the club's own first.** See also its limits, below, and the finer rules in NOTES.md.
 
 ## Running it
 
@@ -90,7 +90,7 @@ The climber falls just before clipping a bolt, and ends up hanging below the las
 
 Before the first bolt, the fall is that bolt's height above the start. The ground is taken to be level with the start.
 
-A start stands on a ledge if it's between that ledge's ends, inclusive, and level with it or at most `clearance` above. If the first bolt is left or right of any such ledge, the fall before it hits the ground and names that ledge, whatever else is drawn. **A drop is only noticed beside a drawn ledge, and its depth isn't counted** in the fall's length. No later fall is checked for one.
+A start stands on a ledge if it's between that ledge's ends, inclusive, and level with it or at most `clearance` above. If the first bolt is left or right of any such ledge, the fall before it hits the ground and names that ledge, whatever else is drawn.
 
 | Allowance | Placeholder | Meaning |
 |-|-:|-|
@@ -101,6 +101,13 @@ A start stands on a ledge if it's between that ledge's ends, inclusive, and leve
 | `max_first_bolt` | 400 | a higher first bolt is flagged as a ground fall |
 | `min_spacing` | 150 | lines that come closer crowd each other |
 | `drilling_tolerance` | 30 | how far a measured point may be from its plan |
+
+## Limits
+- **A drop is only noticed beside a drawn ledge, and its depth isn't counted.** Only the fall before the first bolt is checked for one. Otherwise the ground is level with the start, and nothing lower counts.
+- **The rope is straight,** so that a fall depends only on its own two bolts. On a 21 m line that weaves 60 cm to each side, that leaves a fall 33 cm short, which can miss a ledge. The club's `slack` has to cover it.
+- **A swing goes only as far past the bolt as it began.** From 2 m to the side and 1 m up, one with no friction goes 124 cm farther, which is more than the placeholder `clearance`. The club's own has to cover it.
+- The service can't tell if the admin appoints the wrong person, or if one person has two accounts.
+- A lost or stolen password can't be recovered. The admin can move a member's role to a new account, but nobody can take the admin's own rights away.
 
 ## What's proved
 
