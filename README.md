@@ -132,16 +132,16 @@ A start stands on a ledge if it's between that ledge's ends, inclusive, and leve
 - Allowing for more slack, stretch or clearance never shortens a fall or clears a flag.
 - Two lines are said to cross exactly when they share a spot. Otherwise they're said to crowd exactly when some spot on one is closer than `min_spacing` to a spot on the other, even between bolts.
 - A route's report has each of its falls and each such neighbor, and no others.
-- A measurement's new neighbors are just those that are described above, each once and in order. They stay as they were saved until the next measurement or the next plan, which starts with none.
+- Given the neighbors of a measured line and of its plan, just the new ones are picked, each once and in order. They stay as they were saved until the next measurement or the next plan, which starts with none.
 
 **Whatever the request**
 - Only the village's representative closes an area, reopens one or gives consent. Only a bolter reviews or rules, and only a volunteer or a bolter takes the other steps.
 - Each change to a route adds one event to its history, under the caller's account. The saved route is just what that event's step makes of the one before, on the cliff as it was then. So no request gets around the rules on steps.
-- A measurement never opens a route beside a line that its plan is clear of, or across one that its plan doesn't cross.
+- Sending a measurement never opens a route that crowds a line which its plan is clear of, or crosses one which its plan doesn't.
 - History is never rewritten.
 
 **Where the proofs stop.** They show that the estimate follows its model, and not that real falls do. They take Stet's store and its sign-in on trust.
 
-**Only tested:** that a line which misses a closed area isn't held up, nor one that steps off no ledge; what counts as a letter in a ruling's reason; that a closure, a ledge, a withdrawal or a new no gets through a full memory, and the last two past the day's limit; that each HTTP handler turns its path and body into the right step, and gives a report or the public list the right route and cliff; which error a refusal gives, and whether a status says "awaiting" or that someone said no; the closures, rulings, verdicts and measurement that a report shows; that closures, ledges, old routes and allowances are saved as they're sent; who may draw or read, and that someone with no role can't tell that a route has been proposed; paging and JSON; and what survives races, crashes and disk faults.
+**Only tested:** that a line isn't held up for a closed area that it misses, or a ledge that it doesn't step off; that a held route's new neighbors come from comparing the right two lines; what counts as a letter in a ruling's reason; that a closure, a ledge, a withdrawal or a new no gets through a full memory, and the last two past the day's limit; that each HTTP handler turns its path and body into the right step, and gives a report or the public list the right route and cliff; which error a refusal gives, and whether a status says "awaiting" or that someone said no; the closures, rulings, verdicts and measurement that a report shows; that closures, ledges, old routes and allowances are saved as they're sent; who may draw or read, and that someone with no role can't tell that a route has been proposed; paging and JSON; and what survives races, crashes and disk faults.
 
 **Checked on every write:** that only an admin gives roles, sets the allowances or erases from the drawing, and the quotas in NOTES.md.
