@@ -14,6 +14,8 @@ None.
 8. Only its author ends an objection or a failed test climb, whatever happens to the plan.
 9. No route opens on a measurement that brought a new neighbor.
 10. No step makes one person both the village's yes and an approving reviewer.
+11. Every height that's advised clears both of its falls and keeps both stretches out of closed areas, and no height that passes the four tests of a bolt's room is left out.
+12. A trial changes nothing, and says just what the report would say if that plan were sent and taken.
 
 ## Other rules
 - The service starts with placeholder allowances, which stand until the admin sets the club's own.
@@ -38,6 +40,8 @@ None.
 - Neighbors are old routes, other live plans, and each route's last measured line, even if it's withdrawn. Lines that share a start or an anchor count as crossing.
 - A crossing or crowding that the plan already has is the reviewers' to weigh, and stops nothing by itself.
 - A route's drilled line and its newer plan are compared with a measurement one by one, and the route is a new neighbor if either is. It stays one until the measurement is sent again, even if it's erased or withdrawn, or `min_spacing` changes. A measurement that was saved before this rule has none.
+- A trial is refused for its caller first, then for its body, and then for its route. It's answered even if the plan couldn't be sent, as when its proposer has no role or a quota is used up.
+- A trial's `would_end` counts the village's no as a consent. It counts a ruling once, even if the line repeats that stretch, and leaves out one that's saved but isn't in the report now.
 - The drawing is 2 km wide and 500 m high. A line has 1 to 60 bolts, and those and its anchor are above its start. An allowance is at most 50 m or 100%.
 - A name has up to 100 characters, and a note or a reason 2,000. The service holds 2,000 routes, including withdrawn ones, and 1,000 each of closures, ledges and old routes.
 - One member may propose 500 of those routes, and take 1,000 steps on routes in a day (UTC). A withdrawal, or a no that isn't on record yet, is taken even past that.
