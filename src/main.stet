@@ -8,6 +8,7 @@
 // - `neighbors.brought_by` finds a measurement's new neighbors, which keep a route off plan (9).
 // - `State.rules` keeps each decision to its role, and protects the history (2, 5 and 7).
 //   With src/replay.stet, it proves that a route is saved only as its recorded step leaves it.
+// - src/trials.stet takes the real step on a copy of a route, in a handler that can only read (12).
 
 import cores
 import settings
@@ -22,12 +23,14 @@ import ./cliff_api
 import ./closures_api
 import ./routes_api
 import ./state { admin_level, database }
+import ./trials_api
 
 fn add_routes(edit router: http.Router<Text>) {
   accounts.add_routes(edit router)
   closures_api.add_routes(edit router)
   cliff_api.add_routes(edit router)
   routes_api.add_routes(edit router)
+  trials_api.add_routes(edit router)
   router.health("/healthz", () => true)
 }
 

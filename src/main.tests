@@ -494,9 +494,11 @@ test "one member can't fill the store by sending a plan again and again" with sc
     Club { ann, bo, .. } = Club()
     path = path_of(propose(ann, safe_line()))
     plan = json.encode(safe_line())
+    expect try_route(ann, path, runout_line()).status() == 200  // This isn't one of the 1,000.
     for _ in 1..1_000 { expect ann.put("{path}/plan", plan).status() == 200 }
 
     expect ann.put("{path}/plan", plan).status() == 409
+    expect try_route(ann, path, runout_line()).status() == 200
     expect propose(bo, safe_line()).status() == 201
     scenarios.wait(24h)
     expect ann.put("{path}/plan", plan).status() == 200
@@ -536,6 +538,8 @@ test "someone with no role can't tell that a route has been proposed" with scena
     for outsider in [stranger, anonymous()] {
       _ = outsider.put("{path_of(proposal)}/bolts/1", json.encode(at(1_100, 340)))
       _ = outsider.post("/old-routes", old_route(safe_line(1_100)))
+      _ = try_line(outsider, safe_line(1_100))
+      _ = try_route(outsider, path_of(proposal))
     }
 
     worlds.also_get(["/open-routes?limit=1"])
@@ -693,6 +697,152 @@ test "a new neighbor still holds a route once what was earlier in its way is set
   })
 }
 
+fn try_line(client: TestClient, line: Line) -> Reply {
+  client.post("/trials", json.object().put("line", line).finish())
+}
+
+fn try_route(client: TestClient, path: Str, plan: Line? = none) -> Reply {
+  var body = json.object().put("route", path.trim_prefix("/routes/"))
+  if plan is some(line) { body = body.put("line", line) }
+  client.post("/trials", body.finish())
+}
+
+fn expect_as_reported(trial: Reply, report: Reply) {
+  expect trial.status() == 200
+  for field in ["status", "checks", "neighbors", "closures"] {
+    expect trial.json_at(field) == report.json_at(field)
+  }
+}
+
+// The fall before its second bolt hits the ground.
+fn decking_line() -> Line { vertical([350, 550, 650]) }
+
+test "a trial of a new line shows its falls, and proposes nothing" with scenarios {
+  with_server(() => {
+    ann = Club().ann
+    trial = try_line(ann, decking_line())
+    expect trial.status() == 200 and trial.text_at("status") == "has_flagged_falls"
+    for i, length in [350, 510, 320] {
+      expect trial.int_at("checks.{i}.fall.length") == length
+      expect trial.json_at("checks.{i}.fall.hits_ground") == "{i == 1}"
+    }
+
+    expect ann.get("/routes").int_at("items.size") == 0
+    expect propose(ann, vertical([350, 494, 650])).text_at("status") == "awaiting_consent"
+    expect propose(ann, vertical([350, 495, 650])).text_at("status") == "has_flagged_falls"
+
+    among_others = try_line(ann, decking_line())
+    expect among_others.int_at("neighbors.size") == 2
+    expect_as_reported(among_others, propose(ann, decking_line()))
+  })
+}
+
+const nest = `{"area":{"left":1050,"right":1060,"bottom":460,"top":462},"reason":"A nest"}`
+
+test "a trial in a closed area is answered, and not refused" with scenarios {
+  with_server(() => {
+    Club { ann, kham, .. } = Club()
+    closure = kham.post("/closures", nest).text_at("id")
+    clear = try_line(ann, bent_line(1_050))
+    expect clear.text_at("status") == "awaiting_consent" and clear.json_at("closures") == "[]"
+
+    line = short_line().with_bolt_at(2, at(1_050, 461))
+    path = path_of(propose(ann, short_line()))
+    for closed in [try_line(ann, line), try_route(ann, path, line)] {
+      expect closed.status() == 200 and closed.text_at("status") == "in_closed_area"
+      expect closed.json_at("closures") == json.encode([closure])
+    }
+  })
+}
+
+test "any member tries a plan for an approved route, which stays as it was" with scenarios {
+  with_server(() => {
+    people = Club()
+    Club { admin, ann, bo, dao, kham, .. } = people
+    path = approved_short_line(people)
+    (report, history) = (ann.get(path), ann.get("{path}/history"))
+    line = vertical([350, 490, 650])
+    for member in [kham, admin, ann, bo, dao] {
+      moved = try_route(member, path, line)
+      expect moved.text_at("status") == "awaiting_consent" and moved.json_at("neighbors") == "[]"
+    }
+
+    unchanged = try_route(kham, path, short_line())
+    expect unchanged.text_at("status") == "awaiting_measurement"
+
+    unnamed = try_line(kham, line)
+    expect unnamed.text_at("neighbors.0.id") == report.text_at("id")
+    expect unnamed.text_at("neighbors.0.conflict") == "crosses"
+    expect ann.get(path).body == report.body and ann.get("{path}/history").body == history.body
+  })
+}
+
+test "a trial keeps a ruling just where the new plan would" with scenarios {
+  with_server(() => {
+    Club { ann, bo, cy, kham, .. } = Club()
+    report = propose(ann, decking_line())
+    path = path_of(report)
+    expect bo.post("{path}/rulings", ruling_on(report, 1)).status() == 200
+    expect kham.put("{path}/consent", yes).status() == 200
+    expect bo.put("{path}/review", yes).status() == 200
+    expect cy.put("{path}/review", no).status() == 200
+
+    longer = try_route(ann, path, vertical([350, 550, 660]))
+    expect longer.text_at("status") == "awaiting_consent"
+    expect longer.text_at("checks.1.ruling.by.name") == "bo"
+
+    moved = try_route(ann, path, vertical([350, 549, 650]))
+    expect moved.text_at("status") == "has_flagged_falls"
+
+    as_it_stands = try_route(ann, path)
+    expect as_it_stands.text_at("status") == "reviewer_objects"
+    expect_as_reported(as_it_stands, ann.get(path))
+    expect_as_reported(longer, ann.put("{path}/plan", json.encode(vertical([350, 550, 660]))))
+  })
+}
+
+test "a route is tried on its measured line, until it's withdrawn" with scenarios {
+  with_server(() => {
+    people = Club()
+    ann = people.ann
+    path = approved_short_line(people)
+    expect measure(ann, path, vertical([350, 500, 650])).status() == 200
+    trial = try_route(ann, path)
+    expect trial.text_at("status") == "has_flagged_falls"
+    expect trial.int_at("checks.1.fall.length") == 405
+
+    expect ann.post("{path}/withdrawal", "").status() == 200
+    expect_refusal(try_route(ann, path), 409, "withdrawn")
+    expect_refusal(try_route(ann, path, short_line()), 409, "withdrawn")
+  })
+}
+
+test "a trial is refused for its caller, then for its body, and then for its route" with scenarios {
+  with_server(() => {
+    (ann, stranger) = (Club().ann, sign_up("stranger").client)
+    report = propose(ann, short_line())
+    expect ann.post("{path_of(report)}/withdrawal", "").status() == 200
+    no_bolts = `{"start":{"x":0,"y":0},"bolts":[],"anchor":{"x":0,"y":99}}`
+    refusals: List<(Text, Int)> = [
+      (json.object().put("route", report.text_at("id")).finish(), 409),
+      (`{"route":"made-up"}`, 404),
+      (`{"route":""}`, 404),
+      (json.object().put("route", "x".repeat(100_000)).finish(), 404),
+      (`{}`, 400),
+      (`{"route":null,"line":null}`, 400),
+      (`{"line":LINE}`.replace("LINE", no_bolts), 400),
+      (`{"route":"made-up","line":LINE}`.replace("LINE", no_bolts), 400),
+      (`{"line"`, 400),
+    ]
+
+    for (body, status) in refusals {
+      expect ann.post("/trials", body).status() == status
+      expect_refusal(stranger.post("/trials", body), 403, "not_allowed")
+      expect anonymous().post("/trials", body).status() == 401
+    }
+  })
+}
+
 // With `only: []`, `simulate` adds no faults, and just tries other orders of the server's tasks.
 test "a review that races with a moved bolt never counts for the new plan" with scenarios {
   with_server(() => {
@@ -838,6 +988,7 @@ fn set_up_customer(name: Str) -> Customer {
   path = path_of(propose(ann, safe_line(x + 500)))
   gather_approvals(people, path)
   expect measure(ann, path, safe_line(x + 500)).text_at("status") == "open"
+  expect try_route(kham, path, runout_line()).status() == 200
 
   stranger = sign_up("{name}-stranger").client
   Customer {

@@ -1,0 +1,52 @@
+// Tries a line on the cliff without saving it. A trial takes the real step on a copy of the route,
+// and reads the real report, so it can't come to differ from either.
+import json { Json }
+import ./cliff { Cliff }
+import ./line { Line }
+import ./neighbors { Neighbor }
+import ./refusal { Refusal }
+import ./route { propose, Route, Status }
+import ./route_views { FallCheck }
+import ./signature { Signature }
+import ./state { State }
+
+pub data Trial is Json {
+  status: Status,
+  checks: List<FallCheck>,
+  neighbors: List<Neighbor>,
+  closures: List<Text>,
+}
+
+// No route has an empty id, so a new line leaves none out of its neighbors.
+const no_id = ""
+const nobody = Signature { member: "", name: "", at: Moment.epoch() }
+
+// Answers as if the line were newly proposed.
+pub fn of_line(line: Line, state: State) -> Trial {
+  answer(no_id, propose("Trial", line, nobody, without_closures(state.cliff())), state)
+}
+
+// Answers as if the route's proposer had sent the plan, or for the route as it stands.
+pub fn of_route(id: Str, route: Route, plan: Line?, state: State) -> Trial {
+  if route.is_withdrawn { fail Refusal.withdrawn }
+
+  var tried = copy route
+  if plan is some(line) {
+    tried.apply(:set_plan(line), route.proposer, without_closures(state.cliff()), new_neighbors: [])
+  }
+
+  answer(id, tried, state)
+}
+
+// A trial's step is taken on this, so that a closed area shows in its status and doesn't refuse it.
+fn without_closures(cliff: Cliff) -> Cliff { Cliff { ..cliff, closures: Map() } }
+
+fn answer(id: Str, tried: Route, state: State) -> Trial {
+  report = route_views.report(id, tried, state)
+  Trial {
+    status: report.status,
+    checks: report.checks,
+    neighbors: report.neighbors,
+    closures: report.closures,
+  }
+}
