@@ -714,6 +714,11 @@ fn expect_as_reported(trial: Reply, report: Reply) {
   }
 }
 
+// Returns how many consents, reviews, test climbs and rulings the trial would end.
+fn would_end(trial: Reply) -> List<Int> {
+  ["consent", "reviews", "test_climb", "rulings"].map(kind => trial.int_at("would_end.{kind}"))
+}
+
 // The fall before its second bolt hits the ground.
 fn decking_line() -> Line { vertical([350, 550, 650]) }
 
@@ -765,14 +770,17 @@ test "any member tries a plan for an approved route, which stays as it was" with
     for member in [kham, admin, ann, bo, dao] {
       moved = try_route(member, path, line)
       expect moved.text_at("status") == "awaiting_consent" and moved.json_at("neighbors") == "[]"
+      expect would_end(moved) == [1, 2, 1, 0]
     }
 
     unchanged = try_route(kham, path, short_line())
     expect unchanged.text_at("status") == "awaiting_measurement"
+    expect would_end(unchanged) == [0, 0, 0, 0]
 
     unnamed = try_line(kham, line)
     expect unnamed.text_at("neighbors.0.id") == report.text_at("id")
     expect unnamed.text_at("neighbors.0.conflict") == "crosses"
+    expect would_end(unnamed) == [0, 0, 0, 0]
     expect ann.get(path).body == report.body and ann.get("{path}/history").body == history.body
   })
 }
@@ -790,12 +798,15 @@ test "a trial keeps a ruling just where the new plan would" with scenarios {
     longer = try_route(ann, path, vertical([350, 550, 660]))
     expect longer.text_at("status") == "awaiting_consent"
     expect longer.text_at("checks.1.ruling.by.name") == "bo"
+    expect would_end(longer) == [1, 1, 0, 0]
 
     moved = try_route(ann, path, vertical([350, 549, 650]))
     expect moved.text_at("status") == "has_flagged_falls"
+    expect would_end(moved) == [1, 1, 0, 1]
 
     as_it_stands = try_route(ann, path)
     expect as_it_stands.text_at("status") == "reviewer_objects"
+    expect would_end(as_it_stands) == [0, 0, 0, 0]
     expect_as_reported(as_it_stands, ann.get(path))
     expect_as_reported(longer, ann.put("{path}/plan", json.encode(vertical([350, 550, 660]))))
   })

@@ -5,7 +5,7 @@ import ./cliff { Cliff }
 import ./line { Line }
 import ./neighbors { Neighbor }
 import ./refusal { Refusal }
-import ./route { propose, Route, Status }
+import ./route { propose, Route, Ruling, Status }
 import ./route_views { FallCheck }
 import ./signature { Signature }
 import ./state { State }
@@ -15,7 +15,11 @@ pub data Trial is Json {
   checks: List<FallCheck>,
   neighbors: List<Neighbor>,
   closures: List<Text>,
+  would_end: Ended,
 }
+
+// How many of each a route's report shows now, and would no longer show.
+pub data Ended { consent: Int, reviews: Int, test_climb: Int, rulings: Int }
 
 // No route has an empty id, so a new line leaves none out of its neighbors.
 const no_id = ""
@@ -23,7 +27,8 @@ const nobody = Signature { member: "", name: "", at: Moment.epoch() }
 
 // Answers as if the line were newly proposed.
 pub fn of_line(line: Line, state: State) -> Trial {
-  answer(no_id, propose("Trial", line, nobody, without_closures(state.cliff())), state)
+  route = propose("Trial", line, nobody, without_closures(state.cliff()))
+  answer(no_id, route, route, state)
 }
 
 // Answers as if the route's proposer had sent the plan, or for the route as it stands.
@@ -35,18 +40,35 @@ pub fn of_route(id: Str, route: Route, plan: Line?, state: State) -> Trial {
     tried.apply(:set_plan(line), route.proposer, without_closures(state.cliff()), new_neighbors: [])
   }
 
-  answer(id, tried, state)
+  answer(id, route, tried, state)
 }
 
 // A trial's step is taken on this, so that a closed area shows in its status and doesn't refuse it.
 fn without_closures(cliff: Cliff) -> Cliff { Cliff { ..cliff, closures: Map() } }
 
-fn answer(id: Str, tried: Route, state: State) -> Trial {
+fn answer(id: Str, now: Route, tried: Route, state: State) -> Trial {
   report = route_views.report(id, tried, state)
   Trial {
     status: report.status,
     checks: report.checks,
     neighbors: report.neighbors,
     closures: report.closures,
+    would_end: ended(now, tried, state.cliff()),
   }
+}
+
+fn ended(now: Route, tried: Route, cliff: Cliff) -> Ended {
+  still_shown = shown_rulings(tried, cliff)
+  Ended {
+    consent: if now.consent is not none and tried.consent is none { 1 } else { 0 },
+    reviews: now.reviews.count((member, _) => not tried.reviews.has(member)),
+    test_climb: if now.test_climb is not none and tried.test_climb is none { 1 } else { 0 },
+    rulings: shown_rulings(now, cliff).count(ruling => not still_shown.has(ruling)),
+  }
+}
+
+// A saved ruling isn't shown if its fall has got worse, or its stretch was measured somewhere else.
+fn shown_rulings(route: Route, cliff: Cliff) -> List<Ruling> {
+  estimates = route.falls(cliff)
+  route.rulings.filter(ruling => estimates.any(fall => route.ruling_for(fall) == ruling))
 }
