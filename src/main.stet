@@ -6,6 +6,7 @@
 //   It keeps each verdict as it was given (7), and carries objections and failed climbs over (8).
 // - `falls.along` estimates each stretch afresh, whenever a route is read or changed (3, 4 and 6).
 // - `neighbors.brought_by` finds a measurement's new neighbors, which keep a route off plan (9).
+// - `Slot.room` in src/advice.stet tries a bolt at every height in its reach (11).
 // - `State.rules` keeps each decision to its role, and protects the history (2, 5 and 7).
 //   With src/replay.stet, it proves that a route is saved only as its recorded step leaves it.
 // - src/trials.stet takes the real step on a copy of a route, in a handler that can only read (12).

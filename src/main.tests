@@ -5,7 +5,7 @@ import server/access_test { Customer }
 import server/request_search
 import server/scenarios { anonymous, power_loss, Reply, start, TestClient }
 import server/two_worlds
-import ./cliff { Ledge, placeholder_allowances }
+import ./cliff { Allowances, Ledge, placeholder_allowances }
 import ./club { admin_settings, Club, enroll, log_in, sign_up }
 import ./drawing { at, bent_line, high_line, runout_line, safe_line, short_line, vertical }
 import ./line { Line }
@@ -719,8 +719,21 @@ fn would_end(trial: Reply) -> List<Int> {
   ["consent", "reviews", "test_climb", "rulings"].map(kind => trial.int_at("would_end.{kind}"))
 }
 
+// `place` is such as "moves.0".
+fn room(trial: Reply, place: Str) -> List<(Int, Int)> {
+  List.filled_by(trial.int_at("{place}.room.size"), i => {
+    (trial.int_at("{place}.room.{i}.low"), trial.int_at("{place}.room.{i}.high"))
+  })
+}
+
 // The fall before its second bolt hits the ground.
 fn decking_line() -> Line { vertical([350, 550, 650]) }
+
+fn expect_advice_on_decking_line(trial: Reply) {
+  expect trial.int_at("moves.size") == 2
+  expect trial.json_at("moves.0") == `{"bolt":1,"x":1000,"room":[{"low":381,"high":400}]}`
+  expect trial.json_at("moves.1") == `{"bolt":2,"x":1000,"room":[{"low":436,"high":494}]}`
+}
 
 test "a trial of a new line shows its falls, and proposes nothing" with scenarios {
   with_server(() => {
@@ -732,6 +745,7 @@ test "a trial of a new line shows its falls, and proposes nothing" with scenario
       expect trial.json_at("checks.{i}.fall.hits_ground") == "{i == 1}"
     }
 
+    expect_advice_on_decking_line(trial)
     expect ann.get("/routes").int_at("items.size") == 0
     expect propose(ann, vertical([350, 494, 650])).text_at("status") == "awaiting_consent"
     expect propose(ann, vertical([350, 495, 650])).text_at("status") == "has_flagged_falls"
@@ -750,12 +764,15 @@ test "a trial in a closed area is answered, and not refused" with scenarios {
     closure = kham.post("/closures", nest).text_at("id")
     clear = try_line(ann, bent_line(1_050))
     expect clear.text_at("status") == "awaiting_consent" and clear.json_at("closures") == "[]"
+    expect room(clear, "moves.0") == [(348, 400)]
+    expect room(clear, "moves.1") == [(439, 459), (463, 485)]
 
     line = short_line().with_bolt_at(2, at(1_050, 461))
     path = path_of(propose(ann, short_line()))
     for closed in [try_line(ann, line), try_route(ann, path, line)] {
       expect closed.status() == 200 and closed.text_at("status") == "in_closed_area"
       expect closed.json_at("closures") == json.encode([closure])
+      expect room(closed, "moves.0") == [] and room(closed, "moves.1") == room(clear, "moves.1")
     }
   })
 }
@@ -807,6 +824,7 @@ test "a trial keeps a ruling just where the new plan would" with scenarios {
     as_it_stands = try_route(ann, path)
     expect as_it_stands.text_at("status") == "reviewer_objects"
     expect would_end(as_it_stands) == [0, 0, 0, 0]
+    expect_advice_on_decking_line(as_it_stands)
     expect_as_reported(as_it_stands, ann.get(path))
     expect_as_reported(longer, ann.put("{path}/plan", json.encode(vertical([350, 550, 660]))))
   })
@@ -821,10 +839,26 @@ test "a route is tried on its measured line, until it's withdrawn" with scenario
     trial = try_route(ann, path)
     expect trial.text_at("status") == "has_flagged_falls"
     expect trial.int_at("checks.1.fall.length") == 405
+    expect room(trial, "moves.1") == [(436, 494)]
+    expect room(trial, "moves.0") == [(353, 400)]  // On the plan, this would start at 342.
 
     expect ann.post("{path}/withdrawal", "").status() == 200
     expect_refusal(try_route(ann, path), 409, "withdrawn")
     expect_refusal(try_route(ann, path, short_line()), 409, "withdrawn")
+  })
+}
+
+test "advice follows the club's allowances, and reaches 300 cm each way" with scenarios {
+  with_server(() => {
+    Club { admin, ann, .. } = Club()
+    line = vertical([1_500, 1_900])
+    expect room(try_line(ann, line), "moves.0") == []
+
+    looser = Allowances { ..placeholder_allowances, max_first_bolt: 2_000, max_fall: 5_000 }
+    expect admin.put("/allowances", json.encode(looser)).status() == 200
+    expect room(try_line(ann, line), "moves.0") == [(1_200, 1_800)]
+    traverse = Line { ..line, anchor: at(1_300, 1_500) }
+    expect room(try_line(ann, traverse), "moves.0") == [(1_200, 1_499)]
   })
 }
 

@@ -1,6 +1,7 @@
 // Tries a line on the cliff without saving it. A trial takes the real step on a copy of the route,
 // and reads the real report, so it can't come to differ from either.
 import json { Json }
+import ./advice { Move }
 import ./cliff { Cliff }
 import ./line { Line }
 import ./neighbors { Neighbor }
@@ -16,6 +17,7 @@ pub data Trial is Json {
   neighbors: List<Neighbor>,
   closures: List<Text>,
   would_end: Ended,
+  moves: List<Move>,
 }
 
 // How many of each a route's report shows now, and would no longer show.
@@ -54,6 +56,7 @@ fn answer(id: Str, now: Route, tried: Route, state: State) -> Trial {
     neighbors: report.neighbors,
     closures: report.closures,
     would_end: ended(now, tried, state.cliff()),
+    moves: advice.moves(tried.line(), state.cliff()),
   }
 }
 
