@@ -3,7 +3,7 @@ import json { Json }
 import ./cliff { Cliff }
 import ./falls
 import ./geometry { Across, Height, Point, Segment }
-import ./line { Line }
+import ./line { Line, max_bolts }
 
 const max_shift = 300  // how far up or down a bolt's room is searched
 
@@ -13,12 +13,31 @@ pub data HeightRange { low: Height, high: Height }
 // Bolts are numbered from 1.
 pub data Move is Json { bolt: Int, x: Across, room: List<HeightRange> }
 
+// An extra bolt in the stretch that leads to `before`.
+pub data Addition is Json { before: Text, x: Across, room: List<HeightRange> }
+
 pub fn moves(line: Line, cliff: Cliff) -> List<Move> {
   points = line.points()
   List.filled_by(line.bolts.size, i => {
     slot = Slot { start: line.start, previous: points[i], bolt: points[i + 1], next: points[i + 2] }
     Move { bolt: i + 1, x: slot.bolt.x, room: slot.room(cliff) }
   })
+}
+
+// Returns one for each flagged fall, whether or not it has a ruling.
+pub fn additions(line: Line, cliff: Cliff) -> List<Addition> {
+  if line.bolts.size == max_bolts { return [] }
+
+  var found = List<Addition>()
+  for i, fall in falls.along(line, cliff) {
+    if not fall.is_flagged() { continue }
+    Segment { from, to } = fall.stretch
+    middle = Point { x: (from.x + to.x) / 2, y: (from.y + to.y) / 2 }
+    slot = Slot { start: line.start, previous: from, bolt: middle, next: to }
+    found.push(Addition { before: line.name_of_end(i), x: middle.x, room: slot.room(cliff) })
+  }
+
+  found
 }
 
 // A bolt, and the points of its line that its two falls depend on.

@@ -47,6 +47,23 @@ test "room stops short of the drawing's top" {
   expect room_of(1, line) == [(49_898, 49_999)]
 }
 
+test "an extra bolt's room is searched from the middle, rounded down" {
+  line = Line { start: at(1_000, 0), bolts: [at(1_000, 4_000)], anchor: at(1_003, 5_001) }
+  var cliff = lenient_cliff()
+  expect additions(line, cliff) == []
+
+  cliff.allowances.max_fall = 2_500
+  [first, last] = additions(line, cliff) else panic("both falls are too long")
+  expect first.before == "bolt 1" and last.before == "anchor"
+  expect last.x == 1_001 and pairs(last.room) == [(4_200, 4_800)]
+}
+
+test "a line of 60 bolts gets no additions" {
+  (bolts, added) = each((59, 60), (60, 0))
+  line = vertical(List.filled_by(bolts + 1, i => 500 * (i + 1)))
+  expect moves(line, Cliff {}).size == bolts and additions(line, Cliff {}).size == added
+}
+
 // The ticket's four tests, made on the whole line as a report would.
 fn plain_room(line: Line, number: Int, cliff: Cliff) -> List<(Int, Int)> {
   points = line.points()
@@ -108,4 +125,20 @@ test "each bolt's room is what moving it to every height shows" (_seed: Int) {
     expect move.bolt == i + 1 and move.x == line.bolts[i].x
     expect pairs(move.room) == plain_room(line, i + 1, cliff)
   }
+}
+
+test "each flagged fall has the room that a bolt at its middle would" (_seed: Int) {
+  (line, cliff) = (any_line(), any_cliff())
+  var expected = List<(Text, Int, List<(Int, Int)>)>()
+  for i, fall in falls.along(line, cliff) {
+    if not fall.is_flagged() { continue }
+    Segment { from, to } = fall.stretch
+    var bolts = copy line.bolts
+    bolts.insert(i, at((from.x + to.x).floor_div(2), (from.y + to.y).floor_div(2)))
+    before: Text = if i < line.bolts.size { "bolt {i + 1}" } else { "anchor" }
+    expected.push((before, bolts[i].x, plain_room(Line { ..line, bolts }, i + 1, cliff)))
+  }
+
+  expect additions(line, cliff).map(added => (added.before, Int(added.x), pairs(added.room)))
+    == expected
 }

@@ -733,6 +733,8 @@ fn expect_advice_on_decking_line(trial: Reply) {
   expect trial.int_at("moves.size") == 2
   expect trial.json_at("moves.0") == `{"bolt":1,"x":1000,"room":[{"low":381,"high":400}]}`
   expect trial.json_at("moves.1") == `{"bolt":2,"x":1000,"room":[{"low":436,"high":494}]}`
+  expect trial.json_at("additions")
+    == `[{"before":"bolt 2","x":1000,"room":[{"low":381,"high":494}]}]`
 }
 
 test "a trial of a new line shows its falls, and proposes nothing" with scenarios {
@@ -766,6 +768,7 @@ test "a trial in a closed area is answered, and not refused" with scenarios {
     expect clear.text_at("status") == "awaiting_consent" and clear.json_at("closures") == "[]"
     expect room(clear, "moves.0") == [(348, 400)]
     expect room(clear, "moves.1") == [(439, 459), (463, 485)]
+    expect clear.json_at("additions") == "[]"
 
     line = short_line().with_bolt_at(2, at(1_050, 461))
     path = path_of(propose(ann, short_line()))
@@ -845,6 +848,36 @@ test "a route is tried on its measured line, until it's withdrawn" with scenario
     expect ann.post("{path}/withdrawal", "").status() == 200
     expect_refusal(try_route(ann, path), 409, "withdrawn")
     expect_refusal(try_route(ann, path, short_line()), 409, "withdrawn")
+  })
+}
+
+test "a flagged fall that no move can clear may have room for an extra bolt" with scenarios {
+  with_server(() => {
+    ann = Club().ann
+    runout = try_line(ann, vertical([350, 480, 900]))
+    expect runout.int_at("checks.2.fall.length") == 985
+    expect runout.json_at("checks.2.is_flagged") == "true"
+    expect room(runout, "moves.0") == [(342, 400)] and room(runout, "moves.1") == []
+    expect runout.json_at("additions")
+      == `[{"before":"anchor","x":1000,"room":[{"low":573,"high":730}]}]`
+
+    slanted =
+      try_line(ann, Line { start: at(1_000, 0), bolts: [at(1_101, 500)], anchor: at(1_101, 600) })
+    expect room(slanted, "moves.0") == []
+    expect slanted.json_at("additions")
+      == `[{"before":"bolt 1","x":1050,"room":[{"low":359,"high":400}]}]`
+  })
+}
+
+test "no height clears a step off the start's ledge" with scenarios {
+  with_server(() => {
+    Club { ann, bo, .. } = Club()
+    ledge = bo.post("/ledges", high_shelf).text_at("id")
+    trial = try_line(ann, high_line(1_300))
+    expect trial.json_at("checks.0.fall.hits_ground") == "true"
+    expect trial.json_at("checks.0.fall.ledges") == json.encode([ledge])
+    expect room(trial, "moves.0") == []
+    expect trial.json_at("additions") == `[{"before":"bolt 1","x":1150,"room":[]}]`
   })
 }
 

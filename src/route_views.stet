@@ -89,11 +89,10 @@ fn fall_checks(route: Route, cliff: Cliff) -> List<FallCheck> {
       == (shown.fall.is_too_long or shown.fall.hits_ground or not shown.fall.ledges.is_empty())
   }
 
-  estimates = route.falls(cliff)
+  (line, estimates) = (route.line(), route.falls(cliff))
   List.filled_by(estimates.size, i => {
     fall = estimates[i]
-    before: Text = if i == estimates.size - 1 { "anchor" } else { "bolt {i + 1}" }
     ruling = route.ruling_for(fall).map(found => RulingView { reason: found.reason, by: found.by })
-    FallCheck { before, fall, is_flagged: fall.is_flagged(), ruling }
+    FallCheck { before: line.name_of_end(i), fall, is_flagged: fall.is_flagged(), ruling }
   })
 }

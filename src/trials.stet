@@ -1,7 +1,7 @@
 // Tries a line on the cliff without saving it. A trial takes the real step on a copy of the route,
 // and reads the real report, so it can't come to differ from either.
 import json { Json }
-import ./advice { Move }
+import ./advice { Addition, Move }
 import ./cliff { Cliff }
 import ./line { Line }
 import ./neighbors { Neighbor }
@@ -18,6 +18,7 @@ pub data Trial is Json {
   closures: List<Text>,
   would_end: Ended,
   moves: List<Move>,
+  additions: List<Addition>,
 }
 
 // How many of each a route's report shows now, and would no longer show.
@@ -49,14 +50,16 @@ pub fn of_route(id: Str, route: Route, plan: Line?, state: State) -> Trial {
 fn without_closures(cliff: Cliff) -> Cliff { Cliff { ..cliff, closures: Map() } }
 
 fn answer(id: Str, now: Route, tried: Route, state: State) -> Trial {
+  (line, cliff) = (tried.line(), state.cliff())
   report = route_views.report(id, tried, state)
   Trial {
     status: report.status,
     checks: report.checks,
     neighbors: report.neighbors,
     closures: report.closures,
-    would_end: ended(now, tried, state.cliff()),
-    moves: advice.moves(tried.line(), state.cliff()),
+    would_end: ended(now, tried, cliff),
+    moves: advice.moves(line, cliff),
+    additions: advice.additions(line, cliff),
   }
 }
 
