@@ -3,7 +3,7 @@ import json { Json }
 import ./cliff { Cliff }
 import ./falls
 import ./geometry { Across, Height, Point, Segment }
-import ./line { Line, max_bolts }
+import ./line { Line }
 
 const max_shift = 300  // how far up or down a bolt's room is searched
 
@@ -26,7 +26,7 @@ pub fn moves(line: Line, cliff: Cliff) -> List<Move> {
 
 // Returns one for each flagged fall, whether or not it has a ruling.
 pub fn additions(line: Line, cliff: Cliff) -> List<Addition> {
-  if line.bolts.size == max_bolts { return [] }
+  if not line.takes_another_bolt() { return [] }
 
   var found = List<Addition>()
   for i, fall in falls.along(line, cliff) {

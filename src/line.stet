@@ -4,9 +4,7 @@ import json { Json }
 import ./cliff { Length }
 import ./geometry { Point, Rectangle, Segment, squared_distance }
 
-pub const max_bolts = 60
-
-pub type Bolts = List<Point> where 1 <= it.size <= max_bolts, "must have 1 to 60 bolts"
+pub type Bolts = List<Point> where 1 <= it.size <= 60, "must have 1 to 60 bolts"
 
 // The bolts are in the order that they're clipped, so a line may traverse or dip.
 pub data Line { start: Point, bolts: Bolts, anchor: Point }
@@ -35,6 +33,8 @@ pub fn Line.stretches(self) -> List<Segment> {
   points = @points()
   List.filled_by(points.size - 1, i => Segment { from: points[i], to: points[i + 1] })
 }
+
+pub fn Line.takes_another_bolt(self) -> Bool { Bolts.of(@bolts + [@anchor]) is not none }
 
 // Names the point that a stretch leads to, such as "bolt 2" or "anchor".
 pub fn Line.name_of_end(self, stretch: Int) -> Text {
