@@ -63,8 +63,8 @@ fn Slot.room(self, cliff: Cliff) -> List<HeightRange> {
 fn Slot.is_clear_at(self, y: Height, cliff: Cliff) -> Bool {
   spot = Point { x: @bolt.x, y }
   (to_bolt, from_bolt) = (Segment { from: @previous, to: spot }, Segment { from: spot, to: @next })
-  not falls.estimate(@start, to_bolt, cliff).is_flagged()
-    and not falls.estimate(@start, from_bolt, cliff).is_flagged()
+  not falls.would_flag(@start, to_bolt, cliff)
+    and not falls.would_flag(@start, from_bolt, cliff)
     and not cliff.closures.any((_, closure) => {
       to_bolt.touches(closure.area) or from_bolt.touches(closure.area)
     })

@@ -61,6 +61,18 @@ pub fn estimate(start: Point, stretch: Segment, cliff: Cliff) -> Fall {
   if stretch.from == start { unroped(stretch, cliff) } else { roped(start, stretch, cliff) }
 }
 
+// Whether `estimate` would flag the fall. Advice asks this of thousands of stretches, so it doesn't
+// collect the ledges that a roped fall strikes.
+pub fn would_flag(start: Point, stretch: Segment, cliff: Cliff) -> Bool {
+  claim result == estimate(start, stretch, cliff).is_flagged()
+
+  if stretch.from == start { return unroped(stretch, cliff).is_flagged() }
+
+  in_free_air = roped(start, stretch, Cliff { allowances: cliff.allowances })
+  zone = roped_zone(stretch, in_free_air.length, cliff.allowances.clearance)
+  in_free_air.is_flagged() or cliff.ledges.any((_, ledge) => zone.strikes(ledge, start))
+}
+
 // Every fall before the first bolt ends on the ground, so that only counts if the bolt is too high,
 // or is out past the ledge that the start stands on. The drop beside that ledge adds no length.
 fn unroped(stretch: Segment, cliff: Cliff) -> Fall {
@@ -156,14 +168,7 @@ fn roped(start: Point, stretch: Segment, cliff: Cliff) -> Fall {
   Segment { from: bolt, to: climber } = stretch
   harness_height = bolt.y - hanging_rope(start, stretch, cliff.allowances)
   length = climber.y - harness_height
-  reach = (climber.x - bolt.x).abs() + cliff.allowances.clearance
-  zone = FallZone {
-    left: bolt.x - reach,
-    right: bolt.x + reach,
-    bottom: harness_height - cliff.allowances.clearance,
-    top: max(bolt.y, climber.y),
-  }
-
+  zone = roped_zone(stretch, length, cliff.allowances.clearance)
   Fall {
     stretch,
     length,
@@ -191,7 +196,23 @@ fn hanging_rope(start: Point, stretch: Segment, allowances: Allowances) -> Int {
 // Where a falling body may pass. Unlike a Rectangle, it may reach past the drawing's edge.
 data FallZone { left: Int, right: Int, bottom: Int, top: Int }
 
+fn roped_zone(stretch: Segment, length: Int, clearance: Length) -> FallZone {
+  Segment { from: bolt, to: climber } = stretch
+  reach = (climber.x - bolt.x).abs() + clearance
+  FallZone {
+    left: bolt.x - reach,
+    right: bolt.x + reach,
+    bottom: climber.y - length - clearance,
+    top: max(bolt.y, climber.y),
+  }
+}
+
 // A ledge that's no higher than the start is this route's ground, and isn't counted again.
+fn FallZone.strikes(self, ledge: Ledge, start: Point) -> Bool {
+  is_in_reach = ledge.left <= @right and @left <= ledge.right
+  is_in_reach and @bottom <= ledge.height <= @top and ledge.height > start.y
+}
+
 fn ledges_in(zone: FallZone, start: Point, cliff: Cliff) -> Set<Text> {
   claim every id: Text {
     result.has(id)
@@ -203,10 +224,7 @@ fn ledges_in(zone: FallZone, start: Point, cliff: Cliff) -> Set<Text> {
 
   var struck = Set<Text>()
   for id, ledge in cliff.ledges {
-    is_in_reach = ledge.left <= zone.right and zone.left <= ledge.right
-    if is_in_reach and zone.bottom <= ledge.height <= zone.top and ledge.height > start.y {
-      struck.add(id)
-    }
+    if zone.strikes(ledge, start) { struck.add(id) }
   }
 
   struck

@@ -47,6 +47,17 @@ pub data Proposal is json.Json { name: Text, plan: Line }
 pub data Ruling is json.Json { fall: json.RawJson, reason: Text }
 pub data Verdict is json.Json { revision: Int, approves: Bool, note: Text }
 pub data Measurement is json.Json { revision: Int, line: Line }
+pub data Trial is json.Json { line: Line }
+
+pub data Allowances is json.Json {
+  slack: Int,
+  stretch_percent: Int,
+  clearance: Int,
+  max_fall: Int,
+  max_first_bolt: Int,
+  min_spacing: Int,
+  drilling_tolerance: Int,
+}
 
 pub const name: Text = "ກ".repeat(100)
 pub const note: Text = "ກ".repeat(2_000)
