@@ -62,15 +62,25 @@ pub fn estimate(start: Point, stretch: Segment, cliff: Cliff) -> Fall {
 }
 
 // Whether `estimate` would flag the fall. Advice asks this of thousands of stretches, so it doesn't
-// collect the ledges that a roped fall strikes.
+// collect the ledges.
 pub fn would_flag(start: Point, stretch: Segment, cliff: Cliff) -> Bool {
-  claim result == estimate(start, stretch, cliff).is_flagged()
+  spec fall = estimate(start, stretch, cliff)
+  claim result == (fall.is_too_long or fall.hits_ground or not fall.ledges.is_empty())
 
-  if stretch.from == start { return unroped(stretch, cliff).is_flagged() }
-
-  in_free_air = roped(start, stretch, Cliff { allowances: cliff.allowances })
-  zone = roped_zone(stretch, in_free_air.length, cliff.allowances.clearance)
-  in_free_air.is_flagged() or cliff.ledges.any((_, ledge) => zone.strikes(ledge, start))
+  Allowances { clearance, max_fall, max_first_bolt, .. } = cliff.allowances
+  rise = stretch.to.y - stretch.from.y
+  if stretch.from == start {
+    zone = unroped_zone(stretch, clearance)
+    rise > min(max_fall, max_first_bolt) or cliff.ledges.any((_, ledge) => {
+      zone.strikes(ledge, start) or steps_off(ledge, stretch, clearance)
+    })
+  } else {
+    length = rise + hanging_rope(start, stretch, cliff.allowances)
+    zone = roped_zone(stretch, length, clearance)
+    length > max_fall
+      or zone.bottom <= start.y
+      or cliff.ledges.any((_, ledge) => zone.strikes(ledge, start))
+  }
 }
 
 // Every fall before the first bolt ends on the ground, so that only counts if the bolt is too high,
@@ -93,13 +103,7 @@ fn unroped(stretch: Segment, cliff: Cliff) -> Fall {
 
   Segment { from: start, to: bolt } = stretch
   length = bolt.y - start.y
-  zone = FallZone {
-    left: min(start.x, bolt.x) - cliff.allowances.clearance,
-    right: max(start.x, bolt.x) + cliff.allowances.clearance,
-    bottom: start.y,
-    top: bolt.y,
-  }
-
+  zone = unroped_zone(stretch, cliff.allowances.clearance)
   left_behind = ledges_stepped_off(stretch, cliff)
   Fall {
     stretch,
@@ -195,6 +199,16 @@ fn hanging_rope(start: Point, stretch: Segment, allowances: Allowances) -> Int {
 
 // Where a falling body may pass. Unlike a Rectangle, it may reach past the drawing's edge.
 data FallZone { left: Int, right: Int, bottom: Int, top: Int }
+
+fn unroped_zone(stretch: Segment, clearance: Length) -> FallZone {
+  Segment { from: start, to: bolt } = stretch
+  FallZone {
+    left: min(start.x, bolt.x) - clearance,
+    right: max(start.x, bolt.x) + clearance,
+    bottom: start.y,
+    top: bolt.y,
+  }
+}
 
 fn roped_zone(stretch: Segment, length: Int, clearance: Length) -> FallZone {
   Segment { from: bolt, to: climber } = stretch
