@@ -63,7 +63,7 @@ spec fn may_take(role: Role, step: Step) -> Bool {
 }
 
 // Returns none if the step is refused. A proposal is recorded as a route's first plan.
-fn replayed(state: State, id: Str, name: Name, step: Step, by: Signature) -> Route? {
+pub fn replayed(state: State, id: Str, name: Name, step: Step, by: Signature) -> Route? {
   var route = state.routes.get(id) else {
     :set_plan(plan) = step else return none
     return propose(name, plan, by, state.cliff()) catch _ { return none }

@@ -84,6 +84,8 @@ fn fall_checks(route: Route, cliff: Cliff) -> List<FallCheck> {
   spec expected = falls.along(route.line(), cliff)
   claim result.size == expected.size
   claim every i, shown in result { identical(shown.fall, expected[i]) }
+  claim every i, shown in result { shown.before == route.line().name_of_end(i) }
+  claim every shown in result { shown.ruling is none or not route.rulings.is_empty() }
   claim every shown in result {
     shown.is_flagged
       == (shown.fall.is_too_long or shown.fall.hits_ground or not shown.fall.ledges.is_empty())

@@ -6,9 +6,10 @@ import ./cliff { Cliff }
 import ./line { Line }
 import ./neighbors { Neighbor }
 import ./refusal { Refusal }
+import ./replay
 import ./route { propose, Route, Ruling, Status }
-import ./route_views { FallCheck }
-import ./signature { Signature }
+import ./route_views { FallCheck, Report }
+import ./signature { Name, Signature }
 import ./state { State }
 
 pub data Trial is Json {
@@ -30,12 +31,45 @@ const nobody = Signature { member: "", name: "", at: Moment.epoch() }
 
 // Answers as if the line were newly proposed.
 pub fn of_line(line: Line, state: State) -> Trial {
+  claim succeeds
+
   route = propose("Trial", line, nobody, without_closures(state.cliff()))
   answer(no_id, route, route, state)
 }
 
+// Whoever goes on to propose the line, and under whatever name, its report says what the trial did.
+pub proof fn a_proposal_is_as_tried(line: Line, name: Name, by: Signature, state: State) {
+  claim if propose(name, line, by, state.cliff()) returns saved
+      and of_line(line, state) returns trial {
+    trial.says_what(route_views.report(no_id, saved, state))
+  }
+
+  if propose(name, line, by, state.cliff()) returns saved
+      and propose("Trial", line, nobody, without_closures(state.cliff())) returns tried {
+    spec a = route_views.report(no_id, saved, state)
+    spec b = route_views.report(no_id, tried, state)
+    prove saved.line() == tried.line()
+    prove a.status == b.status
+    prove a.neighbors == b.neighbors
+    prove a.closures == b.closures
+    prove every i in 0..a.checks.size { a.checks[i] == b.checks[i] }
+    prove a.checks == b.checks
+  }
+}
+
 // Answers as if the route's proposer had sent the plan, or for the route as it stands.
 pub fn of_route(id: Str, route: Route, plan: Line?, state: State) -> Trial {
+  claim fails == route.is_withdrawn
+  claim if succeeds and plan is none { result.says_what(route_views.report(id, route, state)) }
+  claim every by: Signature {
+    if succeeds
+        and plan is some(line)
+        and identical(state.routes.get(id), some(route))
+        and replay.replayed(state, id, route.name, :set_plan(line), by) is some(saved) {
+      result.says_what(route_views.report(id, saved, state))
+    }
+  }
+
   if route.is_withdrawn { fail Refusal.withdrawn }
 
   var tried = copy route
@@ -50,6 +84,10 @@ pub fn of_route(id: Str, route: Route, plan: Line?, state: State) -> Trial {
 fn without_closures(cliff: Cliff) -> Cliff { Cliff { ..cliff, closures: Map() } }
 
 fn answer(id: Str, now: Route, tried: Route, state: State) -> Trial {
+  claim result.says_what(route_views.report(id, tried, state))
+  claim result.moves == advice.moves(tried.line(), state.cliff())
+  claim result.additions == advice.additions(tried.line(), state.cliff())
+
   (line, cliff) = (tried.line(), state.cliff())
   report = route_views.report(id, tried, state)
   Trial {
@@ -61,6 +99,13 @@ fn answer(id: Str, now: Route, tried: Route, state: State) -> Trial {
     moves: advice.moves(line, cliff),
     additions: advice.additions(line, cliff),
   }
+}
+
+spec fn Trial.says_what(self, report: Report) -> Bool {
+  @status == report.status
+    and @checks == report.checks
+    and @neighbors == report.neighbors
+    and @closures == report.closures
 }
 
 fn ended(now: Route, tried: Route, cliff: Cliff) -> Ended {
