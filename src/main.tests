@@ -895,6 +895,31 @@ test "advice follows the club's allowances, and reaches 300 cm each way" with sc
   })
 }
 
+test "a drilled route's trial matches the report that sending the plan then gives" with scenarios {
+  with_server(() => {
+    people = Club()
+    Club { ann, bo, .. } = people
+    path = approved_short_line(people)
+    expect propose(bo, short_line(1_160)).status() == 201
+    expect measure(ann, path, bent_line(1_020)).text_at("status") == "drilled_off_plan"
+    expect_as_reported(try_route(bo, path), ann.get(path))
+
+    plan = each(short_line(), bent_line(1_020), runout_line(), short_line(1_160))
+    trial = try_route(bo, path, plan)
+    expect would_end(trial) == [1, 2, 1, 0]
+    expect_as_reported(trial, ann.put("{path}/plan", json.encode(plan)))
+  })
+}
+
+test "a trial is answered when nothing can be saved" with scenarios {
+  with_server(() => {
+    ann = Club().ann
+    scenarios.set_disk_fault(:full)
+    expect propose(ann, decking_line()).status() == 507
+    expect_advice_on_decking_line(try_line(ann, decking_line()))
+  })
+}
+
 test "a trial is refused for its caller, then for its body, and then for its route" with scenarios {
   with_server(() => {
     (ann, stranger) = (Club().ann, sign_up("stranger").client)
@@ -960,6 +985,25 @@ test "an objection that races with a moved bolt is either refused or kept" with 
     report = ann.get(path)
     expect report.int_at("revision") == 2
     expect report.int_at("reviews.size") == if is_taken { 1 } else { 0 }
+  })
+}
+
+test "a trial that races with a moved bolt sees the route before or after it" with scenarios {
+  with_server(() => {
+    people = Club()
+    path = approved_short_line(people)
+    line = vertical([350, 490, 650])
+    before = try_route(people.kham, path, line)
+    replies = simulate(only: [], () => tasks.map_index(3, i => match i {
+      0 => try_route(people.kham, path, line)
+      1 => try_route(people.bo, path, line)
+      else => people.ann.put("{path}/bolts/2", json.encode(at(1_000, 470)))
+    }))
+
+    after = try_route(people.kham, path, line)
+    expect would_end(before) == [1, 2, 1, 0] and would_end(after) == [0, 0, 0, 0]
+    for trial in replies[..2] { expect trial.body == before.body or trial.body == after.body }
+    expect people.ann.get(path).body == replies[2].body
   })
 }
 

@@ -47,7 +47,7 @@ pub data Proposal is json.Json { name: Text, plan: Line }
 pub data Ruling is json.Json { fall: json.RawJson, reason: Text }
 pub data Verdict is json.Json { revision: Int, approves: Bool, note: Text }
 pub data Measurement is json.Json { revision: Int, line: Line }
-pub data Trial is json.Json { line: Line }
+pub data Trial is json.Json { route: Text? = none, line: Line }
 
 pub data Allowances is json.Json {
   slack: Int,

@@ -6,7 +6,7 @@ import unix
 import web
 import ./api {
   Area, client, Closure, enroll, Ledge, Line, log_in_admin, Measurement, name, note, OldRoute,
-  Point, Proposal, Ruling, send, start, Verdict,
+  Point, Proposal, Ruling, send, start, Trial, Verdict,
 }
 
 fn longest_line(x: Int) -> Line {
@@ -50,6 +50,9 @@ fn open_longest_route(admin: web.Client) {
   _ = send(bo, "PUT", "/routes/{id}/review", yes)
   _ = send(cy, "PUT", "/routes/{id}/review", yes)
   _ = send(dao, "PUT", "/routes/{id}/test-climb", yes)
+
+  trial = send(kham, "POST", "/trials", Trial { route: id, line: longest_line(101) })
+  if trial.at("would_end").at("rulings").int() != 61 { panic("a ruling that would end was missed") }
 
   // The plan only crowds the other lines, but this shares their anchor.
   crossing = Measurement { revision: 1, line: Line { ..line, anchor: longest_line(0).anchor } }
