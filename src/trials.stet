@@ -31,7 +31,8 @@ const nobody = Signature { member: "", name: "", at: Moment.epoch() }
 
 // Answers as if the line were newly proposed.
 pub fn of_line(line: Line, state: State) -> Trial {
-  claim succeeds
+  claim succeeds and result.moves == advice.moves(line, state.cliff())
+  claim succeeds and result.additions == advice.additions(line, state.cliff())
 
   route = propose("Trial", line, nobody, without_closures(state.cliff()))
   answer(no_id, route, route, state)
@@ -69,6 +70,10 @@ pub fn of_route(id: Str, route: Route, plan: Line?, state: State) -> Trial {
       result.says_what(route_views.report(id, saved, state))
     }
   }
+
+  spec advised = plan else route.line()
+  claim if succeeds { result.moves == advice.moves(advised, state.cliff()) }
+  claim if succeeds { result.additions == advice.additions(advised, state.cliff()) }
 
   if route.is_withdrawn { fail Refusal.withdrawn }
 
