@@ -1,6 +1,6 @@
 # New Climbing Route Review
 
-An HTTP service for a climbing club. Volunteers propose routes as bolt positions on a flat drawing of the cliff. It flags long falls, ground falls, ledge strikes, and lines that cross or crowd their neighbors. It then gathers the village's consent, two bolters' reviews and a test climb, and checks the drilled positions before it lists a route as open.
+An HTTP service for a climbing club. Volunteers propose routes as bolt positions on a flat drawing of the cliff. It flags long falls, ground falls, ledge strikes, and lines that cross or crowd their neighbors. It then gathers the village's consent, two bolters' reviews and a test climb, and checks the drilled positions before it lists a route as open. A line can be tried first, to learn at what heights its bolts could go.
 
 Its falls are estimates from a flat drawing, which knows nothing of overhangs or rock quality. **It starts with placeholder allowances, so set the club's own first.** See also its limits, below, and the finer rules in NOTES.md.
 
@@ -41,6 +41,15 @@ call "$ann" PUT "$route/measurement" "{\"revision\": 2, \"line\": $(line 485)}" 
 call '' GET /open-routes
 ```
 
+In the same shell, this uses a trial to clear a flag before anything is proposed:
+
+```sh
+try() { call "$ann" POST /trials "{\"line\": $(line "$1")}"; }
+try 550 | field status  # has_flagged_falls, since the fall before bolt 2 hits the ground
+try 550 | field moves   # bolt 1 has room from 381 to 400, and bolt 2 from 436 to 494
+try 465 | field status  # awaiting_consent, with bolt 2 in the middle of its range
+```
+
 ## The API
 
 Anyone can make an account, but it's of no use until the admin gives it a role: `volunteer`, `bolter` (an experienced bolter, who can also do all that a volunteer does) or `village` (the village's representative). "Members" below are the admin and everyone with a role.
@@ -54,6 +63,7 @@ Lengths are whole centimeters. A *point* is `{x, y}`, with y upward. A *line* is
 | `POST /logout` | any account | |
 | `GET /members`, `/allowances`, `/ledges`, `/old-routes`, `/closures` | members | |
 | `GET /routes`, `/routes/:id`, `/routes/:id/history` | members | |
+| `POST /trials` | members | `{line}`, `{route, line}` or `{route}` |
 | `PUT`, `DELETE /members/:id/role` | admin | `{role}` for a PUT |
 | `PUT /allowances` | admin | all seven, as listed below |
 | `POST /ledges` | bolter | `{name, left, right, height}` |
@@ -83,6 +93,27 @@ A reviewer's objection or a failed test climb stays through every new plan, with
 When a measurement is sent, it and the plan are compared with every neighboring line, drilled or planned. A neighbor is *new* if the measured line crowds it and the plan is clear of it, or the measured line crosses it and the plan doesn't. The measurement is recorded, but the route is off plan, even within the tolerance: its proposer has to correct the measurement, or make it the plan. This is judged only when a measurement is sent, so a later proposal never takes an open route off the list.
 
 A list is `{items, next}`, and takes `?from=NEXT&limit=50`. An error is `{error, message}`.
+
+## Trying a line
+
+A trial saves nothing, and counts toward no quota. `{line}` is answered as if that line were newly proposed. `{route, line}`, with a route's id, is answered as if its proposer had sent that plan, whoever asks. `{route}` is answered for the route as it stands, on its measured line if the current revision has one. A withdrawn route gets 409 `withdrawn`. A line in a closed area isn't refused, and is `in_closed_area`.
+
+The answer has:
+- `status`, `checks`, `neighbors` and `closures`, as the report would then have them.
+- `would_end`, which is `{consent, reviews, test_climb, rulings}`: how many of each the report shows now, and would no longer show.
+- `moves`, with `{bolt, x, room}` for each bolt, counting from 1.
+- `additions`, with `{before, x, room}` for each flagged fall, ruled or not. That's the room of one extra bolt at the middle of the fall's stretch, rounded down. A line of 60 bolts gets none.
+
+A bolt's *room* is a list of `{low, high}`, inclusive and lowest first. It has each height to which the bolt could move straight up or down, and that passes four tests:
+1. It's at most 300 cm from the bolt's own height.
+2. It's strictly between the heights of the points before and after the bolt.
+3. Neither the fall before the bolt nor the next one is flagged.
+4. Neither of their stretches touches a closed area.
+
+Room follows the cliff and the allowances as they are at that moment, and takes no account of rulings or neighbors. When you use it:
+- **Each range assumes that the other bolts stay put.** Change one bolt, and try again.
+- **Sideways moves aren't searched,** so a bolt with no room may still have a good place to one side.
+- **Aim inside a range, since drilling is never exact.** A bolt that's measured 1 cm outside can be flagged, even within the drilling tolerance.
 
 ## How a fall is estimated
 
@@ -134,6 +165,11 @@ A start stands on a ledge if it's between that ledge's ends, inclusive, and leve
 - A route's report has each of its falls and each such neighbor, and no others.
 - Given the neighbors of a measured line and of its plan, just the new ones are picked, each once and in order. They stay as they were saved until the next measurement or the next plan, which starts with none.
 
+**Trials**
+- A bolt's room, or an extra bolt's, has every height that passes the four tests and no other, in ordered ranges that don't adjoin. Every bolt gets a move, and every flagged fall an addition, unless the line has 60 bolts.
+- If one bolt is moved or added at an advised height, neither of its falls is flagged, and neither of its stretches touches a closed area.
+- If a proposal or a new plan would be taken, its trial has the status, checks, neighbors and closures of the resulting route's report, among the other routes as they are now. With no line, it has those of the route as it stands. Its advice is for that same line. A withdrawn route can't be tried, and any other can, even with a line in a closed area.
+
 **Whatever the request**
 - Only the village's representative closes an area, reopens one or gives consent. Only a bolter reviews or rules, and only a volunteer or a bolter takes the other steps.
 - Each change to a route adds one event to its history, under the caller's account. The saved route is just what that event's step makes of the one before, on the cliff as it was then. So no request gets around the rules on steps.
@@ -142,6 +178,8 @@ A start stands on a ledge if it's between that ledge's ends, inclusive, and leve
 
 **Where the proofs stop.** They show that the estimate follows its model, and not that real falls do. They take Stet's store and its sign-in on trust.
 
-**Only tested:** that a line isn't held up for a closed area that it misses, or a ledge that it doesn't step off; that a held route's new neighbors come from comparing the right two lines; what counts as a letter in a ruling's reason; that a closure, a ledge, a withdrawal or a new no gets through a full memory, and the last two past the day's limit; that each HTTP handler turns its path and body into the right step, and gives a report or the public list the right route and cliff; which error a refusal gives, and whether a status says "awaiting" or that someone said no; the closures, rulings, verdicts and measurement that a report shows; that closures, ledges, old routes and allowances are saved as they're sent; who may draw or read, and that someone with no role can't tell that a route has been proposed; paging and JSON; and what survives races, crashes and disk faults.
+**Only tested:** that a line isn't held up, or a height left out of a room, for a closed area that it misses, or a ledge that it doesn't step off; that a held route's new neighbors come from comparing the right two lines; what counts as a letter in a ruling's reason; that a closure, a ledge, a withdrawal or a new no gets through a full memory, and the last two past the day's limit; that each HTTP handler turns its path and body into the right step, and gives a report or the public list the right route and cliff; which error a refusal gives, and whether a status says "awaiting" or that someone said no; the closures, rulings, verdicts and measurement that a report shows; that closures, ledges, old routes and allowances are saved as they're sent; who may draw or read, and that someone with no role can't tell that a route has been proposed; a trial's `would_end`, its answer for a line in a closed area, and its speed; that a trial's handler passes on the right route and line; the names in `before`; paging and JSON; and what survives races, crashes and disk faults.
+
+**Checked by the compiler:** that a trial can't save anything.
 
 **Checked on every write:** that only an admin gives roles, sets the allowances or erases from the drawing, and the quotas in NOTES.md.
