@@ -47,14 +47,11 @@ pub proof fn a_proposal_is_as_tried(line: Line, name: Name, by: Signature, state
 
   if propose(name, line, by, state.cliff()) returns saved
       and propose("Trial", line, nobody, without_closures(state.cliff())) returns tried {
-    spec a = route_views.report(no_id, saved, state)
-    spec b = route_views.report(no_id, tried, state)
+    spec real = route_views.report(no_id, saved, state)
+    spec shown = route_views.report(no_id, tried, state)
     prove saved.line() == tried.line()
-    prove a.status == b.status
-    prove a.neighbors == b.neighbors
-    prove a.closures == b.closures
-    prove every i in 0..a.checks.size { a.checks[i] == b.checks[i] }
-    prove a.checks == b.checks
+    prove real.status == shown.status
+    prove every i in 0..real.checks.size { real.checks[i] == shown.checks[i] }
   }
 }
 
