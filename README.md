@@ -96,7 +96,7 @@ A list is `{items, next}`, and takes `?from=NEXT&limit=50`. An error is `{error,
 
 ## Trying a line
 
-A trial saves nothing, and counts toward no quota. `{line}` is answered as if that line were newly proposed. `{route, line}`, with a route's id, is answered as if its proposer had sent that plan, whoever asks. `{route}` is answered for the route as it stands, on its measured line if the current revision has one. A withdrawn route gets 409 `withdrawn`. A line in a closed area isn't refused, and is `in_closed_area`.
+A trial saves nothing, and counts toward no quota. `{line}` is answered as if that line were newly proposed. `{route, line}`, with a route's id, is answered as if its proposer had sent that plan, whoever asks. `{route}` is answered for the route as it stands, on its measured line if the current revision has one. A body with neither gets 400, an unknown route 404, and a withdrawn one 409 `withdrawn`. A line in a closed area isn't refused, and is `in_closed_area`.
 
 The answer has:
 - `status`, `checks`, `neighbors` and `closures`, as the report would then have them.
