@@ -1,7 +1,7 @@
 # Notes
 
 ## Open questions about the spec
-None.
+- Should a ruling be carried to a measured fall that hits the ground or a ledge that the ruled fall didn't? Read word for word, the ticket on carrying says yes, though it only speaks of longer falls. But a ruling on a long fall into clear air would then open a route with a strike that no bolter has seen, against rules 3 and 6. So it isn't carried, and that fall waits for a ruling of its own.
 
 ## Rules that must always hold
 1. No route proceeds through an area that the village has closed, whatever any reviewer says.
@@ -16,6 +16,8 @@ None.
 10. No step makes one person both the village's yes and an approving reviewer.
 11. Every height that's advised clears both of its falls and keeps both stretches out of closed areas, and no height that passes the four tests of a bolt's room is left out.
 12. A trial changes nothing, and says just what the report would say if that plan were sent and taken.
+13. A ruling is never carried to a line that's outside the tolerance, or to the fall before a different bolt.
+14. A carried ruling is always marked as carried, and keeps its author's words and signature.
 
 ## Other rules
 - The service starts with placeholder allowances, which stand until the admin sets the club's own.
@@ -26,7 +28,8 @@ None.
 - A closed area is a rectangle, including its edges. An odd shape is closed as several, and a ramp or rising ground is drawn as several ledges.
 - A closure, a ledge or an allowance applies at once to every route, and can take an open one off the list. Undoing it puts the route back, with its approvals. A reopened area leaves no record in the API.
 - A plan that enters a closed area is refused. A measurement that enters one is recorded, and holds the route until the area is reopened or the route gets a new plan.
-- A ruling covers one fall between two exact points, for as long as that fall gets no longer and gains no hazard. So a flagged stretch that's measured even 1 cm from its plan needs a new ruling. So does a ground fall, once the start is measured or redrawn any higher, even by mistake.
+- A ruling covers one fall between two exact points, for as long as that fall gets no longer and gains no hazard. A ground fall needs a new ruling once the start is measured or redrawn any higher, even by mistake.
+- While a measured line is within the tolerance, a ruling that covers the plan's fall is carried to the measured fall before the same bolt or anchor, if that's flagged and no ruling covers it. It's carried even if the drilling took the fall past `max_fall`, or brought a new neighbor. A ruling on an earlier measurement isn't carried to its correction.
 - A ruling's reason has to have a letter in it, of any script.
 - Any change to a plan makes a new revision, and ends every yes, and the village's no. Rulings on the other stretches stay. Sending an unchanged plan does nothing, unless the route was measured somewhere else.
 - Once a route is measured, moving one bolt makes a plan with the others where they were measured.
@@ -41,7 +44,7 @@ None.
 - A crossing or crowding that the plan already has is the reviewers' to weigh, and stops nothing by itself.
 - A route's drilled line and its newer plan are compared with a measurement one by one, and the route is a new neighbor if either is. It stays one until the measurement is sent again, even if it's erased or withdrawn, or `min_spacing` changes. A measurement that was saved before this rule has none.
 - A trial is refused for its caller first, then for its body, and then for its route. It's answered even if the plan couldn't be sent, as when its proposer has no role or a quota is used up.
-- A trial's `would_end` counts the village's no as a consent. It counts a ruling once, even if the line repeats that stretch, and leaves out one that's saved but isn't in the report now.
+- A trial's `would_end` counts the village's no as a consent. It counts a ruling once, carried or not, even if the line repeats that stretch, and leaves out one that's saved but isn't in the report now.
 - The drawing is 2 km wide and 500 m high. A line has 1 to 60 bolts, and those and its anchor are above its start. An allowance is at most 50 m or 100%.
 - A name has up to 100 characters, and a note or a reason 2,000. The service holds 2,000 routes, including withdrawn ones, and 1,000 each of closures, ledges and old routes.
 - One member may propose 500 of those routes, and take 1,000 steps on routes in a day (UTC). A withdrawal, or a no that isn't on record yet, is taken even past that.
