@@ -21,8 +21,11 @@ pub fn Fall.is_no_worse_than(self, other: Fall) -> Bool {
   @stretch == other.stretch
     and @length <= other.length
     and (other.is_too_long or not @is_too_long)
-    and (other.hits_ground or not @hits_ground)
-    and other.ledges.has_all(@ledges)
+    and @hits_no_more_than(other)
+}
+
+pub fn Fall.hits_no_more_than(self, other: Fall) -> Bool {
+  (other.hits_ground or not @hits_ground) and other.ledges.has_all(@ledges)
 }
 
 // Returns the fall before each bolt, and then the one before the anchor.

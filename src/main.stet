@@ -5,6 +5,7 @@
 // - `Route.apply` refuses a step out of turn, and ends approvals with their plan (1, 4, 5, 10).
 //   It keeps each verdict as it was given (7), and carries objections and failed climbs over (8).
 // - `falls.along` estimates each stretch afresh, whenever a route is read or changed (3, 4 and 6).
+// - `Route.ruling_for` carries a plan's ruling to its measured fall, which a report marks (13, 14).
 // - `neighbors.brought_by` finds a measurement's new neighbors, which keep a route off plan (9).
 // - `Slot.room` in src/advice.stet tries a bolt at every height in its reach (11).
 // - `State.rules` keeps each decision to its role, and protects the history (2, 5 and 7).

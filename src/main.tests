@@ -946,6 +946,174 @@ test "a trial is refused for its caller, then for its body, and then for its rou
   })
 }
 
+// Bo rules on each flagged fall, with a reason that names it.
+fn ruled_and_approved(people: Club, plan: Line) -> Text {
+  report = propose(people.ann, plan)
+  path = path_of(report)
+  for i in 0..=plan.bolts.size {
+    if report.json_at("checks.{i}.is_flagged") == "true" {
+      expect people.bo.post("{path}/rulings", ruling_on(report, i, "Fall {i}")).status() == 200
+    }
+  }
+
+  gather_approvals(people, path)
+  path
+}
+
+// The decking line, with its second bolt drilled at this height.
+fn drilled_at(height: Int) -> Line { vertical([350, height, 650]) }
+
+// Returns the positions of the checks that show a ruling.
+fn ruled_checks(report: Reply) -> List<Int> {
+  List
+    .filled_by(report.int_at("checks.size"), i => i)
+    .filter(i => report.json_at("checks.{i}").contains(`"ruling":`))
+}
+
+// Expects the check to show the ruling that it did in `earlier`, but marked as carried.
+fn expect_carried(report: Reply, stretch: Int, earlier: Reply) {
+  place = "checks.{stretch}.ruling"
+  expect earlier.json_at("{place}.is_carried") == "false"
+  expect report.json_at("{place}.is_carried") == "true"
+  expect report.text_at("{place}.reason") == "Fall {stretch}"
+  expect report.json_at("{place}.by") == earlier.json_at("{place}.by")
+}
+
+test "a route that's drilled as planned keeps its ruling, which is marked as carried"
+    with scenarios {
+  with_server(() => {
+    people = Club()
+    ann = people.ann
+    path = ruled_and_approved(people, decking_line())
+    planned = ann.get(path)
+    expect measure(ann, path, decking_line()).json_at("checks") == planned.json_at("checks")
+
+    scenarios.wait(1h)
+    history = ann.get("{path}/history")
+    report = measure(ann, path, drilled_at(555))
+    expect report.text_at("status") == "open" and open_count() == 1
+    expect report.int_at("checks.1.fall.length") == 521
+    expect report.json_at("checks.1.is_flagged") == "true"
+    expect_carried(report, 1, planned)
+
+    measured = json.object().put("revision", 1).put("line", drilled_at(555)).finish()
+    events = history.int_at("items.size") + 1
+    expect_event(ann.get("{path}/history"), events, "ann", "measure", measured)
+
+    power_loss()
+    start([])
+    expect ann.get(path).body == report.body
+  })
+}
+
+test "each flagged fall is carried its own ruling, and no other fall gets one" with scenarios {
+  with_server(() => {
+    people = Club()
+    path = ruled_and_approved(people, vertical([420, 560, 750, 1_000, 1_350]))
+    planned = people.ann.get(path)
+    expect planned.int_at("checks.0.fall.length") == 420
+    expect planned.int_at("checks.4.fall.length") == 890
+
+    report = measure(people.ann, path, Line {
+      start: at(1_000, 0),
+      bolts: [at(1_003, 424), at(998, 558), at(1_000, 752), at(1_004, 997)],
+      anchor: at(1_000, 1_354),
+    })
+
+    expect report.text_at("status") == "open" and ruled_checks(report) == [0, 4]
+    for (stretch, length) in [(0, 424), (4, 906)] {
+      expect report.int_at("checks.{stretch}.fall.length") == length
+      expect_carried(report, stretch, planned)
+    }
+  })
+}
+
+fn expect_unruled(report: Reply) {
+  expect report.text_at("status") == "has_flagged_falls" and ruled_checks(report) == []
+}
+
+test "a ruling is carried only while the whole line is within the tolerance" with scenarios {
+  with_server(() => {
+    people = Club()
+    path = ruled_and_approved(people, decking_line())
+    at_limit = measure(people.ann, path, drilled_at(580))
+    expect at_limit.text_at("status") == "open" and at_limit.int_at("checks.1.fall.length") == 573
+    for line in [drilled_at(581), vertical([350, 555, 681]), vertical([350, 555, 600, 650])] {
+      expect_unruled(measure(people.ann, path, line))
+    }
+
+    expect measure(people.ann, path, drilled_at(555)).text_at("status") == "open"
+  })
+}
+
+test "nothing is carried if the plan had no ruling, or higher ground has ended it" with scenarios {
+  with_server(() => {
+    people = Club()
+    (plan, drilled) = each(
+      (short_line(), drilled_at(500)),
+      (decking_line(), Line { ..drilled_at(555), start: at(1_000, 1) }),
+    )
+
+    expect_unruled(measure(people.ann, ruled_and_approved(people, plan), drilled))
+  })
+}
+
+test "a measured fall that's no longer flagged is carried no ruling" with scenarios {
+  with_server(() => {
+    people = Club()
+    report = measure(people.ann, ruled_and_approved(people, drilled_at(500)), drilled_at(490))
+    expect report.text_at("status") == "open" and ruled_checks(report) == []
+  })
+}
+
+test "a ruling on the measured fall is shown in place of the carried one" with scenarios {
+  with_server(() => {
+    people = Club()
+    path = ruled_and_approved(people, decking_line())
+    planned = people.ann.get(path)
+    measured = measure(people.ann, path, drilled_at(555))
+    ruled = people.cy.post("{path}/rulings", ruling_on(measured, 1))
+    expect ruled.text_at("checks.1.ruling.by.name") == "cy"
+    expect ruled.json_at("checks.1.ruling.is_carried") == "false"
+
+    corrected = measure(people.ann, path, drilled_at(556))
+    expect_carried(corrected, 1, planned)
+    for report in [measured, ruled, corrected] { expect report.text_at("status") == "open" }
+  })
+}
+
+test "carrying follows the club's allowances as they are now" with scenarios {
+  with_server(() => {
+    people = Club()
+    path = ruled_and_approved(people, decking_line())
+    expect measure(people.ann, path, drilled_at(555)).status() == 200
+    for (drilling_tolerance, slack, status) in [
+      (4, 50, "has_flagged_falls"),
+      (5, 50, "open"),
+      (5, 60, "has_flagged_falls"),
+      (5, 50, "open"),
+    ] {
+      allowances = Allowances { ..placeholder_allowances, drilling_tolerance, slack }
+      expect people.admin.put("/allowances", json.encode(allowances)).status() == 200
+      expect people.ann.get(path).text_at("status") == status
+    }
+  })
+}
+
+test "a ruling is carried to a line that a new neighbor holds back" with scenarios {
+  with_server(() => {
+    people = Club()
+    old_line = vertical([350, 650], 1_153)
+    neighbor = people.bo.post("/old-routes", old_route(old_line)).text_at("id")
+    path = ruled_and_approved(people, decking_line())
+    planned = people.ann.get(path)
+    report = measure(people.ann, path, decking_line().with_bolt_at(2, at(1_005, 550)))
+    expect report.int_at("checks.1.fall.length") == 512
+    expect_carried(report, 1, planned)
+    expect_outcome(report, "drilled_off_plan", [neighbor])
+  })
+}
+
 // With `only: []`, `simulate` adds no faults, and just tries other orders of the server's tasks.
 test "a review that races with a moved bolt never counts for the new plan" with scenarios {
   with_server(() => {

@@ -2,7 +2,7 @@
 //
 // Its falls and its status are never stored. They're worked out from the cliff as it is now, so a
 // new closure, ledge or allowance applies to every route at once.
-part status, steps, turns
+part rulings, status, steps, turns
 
 import json { Json }
 import server/store
@@ -62,10 +62,6 @@ pub fn Route.line(self) -> Line {
 }
 
 pub fn Route.falls(self, cliff: Cliff) -> List<Fall> { falls.along(@line(), cliff) }
-
-pub fn Route.ruling_for(self, fall: Fall) -> read Ruling? {
-  @rulings.first_where(ruling => fall.is_no_worse_than(ruling.fall))
-}
 
 fn is_closed(line: Line, cliff: Cliff) -> Bool {
   claim result == not avoids_closed_areas(line, cliff)

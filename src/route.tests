@@ -78,7 +78,16 @@ test "there's no ruling on a closed area" {
 fn move(number: Int, to: Point) -> Step { :move_bolt(BoltMove { number, to }) }
 
 fn Crag.unsettled(self) -> List<Bool> {
-  @route.falls(@cliff).map(fall => fall.is_flagged() and @route.ruling_for(fall) is none)
+  estimates = @route.falls(@cliff)
+  List.filled_by(estimates.size, i => {
+    estimates[i].is_flagged() and @route.ruling_for(i, estimates[i], @cliff) is none
+  })
+}
+
+fn Crag.rule_on_flagged_falls(edit self) {
+  for i, is_flagged in @unsettled() {
+    if is_flagged { @act("bo", @ruling_on(i)) }
+  }
 }
 
 test "moving a bolt can mend the stretch above it and spoil the one below" {
@@ -391,17 +400,14 @@ test "a ruling never covers a harder landing than the one that its author saw" (
   redrawn: List<LowGround>,
 ) {
   var crag = Crag(low_line(first))
-  for i, is_flagged in crag.unsettled() {
-    if is_flagged { crag.act("bo", crag.ruling_on(i)) }
-  }
-
+  crag.rule_on_flagged_falls()
   accepted = crag.overshoots()
   crag.gather_approvals()
   for n, ground in measured + redrawn {
     line = low_line(ground)
     if n < measured.size { crag.measure(line) } else { crag.act("ann", :set_plan(line)) }
     for i, fall in crag.route.falls(crag.cliff) {
-      if fall.hits_ground and crag.route.ruling_for(fall) is not none {
+      if fall.hits_ground and crag.route.ruling_for(i, fall, crag.cliff) is not none {
         expect crag.overshoots()[i] <= accepted[i]
       }
     }
@@ -438,4 +444,61 @@ test "higher ground leaves the rulings on falls that don't reach it" {
   crag.act("bo", crag.ruling_on(4))
   crag.act("ann", :set_plan(Line { ..runout_line(), start: at(1_000, 10) }))
   expect crag.status() == :awaiting_consent
+}
+
+// The plan is ruled on and approved, and then measured as `drilled`.
+fn drilled_crag(plan: Line, drilled: Line, cliff: Cliff = Cliff {}) -> Crag {
+  var crag = Crag { ..Crag(plan), cliff }
+  crag.rule_on_flagged_falls()
+  crag.gather_approvals()
+  crag.measure(drilled)
+  crag
+}
+
+fn runout_to(anchor: Int) -> Line { Line { ..runout_line(), anchor: at(1_000, anchor) } }
+
+test "a ruling on a long fall isn't carried to one that hits the ground" {
+  var crag = drilled_crag(runout_to(1_400), runout_to(1_403))
+  expect crag.status() == :open
+  crag.measure(runout_to(1_404))
+  expect crag.route.falls(crag.cliff)[4].hits_ground and crag.status() == :has_flagged_falls
+  crag.act("bo", crag.ruling_on(4))
+  expect crag.status() == :open
+}
+
+test "a ruling isn't carried to a fall that strikes a ledge which its author didn't see it strike" {
+  // The plan's last fall reaches down to 225, and the measured one to 219.
+  shelf = with_ledge(900, 1_100, 220)
+  var crag = drilled_crag(runout_to(1_200), runout_to(1_205), shelf)
+  expect crag.unsettled() == [false, false, false, false, true]
+
+  crag = drilled_crag(runout_to(1_200), runout_to(1_205))
+  expect crag.status() == :open
+  crag.cliff = shelf
+  expect crag.unsettled()[4]
+}
+
+test "a ruling on a ledge strike is carried, even if the drilling took the fall past max_fall" {
+  crag = drilled_crag(runout_to(1_160), runout_to(1_170), with_ledge(900, 1_100, 300))
+  expect crag.route.rulings.all(ruling => not ruling.fall.is_too_long)
+  expect crag.route.falls(crag.cliff)[4].is_too_long and crag.status() == :open
+}
+
+test "a ruling isn't carried to the fall before another bolt" {
+  // Only the plan's last fall is flagged. It hits the ground, as the measured second fall does.
+  crag = drilled_crag(vertical([350, 490, 800]), vertical([350, 500, 800]))
+  expect crag.unsettled() == [false, true, false]
+}
+
+test "a ruling on one measurement isn't carried to its correction" {
+  var crag = drilled_crag(safe_line(), vertical([350, 501, 650, 850, 1_050]))
+  crag.act("bo", crag.ruling_on(1))
+  crag.measure(vertical([350, 500, 650, 850, 1_050]))
+  expect crag.status() == :has_flagged_falls
+}
+
+test "a ruling isn't carried to a new plan, however near the last measurement that is" {
+  var crag = drilled_crag(runout_to(1_200), runout_to(1_205))
+  crag.act("ann", :set_plan(Line { ..runout_to(1_200), start: at(700, 0) }))
+  expect crag.route.rulings.size == 1 and crag.unsettled()[4]
 }

@@ -50,7 +50,7 @@ pub data FallCheck {
   ruling: RulingView?,
 }
 
-pub data RulingView { reason: Text, by: Signature }
+pub data RulingView { reason: Text, by: Signature, is_carried: Bool }
 
 pub fn report(id: Str, route: Route, state: State) -> Report {
   claim result.status == route.status(state.cliff())
@@ -94,7 +94,12 @@ fn fall_checks(route: Route, cliff: Cliff) -> List<FallCheck> {
   (line, estimates) = (route.line(), route.falls(cliff))
   List.filled_by(estimates.size, i => {
     fall = estimates[i]
-    ruling = route.ruling_for(fall).map(found => RulingView { reason: found.reason, by: found.by })
+    ruling = route.ruling_for(i, fall, cliff).map(found => RulingView {
+      reason: found.reason,
+      by: found.by,
+      is_carried: not fall.is_no_worse_than(found.fall),
+    })
+
     FallCheck { before: line.name_of_end(i), fall, is_flagged: fall.is_flagged(), ruling }
   })
 }

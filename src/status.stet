@@ -37,9 +37,7 @@ pub fn Route.status(self, cliff: Cliff) -> Status {
 
   if @is_withdrawn { return :withdrawn }
   if is_closed(@line(), cliff) { return :in_closed_area }
-  if @falls(cliff).any(fall => fall.is_flagged() and @ruling_for(fall) is none) {
-    return :has_flagged_falls
-  }
+  if @has_unruled_fall(cliff) { return :has_flagged_falls }
 
   consent = @consent else return :awaiting_consent
   if not consent.approves { return :consent_refused }
@@ -51,11 +49,7 @@ pub fn Route.status(self, cliff: Cliff) -> Status {
   if not climb.approves { return :test_climb_failed }
 
   if not @is_measured() { return :awaiting_measurement }
-  if @new_neighbors.is_empty() and @line().follows(@plan, cliff.allowances.drilling_tolerance) {
-    :open
-  } else {
-    :drilled_off_plan
-  }
+  if @new_neighbors.is_empty() and @is_within_tolerance(cliff) { :open } else { :drilled_off_plan }
 }
 
 spec fn Route.was_measured_on_plan(self, cliff: Cliff) -> Bool {
@@ -74,17 +68,8 @@ spec fn Route.has_every_approval(self) -> Bool {
 }
 
 spec fn Route.are_falls_settled(self, cliff: Cliff) -> Bool {
-  every fall in falls.along(@line(), cliff) { is_settled(fall, @rulings) }
-}
-
-// This spells the rule out, so that a slip in `is_flagged` or `ruling_for` can't pass.
-spec fn is_settled(fall: Fall, rulings: [Ruling]) -> Bool {
-  is_clean = not fall.is_too_long and not fall.hits_ground and fall.ledges.is_empty()
-  is_clean or any ruling in rulings {
-    ruling.fall.stretch == fall.stretch
-      and ruling.fall.length >= fall.length
-      and (ruling.fall.is_too_long or not fall.is_too_long)
-      and (ruling.fall.hits_ground or not fall.hits_ground)
-      and ruling.fall.ledges.has_all(fall.ledges)
+  every index, fall in falls.along(@line(), cliff) {
+    is_clean(fall)
+      or any ruling in @rulings { ruling.covers(fall) or @carries(ruling, index, fall, cliff) }
   }
 }

@@ -123,5 +123,5 @@ fn ended(now: Route, tried: Route, cliff: Cliff) -> Ended {
 // A saved ruling isn't shown if its fall has got worse, or its stretch was measured somewhere else.
 fn shown_rulings(route: Route, cliff: Cliff) -> List<Ruling> {
   estimates = route.falls(cliff)
-  route.rulings.filter(ruling => estimates.any(fall => route.ruling_for(fall) == ruling))
+  route.rulings.filter(ruling => estimates.any(fall => route.covering_ruling(fall) == ruling))
 }

@@ -1,0 +1,58 @@
+// Which ruling counts for a fall. Carrying is never stored, so it follows the cliff as it is now.
+part of route
+
+// `fall` is the one on the line's stretch at `index`.
+pub fn Route.ruling_for(self, index: Size, fall: Fall, cliff: Cliff) -> read Ruling? {
+  @covering_ruling(fall) else @carried_ruling(index, fall, cliff)
+}
+
+pub fn Route.covering_ruling(self, fall: Fall) -> read Ruling? {
+  @rulings.first_where(ruling => fall.is_no_worse_than(ruling.fall))
+}
+
+// The club's tolerance accepts a longer fall than the plan's. It doesn't accept one onto the ground
+// or a ledge that the ruling's author never saw it hit.
+fn Route.carried_ruling(self, index: Size, fall: Fall, cliff: Cliff) -> read Ruling? {
+  if not (fall.is_flagged() and @is_within_tolerance(cliff)) { return none }
+
+  planned = falls.estimate(@plan.start, @plan.stretches()[index], cliff)
+  @rulings.first_where(ruling => {
+    planned.is_no_worse_than(ruling.fall) and fall.hits_no_more_than(ruling.fall)
+  })
+}
+
+fn Route.is_within_tolerance(self, cliff: Cliff) -> Bool {
+  @is_measured() and @line().follows(@plan, cliff.allowances.drilling_tolerance)
+}
+
+fn Route.has_unruled_fall(self, cliff: Cliff) -> Bool {
+  for index, fall in @falls(cliff) {
+    if fall.is_flagged() and @ruling_for(index, fall, cliff) is none { return true }
+  }
+
+  false
+}
+
+// The next three spell the rules out, so that a slip in `is_flagged` or `ruling_for` can't pass.
+spec fn is_clean(fall: Fall) -> Bool {
+  not fall.is_too_long and not fall.hits_ground and fall.ledges.is_empty()
+}
+
+pub spec fn Ruling.covers(self, fall: Fall) -> Bool {
+  @fall.stretch == fall.stretch
+    and @fall.length >= fall.length
+    and (@fall.is_too_long or not fall.is_too_long)
+    and (@fall.hits_ground or not fall.hits_ground)
+    and @fall.ledges.has_all(fall.ledges)
+}
+
+pub spec fn Route.carries(self, ruling: Ruling, index: Int, fall: Fall, cliff: Cliff) -> Bool {
+  @survey is some(survey)
+    and survey.revision == @revision
+    and survey.line.follows(@plan, cliff.allowances.drilling_tolerance)
+    and 0 <= index <= @plan.bolts.size
+    and ruling.covers(falls.estimate(@plan.start, @plan.stretches()[index], cliff))
+    and not is_clean(fall)
+    and (ruling.fall.hits_ground or not fall.hits_ground)
+    and ruling.fall.ledges.has_all(fall.ledges)
+}
