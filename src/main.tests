@@ -1100,6 +1100,31 @@ test "carrying follows the club's allowances as they are now" with scenarios {
   })
 }
 
+test "a trial counts a carried ruling like any other that the report shows" with scenarios {
+  with_server(() => {
+    people = Club()
+    ann = people.ann
+    path = ruled_and_approved(people, decking_line())
+    planned = ann.get(path)
+    expect measure(ann, path, drilled_at(555)).status() == 200
+    as_it_stands = try_route(ann, path)
+    expect as_it_stands.text_at("status") == "open" and would_end(as_it_stands) == [0, 0, 0, 0]
+    expect_carried(as_it_stands, 1, planned)
+
+    as_drilled = try_route(ann, path, drilled_at(555))
+    expect_unruled(as_drilled)
+    expect would_end(as_drilled) == [1, 2, 1, 1]
+
+    as_planned = try_route(ann, path, decking_line())
+    expect as_planned.text_at("status") == "awaiting_consent"
+    expect as_planned.json_at("checks.1.ruling.is_carried") == "false"
+    expect would_end(as_planned) == [1, 2, 1, 0]
+
+    (trial, plan) = each((as_drilled, drilled_at(555)), (as_planned, decking_line()))
+    expect_as_reported(trial, ann.put("{path}/plan", json.encode(plan)))
+  })
+}
+
 test "a ruling is carried to a line that a new neighbor holds back" with scenarios {
   with_server(() => {
     people = Club()

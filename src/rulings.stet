@@ -6,7 +6,7 @@ pub fn Route.ruling_for(self, index: Size, fall: Fall, cliff: Cliff) -> read Rul
   @covering_ruling(fall) else @carried_ruling(index, fall, cliff)
 }
 
-pub fn Route.covering_ruling(self, fall: Fall) -> read Ruling? {
+fn Route.covering_ruling(self, fall: Fall) -> read Ruling? {
   @rulings.first_where(ruling => fall.is_no_worse_than(ruling.fall))
 }
 

@@ -120,8 +120,9 @@ fn ended(now: Route, tried: Route, cliff: Cliff) -> Ended {
   }
 }
 
-// A saved ruling isn't shown if its fall has got worse, or its stretch was measured somewhere else.
+// A saved ruling isn't shown if it covers none of the line's falls, and is carried to none.
 fn shown_rulings(route: Route, cliff: Cliff) -> List<Ruling> {
   estimates = route.falls(cliff)
-  route.rulings.filter(ruling => estimates.any(fall => route.covering_ruling(fall) == ruling))
+  shown = List.filled_by(estimates.size, i => route.ruling_for(i, estimates[i], cliff))
+  route.rulings.filter(ruling => shown.any(found => found == ruling))
 }

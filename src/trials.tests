@@ -62,16 +62,23 @@ test "a ruling counts only if the report shows it, whether or not its fall is fl
   state.allowances.slack = 51
   expect would_end(route, short_line(), state).rulings == 0
 
-  route.act("ann", :measure(Measurement {
-    revision: 1,
-    line: runout_line().with_bolt_at(4, at(1_000, 851)),
-  }))
-
-  expect route.rulings.size == 1 and would_end(route, short_line()).rulings == 0
+  // The ruling is carried to the first of these, and the second is past the tolerance.
+  for (height, shown) in [(851, 1), (819, 0)] {
+    line = runout_line().with_bolt_at(4, at(1_000, height))
+    route.act("ann", :measure(Measurement { revision: 1, line }))
+    expect route.rulings.size == 1 and would_end(route, short_line()).rulings == shown
+  }
 }
 
 test "a ruling on a stretch that the line repeats counts once, and only if neither stays" {
   route = approved(vertical([350, 550, 350, 550, 650]))
   expect would_end(route, short_line()).rulings == 1
   expect would_end(route, vertical([350, 550, 650])).rulings == 0
+}
+
+test "a ruling counts once, whether it's carried to one of its repeats or to both" {
+  var route = approved(vertical([350, 550, 350, 550, 650]))
+  drilled = vertical([350, each(550, 554), 350, 555, 650])
+  route.act("ann", :measure(Measurement { revision: 1, line: drilled }))
+  expect route.status(Cliff {}) == :open and would_end(route, short_line()).rulings == 1
 }
