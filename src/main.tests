@@ -1200,6 +1200,24 @@ test "a trial that races with a moved bolt sees the route before or after it" wi
   })
 }
 
+test "a ruling that races with a corrected measurement leaves the plan's ruling carried"
+    with scenarios {
+  with_server(() => {
+    people = Club()
+    path = ruled_and_approved(people, decking_line())
+    planned = people.ann.get(path)
+    ruling = ruling_on(measure(people.ann, path, drilled_at(555)), 1)
+    replies = simulate(only: [], () => tasks.map_index(2, i => match i {
+      0 => people.cy.post("{path}/rulings", ruling)
+      else => measure(people.ann, path, drilled_at(556))
+    }))
+
+    if replies[0].status() != 200 { expect_refusal(replies[0], 409, "no_such_fall") }
+    expect_carried(people.ann.get(path), 1, planned)
+    expect open_count() == 1
+  })
+}
+
 test "two reviews that arrive together both count" with scenarios {
   with_server(() => {
     Club { ann, bo, cy, kham, .. } = Club()

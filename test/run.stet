@@ -59,6 +59,15 @@ fn open_longest_route(admin: web.Client) {
   held = send(ann, "PUT", "/routes/{id}/measurement", crossing)
   if held.at("new_neighbors").items().count() != 2_999 { panic("a new neighbor was missed") }
   _ = send(ann, "PUT", "/routes/{id}/measurement", Measurement { revision: 1, line })
+
+  // No stretch of this is the plan's, so it's open only if every ruling is carried.
+  shifted = Measurement { revision: 1, line: longest_line(101) }
+  for entry in send(ann, "PUT", "/routes/{id}/measurement", shifted).at("checks").items() {
+    if not entry.at("ruling").at("is_carried").bool() { panic("a ruling wasn't carried") }
+  }
+
+  redrawn = send(kham, "POST", "/trials", Trial { route: id, line: shifted.line })
+  if redrawn.at("would_end").at("rulings").int() != 61 { panic("a carried ruling wasn't counted") }
 }
 
 fn main() {
