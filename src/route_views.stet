@@ -91,6 +91,29 @@ fn fall_checks(route: Route, cliff: Cliff) -> List<FallCheck> {
       == (shown.fall.is_too_long or shown.fall.hits_ground or not shown.fall.ledges.is_empty())
   }
 
+  // A check shows a ruling just if one counts for its fall, in its author's words. It's marked as
+  // carried just if none covers that fall.
+  claim every i, shown in result {
+    (shown.ruling is not none) == any ruling in route.rulings {
+      ruling.covers(shown.fall) or route.carries(ruling, i, shown.fall, cliff)
+    }
+  }
+
+  claim every i, shown in result {
+    if shown.ruling is some(view) {
+      view.is_carried == (every ruling in route.rulings { not ruling.covers(shown.fall) })
+        and any ruling in route.rulings {
+          view.reason == ruling.reason
+            and view.by == ruling.by
+            and if view.is_carried {
+              route.carries(ruling, i, shown.fall, cliff)
+            } else {
+              ruling.covers(shown.fall)
+            }
+        }
+    }
+  }
+
   (line, estimates) = (route.line(), route.falls(cliff))
   List.filled_by(estimates.size, i => {
     fall = estimates[i]

@@ -3,6 +3,15 @@ part of route
 
 // `fall` is the one on the line's stretch at `index`.
 pub fn Route.ruling_for(self, index: Size, fall: Fall, cliff: Cliff) -> read Ruling? {
+  claim (result is not none)
+    == any ruling in @rulings { ruling.covers(fall) or @carries(ruling, index, fall, cliff) }
+
+  spec is_covered = any ruling in @rulings { ruling.covers(fall) }
+  claim if result is some(found) {
+    @rulings.has(found)
+      and if is_covered { found.covers(fall) } else { @carries(found, index, fall, cliff) }
+  }
+
   @covering_ruling(fall) else @carried_ruling(index, fall, cliff)
 }
 
@@ -26,6 +35,8 @@ fn Route.is_within_tolerance(self, cliff: Cliff) -> Bool {
 }
 
 fn Route.has_unruled_fall(self, cliff: Cliff) -> Bool {
+  claim result == not @are_falls_settled(cliff)
+
   for index, fall in @falls(cliff) {
     if fall.is_flagged() and @ruling_for(index, fall, cliff) is none { return true }
   }
@@ -55,4 +66,24 @@ pub spec fn Route.carries(self, ruling: Ruling, index: Int, fall: Fall, cliff: C
     and not is_clean(fall)
     and (ruling.fall.hits_ground or not fall.hits_ground)
     and ruling.fall.ledges.has_all(fall.ledges)
+}
+
+// What must never happen to a climber, said without the rule for carrying. If a fall on an open
+// route hits the ground or a ledge, a bolter accepted that very strike, before that same bolt.
+pub proof fn no_strike_opens_unruled(route: Route, cliff: Cliff, index: Size, ledge: Text) {
+  require route.status(cliff) is :open, index <= route.line().bolts.size
+
+  spec fall = falls.along(route.line(), cliff)[index]
+  spec planned = falls.estimate(route.plan.start, route.plan.stretches()[index], cliff)
+  spec here = route.rulings.filter(ruling => {
+    ruling.fall.stretch == fall.stretch or ruling.fall.stretch == planned.stretch
+  })
+
+  claim if fall.hits_ground { any ruling in here { ruling.fall.hits_ground } }
+  claim if fall.ledges.has(ledge) { any ruling in here { ruling.fall.ledges.has(ledge) } }
+
+  prove route.are_falls_settled(cliff)
+  if route.ruling_for(index, fall, cliff) is some(found) {
+    prove here.has(found)
+  }
 }
