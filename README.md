@@ -83,7 +83,7 @@ Lengths are whole centimeters. A *point* is `{x, y}`, with y upward. A *line* is
 
 Reading or changing a route returns its report, which has:
 - `status`, the first thing in its way: `withdrawn`, `in_closed_area`, `has_flagged_falls`, `awaiting_consent` or `consent_refused`, `awaiting_reviews` or `reviewer_objects`, `awaiting_test_climb` or `test_climb_failed`, and `awaiting_measurement` or `drilled_off_plan`. If there's nothing, it's `open`.
-- `checks`, with the `fall` before each bolt and the anchor, whether it `is_flagged`, and any `ruling`.
+- `checks`, with the `fall` before each bolt and the anchor, whether it `is_flagged`, and any `ruling`, which is `{reason, by, is_carried}`.
 - the `neighbors` that it `crosses` or `crowds`, and the `closures` that it enters.
 - `new_neighbors`, the ids of those that its measurement brought, each once and in ascending order. It's empty unless the current revision is measured.
 - its `plan` and `revision`, and its `consent`, `reviews`, `test_climb` and `measurement` so far.
@@ -94,13 +94,23 @@ When a measurement is sent, it and the plan are compared with every neighboring 
 
 A list is `{items, next}`, and takes `?from=NEXT&limit=50`. An error is `{error, message}`.
 
+## When a ruling is carried
+
+No bolt is drilled to the centimeter, so a ruling on the plan's fall before a bolt or the anchor also counts for the measured fall before that same one, even if the drilling made it longer. The check then shows the author's reason and signature, with `is_carried` true. A ruling is carried while all of these hold:
+- The current revision's whole measured line is within `drilling_tolerance` of its plan.
+- The ruling covers the plan's fall: that's no longer than the one that was ruled on, and has no new hazard.
+- The measured fall is flagged, and no ruling covers it. A bolter may still rule on it, and that ruling is then the one shown.
+- The measured fall doesn't hit the ground, or any ledge, that the ruled fall didn't.
+
+Any other flagged fall waits for a ruling of its own. Carrying follows the allowances and the cliff as they are at that moment, and adds nothing to the history. A ruling that has ended isn't carried: one on a ground fall ends when the start is measured higher, and any ends when a new plan leaves out its stretch, as making the measured line the plan usually does.
+
 ## Trying a line
 
 A trial saves nothing, and counts toward no quota. `{line}` is answered as if that line were newly proposed. `{route, line}`, with a route's id, is answered as if its proposer had sent that plan, whoever asks. `{route}` is answered for the route as it stands, on its measured line if the current revision has one. A body with neither gets 400, an unknown route 404, and a withdrawn one 409 `withdrawn`. A line in a closed area isn't refused, and is `in_closed_area`.
 
 The answer has:
 - `status`, `checks`, `neighbors` and `closures`, as the report would then have them.
-- `would_end`, which is `{consent, reviews, test_climb, rulings}`: how many of each the report shows now, and would no longer show.
+- `would_end`, which is `{consent, reviews, test_climb, rulings}`: how many of each the report shows now, and would no longer show. A carried ruling counts like any other.
 - `moves`, with `{bolt, x, room}` for each bolt, counting from 1.
 - `additions`, with `{before, x, room}` for each flagged fall, ruled or not. That's the room of one extra bolt at the middle of the fall's stretch, rounded down. A line of 60 bolts gets none.
 
@@ -144,8 +154,13 @@ A start stands on a ledge if it's between that ledge's ends, inclusive, and leve
 
 **Opening a route**
 - A route that touches a closed area anywhere, even between two bolts, isn't open, and takes no approval, ruling or measurement. Any step that gets it out of that area ends its consent.
-- A route is open exactly when it's clear of closed areas, isn't withdrawn, has been measured within tolerance and with no new neighbor, has a ruling for each flagged fall of the measured line, and has consent, two reviewers' approval, no objection and a passed test climb.
+- A route is open exactly when it's clear of closed areas, isn't withdrawn, has been measured within tolerance and with no new neighbor, has a ruling for each flagged fall of the measured line, carried or not, and has consent, two reviewers' approval, no objection and a passed test climb.
 - A line is within tolerance exactly when it has as many bolts as its plan, and its start, each bolt and its anchor are that close to their places, in any direction.
+
+**Carried rulings**
+- A check shows a ruling exactly when one covers its fall or is carried to it, on the four conditions above. So none is carried to a line that's outside the tolerance, or from the plan's fall before a different bolt.
+- The ruling that's shown has its author's reason and signature, and is marked as carried exactly when no ruling covers that fall.
+- If a fall on an open route hits the ground or a ledge, a ruling on that stretch, as measured or as planned, accepted hitting the same thing.
 
 **Steps and decisions**
 - A proposer neither rules on their own route nor approves it, and the test climber isn't a reviewer. No step makes one person both the village's yes and either the test climber or an approving reviewer.
@@ -178,7 +193,7 @@ A start stands on a ledge if it's between that ledge's ends, inclusive, and leve
 
 **Where the proofs stop.** They show that the estimate follows its model, and not that real falls do. They take Stet's store and its sign-in on trust.
 
-**Only tested:** that a line isn't held up, or a height left out of a room, for a closed area that it misses, or a ledge that it doesn't step off; that a held route's new neighbors come from comparing the right two lines; what counts as a letter in a ruling's reason; that a closure, a ledge, a withdrawal or a new no gets through a full memory, and the last two past the day's limit; that each HTTP handler turns its path and body into the right step, and gives a report or the public list the right route and cliff; which error a refusal gives, and whether a status says "awaiting" or that someone said no; the closures, rulings, verdicts and measurement that a report shows; that closures, ledges, old routes and allowances are saved as they're sent; who may draw or read, and that someone with no role can't tell that a route has been proposed; a trial's `would_end`, its answer for a line in a closed area, and its speed; that a trial's handler passes on the right route and line; the names in `before`; paging and JSON; and what survives races, crashes and disk faults.
+**Only tested:** that a line isn't held up, or a height left out of a room, for a closed area that it misses, or a ledge that it doesn't step off; that a held route's new neighbors come from comparing the right two lines; what counts as a letter in a ruling's reason; that a closure, a ledge, a withdrawal or a new no gets through a full memory, and the last two past the day's limit; that each HTTP handler turns its path and body into the right step, and gives a report or the public list the right route and cliff; which error a refusal gives, and whether a status says "awaiting" or that someone said no; the closures, verdicts and measurement that a report shows; that closures, ledges, old routes and allowances are saved as they're sent; who may draw or read, and that someone with no role can't tell that a route has been proposed; a trial's `would_end`, its answer for a line in a closed area, and its speed; that a trial's handler passes on the right route and line; the names in `before`; paging and JSON; and what survives races, crashes and disk faults.
 
 **Checked by the compiler:** that a trial can't save anything.
 
