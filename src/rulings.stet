@@ -79,11 +79,14 @@ pub proof fn no_strike_opens_unruled(route: Route, cliff: Cliff, index: Size, le
     ruling.fall.stretch == fall.stretch or ruling.fall.stretch == planned.stretch
   })
 
-  claim if fall.hits_ground { any ruling in here { ruling.fall.hits_ground } }
-  claim if fall.ledges.has(ledge) { any ruling in here { ruling.fall.ledges.has(ledge) } }
+  claim if fall.hits_ground {
+    any ruling in here { ruling.fall.hits_ground }
+  }
+
+  claim if fall.ledges.has(ledge) {
+    any ruling in here { ruling.fall.ledges.has(ledge) }
+  }
 
   prove route.are_falls_settled(cliff)
-  if route.ruling_for(index, fall, cliff) is some(found) {
-    prove here.has(found)
-  }
+  if route.ruling_for(index, fall, cliff) is some(found) { prove here.has(found) }
 }
