@@ -152,23 +152,30 @@ A start stands on a ledge if it's between that ledge's ends, inclusive, and leve
 
 ## What's proved
 
+These rules are about a route's measured line if its current revision has one, and otherwise about its plan.
+
 **Opening a route**
 - A route that touches a closed area anywhere, even between two bolts, isn't open, and takes no approval, ruling or measurement. Any step that gets it out of that area ends its consent.
-- A route is open exactly when it's clear of closed areas, isn't withdrawn, has been measured within tolerance and with no new neighbor, has a ruling for each flagged fall of the measured line, carried or not, and has consent, two reviewers' approval, no objection and a passed test climb.
+- A route is open exactly when all of these hold:
+  - It's clear of closed areas, and isn't withdrawn.
+  - It has been measured within tolerance, and with no new neighbor.
+  - Each flagged fall has a ruling, carried or not.
+  - It has consent, two reviewers' approval, no objection and a passed test climb.
 - A line is within tolerance exactly when it has as many bolts as its plan, and its start, each bolt and its anchor are that close to their places, in any direction.
 
 **Carried rulings**
-- A check shows a ruling exactly when one covers its fall or is carried to it, on the four conditions above. So none is carried to a line that's outside the tolerance, or from the plan's fall before a different bolt.
+- A check shows a ruling exactly when one covers its fall, or is carried to it on the four conditions under "When a ruling is carried". So none is carried to a line that's outside the tolerance, or from the plan's fall before a different bolt.
 - The ruling that's shown has its author's reason and signature, and is marked as carried exactly when no ruling covers that fall.
-- If a fall on an open route hits the ground or a ledge, a ruling on that stretch, as measured or as planned, accepted hitting the same thing.
+- If a fall on an open route hits the ground or a ledge, a ruling on that stretch, as measured or as planned, accepted hitting the same thing. The fall may hit it harder than the ruled one did.
 
 **Steps and decisions**
 - A proposer neither rules on their own route nor approves it, and the test climber isn't a reviewer. No step makes one person both the village's yes and either the test climber or an approving reviewer.
-- A route accepts a step exactly when it's that person's turn, as src/turns.stet spells out. A refused step changes nothing.
+- A route accepts a step exactly when it's that person's turn, as src/turns.stet spells out, though a role or a quota may still refuse it. A refused step changes nothing.
 - A plan, a ruling, a verdict or a measurement is saved as it was given. A verdict or a measurement has to name the current revision, and only the proposer's measurement changes the saved one.
 - Within a revision, only its own author changes a review or a test climb, and only the village changes its answer. Only the proposer makes a new revision.
 - Only its author ends an objection or a failed test climb, whatever happens to the plan.
-- A ruling stays until another replaces it, or its stretch is in neither the plan nor that revision's measured line. One on a ground fall also ends whenever the start is measured or redrawn higher.
+- A ruling stays until another is written on the same stretch, or that stretch is in neither the plan nor its measured line.
+- A saved ruling on a ground fall also ends whenever the start is measured or redrawn higher than it last was, even back to its planned height.
 - Moving a bolt gives new estimates for the stretches on both sides of it, and changes no other. No yes, answer from the village or measurement carries over to a new plan.
 
 **Falls and neighbors**
@@ -177,23 +184,42 @@ A start stands on a ledge if it's between that ledge's ends, inclusive, and leve
 - Before the first bolt, each ledge that's above the start, no higher than the bolt and within the clearance of the way up is reported. So is each ledge that the start stands on and the way up leaves, and that fall then hits the ground.
 - Allowing for more slack, stretch or clearance never shortens a fall or clears a flag.
 - Two lines are said to cross exactly when they share a spot. Otherwise they're said to crowd exactly when some spot on one is closer than `min_spacing` to a spot on the other, even between bolts.
-- A route's report has each of its falls and each such neighbor, and no others.
-- Given the neighbors of a measured line and of its plan, just the new ones are picked, each once and in order. They stay as they were saved until the next measurement or the next plan, which starts with none.
+- A route's report has each of its falls, and no others.
+- A report's neighbors are just the lines that the route crosses or crowds, out of these: the old routes, each other route's last measured line, and each other plan that's neither measured nor withdrawn.
+- When the neighbors of a measured line and of its plan are compared, just the new ones are listed, each once and in order. That list stays until the next measurement replaces it, or a new plan empties it.
 
 **Trials**
-- A bolt's room, or an extra bolt's, has every height that passes the four tests and no other, in ordered ranges that don't adjoin. Every bolt gets a move, and every flagged fall an addition, unless the line has 60 bolts.
+- A bolt's room, or an extra bolt's, has every height that passes the four tests and no other, in ordered ranges that don't adjoin. Every bolt gets a move. Every flagged fall gets an addition, unless the line has 60 bolts.
 - If one bolt is moved or added at an advised height, neither of its falls is flagged, and neither of its stretches touches a closed area.
 - If a proposal or a new plan would be taken, its trial has the status, checks, neighbors and closures of the resulting route's report, among the other routes as they are now. With no line, it has those of the route as it stands. Its advice is for that same line. A withdrawn route can't be tried, and any other can, even with a line in a closed area.
 
 **Whatever the request**
 - Only the village's representative closes an area, reopens one or gives consent. Only a bolter reviews or rules, and only a volunteer or a bolter takes the other steps.
 - Each change to a route adds one event to its history, under the caller's account. The saved route is just what that event's step makes of the one before, on the cliff as it was then. So no request gets around the rules on steps.
-- Sending a measurement never opens a route that crowds a line which its plan is clear of, or crosses one which its plan doesn't.
+- Sending a measurement never opens a route that crowds a neighbor which its plan is clear of, or crosses one which its plan doesn't.
 - History is never rewritten.
 
-**Where the proofs stop.** They show that the estimate follows its model, and not that real falls do. They take Stet's store and its sign-in on trust.
+**Where the proofs stop**
+- They show that the estimate follows its model, and not that real falls do.
+- They don't show that a reviewer saw each neighbor. One may be drawn after the reviews. And a plan is nobody's neighbor once it's measured, even if the measurement was mistyped. So two routes that cross can both open with no reviewer warned.
+- They don't show that a ruling's author saw the start where it is now. A ruling that's sent after the start was raised is taken, if the fall that it quotes still reads the same.
+- They don't show that a carried ruling was written for the plan. One that was written for an earlier measurement is carried too, if it covers the plan's fall.
+- They take Stet's store and its sign-in on trust.
 
-**Only tested:** that a line isn't held up, or a height left out of a room, for a closed area that it misses, or a ledge that it doesn't step off; that a held route's new neighbors come from comparing the right two lines; what counts as a letter in a ruling's reason; that a closure, a ledge, a withdrawal or a new no gets through a full memory, and the last two past the day's limit; that each HTTP handler turns its path and body into the right step, and gives a report or the public list the right route and cliff; which error a refusal gives, and whether a status says "awaiting" or that someone said no; the closures, verdicts and measurement that a report shows; that closures, ledges, old routes and allowances are saved as they're sent; who may draw or read, and that someone with no role can't tell that a route has been proposed; a trial's `would_end`, its answer for a line in a closed area, and its speed; that a trial's handler passes on the right route and line; the names in `before`; paging and JSON; and what survives races, crashes and disk faults.
+REVIEWS.md has examples of the gaps in neighbors and rulings.
+
+**Only tested**
+- That a closed area which a line misses doesn't hold it up or narrow a bolt's room. The same goes for a ledge that it doesn't step off.
+- That the new neighbors are right when a measurement leaves a route held, and something else opens it later.
+- That each request is turned into the right step or trial, and is answered from the right route and cliff.
+- That closures, ledges, old routes and allowances are saved as they're sent.
+- Who may draw or read, and that someone with no role can't tell that a route has been proposed.
+- Which error a refusal gives, and the exact status of a route that isn't open.
+- The closures, verdicts and measurement that a report shows, the names in `before`, paging and JSON.
+- What counts as a letter in a ruling's reason.
+- A trial's `would_end`, its answer for a line in a closed area, and its speed.
+- That a closure, a ledge, a withdrawal or a new no is saved when memory is full, and the last two past the day's limit.
+- What survives races, crashes and disk faults.
 
 **Checked by the compiler:** that a trial can't save anything.
 
