@@ -46,3 +46,45 @@ Falls:
 Decisions:
 - **A proposer can clear a no from the report.** Moving a bolt 1 cm and back turns the village's no into `awaiting_consent`. Withdrawing a route and proposing the same line sheds an objection. New approvals are still needed, but only the earlier history shows the no.
 - **A stranger can take a name that looks like a member's,** such as "kham" with a Cyrillic "а". The admin could give that account the village's role by mistake.
+
+## 2027-01-09, at 7c596ec
+
+I looked where the review above didn't, on the built server: two routes that are drilled side by side, a second test climber, idempotency keys, paging and its cursors, Lao names, and data saved by two earlier builds. I filled its memory, and stood in for a full disk with a limit on file size. I replaced its data folder while it ran, and reached that through a link. I saw no panic, and lost nothing that it had acknowledged.
+
+In 8,400 random steps, the public list, the reports and the number of events in each history agreed, and 646 trials had the right `would_end`. A no took 0.6 s beside 24 of the heaviest trials at once. I didn't try a disk that was really full, or backups. The three bugs above aren't fixed yet.
+
+The terms are as above. "The line at X" is heights 0, 350, 480, 650 at x = X.
+
+### Bugs, worst first
+
+**1. Two routes that are drilled toward each other both open, crowding or crossing as no reviewer saw.**
+- Input: Route A is the line at 1000, and B is the line at 1160. Both are approved, and neither has a neighbor. A is measured at 1025, and is `drilled_off_plan` with B as a new neighbor. B is measured at 1135. Then A's measurement is sent again, unchanged.
+- Right answer: A stays `drilled_off_plan`. No route opens on a measurement that brought a new neighbor (NOTES.md's rule 9), and README.md says that its proposer has to correct it or make it the plan. The reviewers approved lines 160 cm apart, and these are 110 cm apart, under the `min_spacing` of 150.
+- What it did: B opened at once, and the repeat opened A. Both were on the public list, crowding each other, with no `new_neighbors`. Each comparison follows README.md's words, but together they break the rule.
+- It works for a crossing too. A is (5000, 0), (5040, 350), (5070, 480), (5095, 640), and B is (5200, 0), (5160, 350), (5130, 480), (5105, 640), so the plans only crowd. With A's anchor measured at x = 5115 and B's at 5085, the same three requests left both open and crossing.
+
+**2. A failed test climb is refused once someone else has passed the route, and the route opens.**
+- Input: The line at 9000 is approved. A second volunteer sends a test climb with `approves` false and the note "Loose block at bolt 2". The route is then measured on its plan.
+- Right answer: The no is recorded, and the route is `test_climb_failed`. NOTES.md says that a no can be given at any time, even on an open route, and that a failed test climb can't be outvoted. Its one exception is that a first climb waits for the steps before it, and those were done. If the owner wants just one test climber, NOTES.md has to say so.
+- What it did: It answered 409 `already_climbed`, both before the route opened and after. The warning is in neither the report nor the history, and a volunteer can't object as a reviewer. With the same two climbs in the other order, the route was `test_climb_failed`.
+
+**3. An upgrade opens a held route, by carrying a ground fall's ruling to a start that was measured higher.**
+- Input: On a build of db79c0d, which recorded the first stored types, heights 0, 350, 550, 650 is approved. It's measured as heights 25, 350, 555, 650, and is `has_flagged_falls`. Today's build is then started on that data.
+- Right answer: It stays `has_flagged_falls`, with no ruling shown, as in the ticket's case 4. README.md says that a ruling on a ground fall ends when the start is measured higher, and isn't carried.
+- What it did: With no step taken, the route was `open`, and its ground fall of 518 showed the ruling as carried. The ruled fall stopped the harness 40 cm above the ground, and this one stops it 12 cm above. Data from c753dd4, the build before this ticket, was rightly held. So this only matters to a club with measurements from the first builds.
+
+**4. When memory is full, a new no or a withdrawal can be refused if it has an idempotency key.**
+- Input: With `STET_MEMORY=64M`, a route of heights 0, 350, 480, 650 is open. Objections with long notes are sent to another route until they keep getting 507, which took about 6,500. The village then sends `{"revision": 1, "approves": false}`, with a new `Idempotency-Key` header.
+- Right answer: 200, and the route leaves the list. NOTES.md keeps a reserve for a withdrawal or a new no, and only excepts one with a long note.
+- What it did: It answered 507 `memory`, and again on a retry, and the route stayed on the public list. The same request with no key was taken. An objection, a failed climb and a withdrawal went the same way, and a withdrawal was also refused at 256M. Closures and ledges with keys were taken, and so were these steps on some larger routes.
+
+### For the owner to decide
+
+These follow the written rules, but could hurt someone. I tried each.
+
+- **Every ruling accepts its fall.** One that read "Not acceptable. Move bolt 2 down." settled a ground fall, and the route went on to `awaiting_consent`. A bolter who means no has to object in a review instead.
+- **Bolts that were drilled in a closed area drop out of `closures`.** The line at 14000 was measured at 14020, inside a closure. Sending the same plan again made it `awaiting_consent` with `closures` empty, so the village is asked again with no flag on those bolts.
+- **Sending a bolt to where it already is can end every approval.** A route was open with bolt 2 measured 5 cm high. Putting bolt 1 at its own place, as planned and as measured, made it `awaiting_consent`.
+- **A proposer who becomes the village's representative can neither refuse nor withdraw their open route.** Both get 403, so they'd have to close its area.
+- **The village's 1,001st closure is refused,** with 409, even over an open route.
+- **Two spellings of one Lao name make two accounts,** as with "ຄຳ" and "ຄໍາ", which look the same. Unlike the Cyrillic case above, this can happen by accident.
