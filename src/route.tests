@@ -502,3 +502,50 @@ test "a ruling isn't carried to a new plan, however near the last measurement th
   crag.act("ann", :set_plan(Line { ..runout_to(1_200), start: at(700, 0) }))
   expect crag.route.rulings.size == 1 and crag.unsettled()[4]
 }
+
+type Climber = dao | eve | fay
+type Happening = warning(Climber) | pass(Climber) | new_plan | reviews | measurement
+
+test "every climber's warning is heard, and holds the route until they take it back" (
+  happenings: List<Happening>,
+) {
+  var crag = approved_crag(), is_reviewed = true
+  var passer: Climber? = :dao, warners = List<Climber>()
+  for happening in happenings {
+    has_climb = passer is not none or not warners.is_empty()
+    match happening {
+      :warning(climber) => if has_climb or is_reviewed {
+        crag.act(climber.name, :test_climb(crag.no()))
+        warners.push_unique(climber)
+        passer = none
+      } else {
+        expect crag.act(climber.name, :test_climb(crag.no())) fails :too_early
+      }
+      :pass(climber) => if has_climb and passer != climber and not warners.has(climber) {
+        expect crag.act(climber.name, :test_climb(crag.yes())) fails :already_climbed
+      } else if is_reviewed {
+        crag.act(climber.name, :test_climb(crag.yes()))
+        warners.retain(warner => warner != climber)
+        if warners.is_empty() { passer = climber }
+      } else {
+        expect crag.act(climber.name, :test_climb(crag.yes())) fails :too_early
+      }
+      :new_plan => {
+        crag.act("ann", :set_plan(safe_line(1_000 + crag.route.revision)))
+        is_reviewed = false
+        passer = none
+      }
+      :reviews => {
+        crag.act("kham", :consent(crag.yes()))
+        for name in ["bo", "cy"] { crag.act(name, :review(crag.yes())) }
+        is_reviewed = true
+      }
+      :measurement => if passer is not none { crag.measure(crag.route.plan) }
+    }
+
+    shown = warners.first() else passer
+    expect crag.route.test_climb?.by.member == shown.map(climber => climber.name)
+    expect (crag.status() == :test_climb_failed) == (is_reviewed and not warners.is_empty())
+    expect (crag.status() == :open) == (passer is not none and crag.route.is_measured())
+  }
+}
