@@ -18,6 +18,7 @@
 12. A trial changes nothing, and says just what the report would say if that plan were sent and taken.
 13. A ruling is never carried to a line that's outside the tolerance, or to the fall before a different bolt.
 14. A carried ruling is always marked as carried, and keeps its author's words and signature.
+15. No route is open while anyone's failed test climb stands.
 
 ## Other rules
 - The service starts with placeholder allowances, which stand until the admin sets the club's own.
@@ -34,9 +35,9 @@
 - Any change to a plan makes a new revision, and ends every yes, and the village's no. Rulings on the other stretches stay. Sending an unchanged plan does nothing, unless the route was measured somewhere else.
 - Once a route is measured, moving one bolt makes a plan with the others where they were measured.
 - A yes has to wait for the steps before it. A no can be given at any time, even on an open route, except that a first test climb always waits.
-- A reviewer's objection or a failed test climb can't be outvoted, and counts on each later revision as if it were given there. One that had already ended stays ended. Any representative can change the village's answer.
+- A reviewer's objection or a failed test climb can't be outvoted, and counts on each later revision as if it were given there. One that had already ended stays ended. A failed climb that's sent again takes the new note, and keeps its place among the others. Any representative can change the village's answer.
 - A measurement can be sent again to correct it, and the approvals stay. To keep a line that was drilled off plan, its proposer makes it the plan, and sends the measurement again once that's approved.
-- A new role doesn't let whoever consented to a route be its test climber, or its test climber consent to it.
+- A new role doesn't let whoever consented to a route report a test climb on it. Nor can anyone whose test climb stands, passed or failed, consent to it or review it.
 - While someone's approving review stands, their consenting yes gets 403 `same_person`, and so does the reverse. A no is heard from either. A route that was already saved with both from one person keeps them.
 - What someone decided stands after they lose their role. Accounts can't be deleted, since decisions are signed with them.
 - A route can't be handed to another proposer, and withdrawing it is final. Only its proposer withdraws it, so a departed member's plans stay as neighbors, and count toward the 2,000 routes.

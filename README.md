@@ -90,6 +90,8 @@ Reading or changing a route returns its report, which has:
 
 A reviewer's objection or a failed test climb stays through every new plan, with its note and signature, until its author gives a yes in its turn. If the author has left the club, the proposer has to withdraw the route and propose it afresh.
 
+Once a route has a test climb, anyone who could have been its test climber may report a failed one, at any time. That ends any pass. `test_climb` shows the oldest failed climb that stands, and the yes that ends the last becomes the route's test climb. Anyone else's yes gets 409 `already_climbed`.
+
 When a measurement is sent, it and the plan are compared with every neighboring line, drilled or planned. A neighbor is *new* if the measured line crowds it and the plan is clear of it, or the measured line crosses it and the plan doesn't. The measurement is recorded, but the route is off plan, even within the tolerance: its proposer has to correct the measurement, or make it the plan. This is judged only when a measurement is sent, so a later proposal never takes an open route off the list.
 
 A list is `{items, next}`, and takes `?from=NEXT&limit=50`. An error is `{error, message}`.
@@ -160,7 +162,7 @@ These rules are about a route's measured line if its current revision has one, a
   - It's clear of closed areas, and isn't withdrawn.
   - It has been measured within tolerance, and with no new neighbor.
   - Each flagged fall has a ruling, carried or not.
-  - It has consent, two reviewers' approval, no objection and a passed test climb.
+  - It has consent, two reviewers' approval, no objection, a passed test climb and no failed one.
 - A line is within tolerance exactly when it has as many bolts as its plan, and its start, each bolt and its anchor are that close to their places, in any direction.
 
 **Carried rulings**
@@ -169,11 +171,11 @@ These rules are about a route's measured line if its current revision has one, a
 - If a fall on an open route hits the ground or a ledge, a ruling on that stretch, as measured or as planned, accepted hitting the same thing. The fall may hit it harder than the ruled one did.
 
 **Steps and decisions**
-- A proposer neither rules on their own route nor approves it, and the test climber isn't a reviewer. No step makes one person both the village's yes and either the test climber or an approving reviewer.
+- A proposer neither rules on their own route nor approves it, and no test climber is a reviewer. No step makes one person both the village's yes and either a test climber or an approving reviewer.
 - A route accepts a step exactly when it's that person's turn, as src/turns.stet spells out, though a role or a quota may still refuse it. A refused step changes nothing.
-- A plan, a ruling, a verdict or a measurement is saved as it was given. A verdict or a measurement has to name the current revision, and only the proposer's measurement changes the saved one.
-- Within a revision, only its own author changes a review or a test climb, and only the village changes its answer. Only the proposer makes a new revision.
-- Only its author ends an objection or a failed test climb, whatever happens to the plan.
+- A plan, a ruling, a verdict or a measurement is saved as it was given, except that a pass only ends its author's failed climb while someone else's stands. A verdict or a measurement has to name the current revision, and only the proposer's measurement changes the saved one.
+- Within a revision, only its own author changes a review, and only the village changes its answer. A passed test climb stays until its author climbs again, or someone reports a failed one. Only the proposer makes a new revision.
+- Only its author ends an objection or a failed test climb, whatever happens to the plan. Failed climbs stay in the order that they were first reported.
 - A ruling stays until another is written on the same stretch, or that stretch is in neither the plan nor its measured line.
 - A saved ruling on a ground fall also ends whenever the start is measured or redrawn higher than it last was, even back to its planned height.
 - Moving a bolt gives new estimates for the stretches on both sides of it, and changes no other. No yes, answer from the village or measurement carries over to a new plan.

@@ -1,7 +1,7 @@
 // A service that reviews new climbing routes. The files that end in _api have its HTTP handlers.
 //
 // NOTES.md lists the rules that must always hold. These enforce them:
-// - `Route.status` decides what holds a route back, and when it's open (rules 1, 3, 5 and 6).
+// - `Route.status` decides what holds a route back, and when it's open (rules 1, 3, 5, 6 and 15).
 // - `Route.apply` refuses a step out of turn, and ends approvals with their plan (1, 4, 5, 10).
 //   It keeps each verdict as it was given (7), and carries objections and failed climbs over (8).
 // - `falls.along` estimates each stretch afresh, whenever a route is read or changed (3, 4 and 6).

@@ -20,11 +20,12 @@ pub type Route {
   pub readonly revision: Int = 1,  // counts the plans that it has had
   pub readonly rulings: List<Ruling> = [],
 
-  // These three count for the current revision, though an objection or a failed test climb may have
+  // These four count for the current revision, though an objection or a failed test climb may have
   // been given on an earlier one.
   pub readonly consent: Decision? = none,
   pub readonly reviews: Map<Text, Decision> = Map(),  // by reviewer, so nobody counts twice
-  pub readonly test_climb: Decision? = none,
+  pub readonly test_climb: Decision? = none,  // the pass, or else the oldest failure that stands
+  pub readonly later_failures: List<Decision> = [],  // the others that stand, oldest first
 
   pub readonly survey: Survey? = none,  // the latest, which may be of an earlier revision
   pub readonly is_withdrawn: Bool = false,
@@ -33,12 +34,16 @@ pub type Route {
   // they were when it was sent, so that a later proposal can't take this route off the list.
   pub readonly new_neighbors: List<Text> = [],
 }
-  // Nobody approves their own route, and its test climber is never one of its reviewers.
+  // Nobody approves their own route, and its test climbers are never among its reviewers.
   claim every ruling in @rulings { ruling.by.member != @proposer.member }
   claim @consent?.by.member != @proposer.member and not @reviews.has(@proposer.member)
   claim if @test_climb is some(climb) {
     climb.by.member != @proposer.member and not @reviews.has(climb.by.member)
   }
+  claim every climb in @later_failures {
+    not climb.approves and climb.by.member != @proposer.member and not @reviews.has(climb.by.member)
+  }
+  claim @later_failures.is_empty() or @test_climb?.approves == false
   claim if @survey is some(survey) { survey.revision <= @revision }
   claim @new_neighbors.is_empty() or @survey?.revision == @revision
 
@@ -62,6 +67,19 @@ pub fn Route.line(self) -> Line {
 }
 
 pub fn Route.falls(self, cliff: Cliff) -> List<Fall> { falls.along(@line(), cliff) }
+
+// Those that stand, oldest first.
+fn Route.failed_climbs(self) -> List<Decision> {
+  if @test_climb is some(oldest) and not oldest.approves { [oldest] + @later_failures } else { [] }
+}
+
+fn Route.has_failed_climb_by(self, member: Str) -> Bool {
+  @failed_climbs().any(climb => climb.by.member == member)
+}
+
+fn Route.is_test_climber(self, member: Str) -> Bool {
+  @test_climb?.by.member == member or @has_failed_climb_by(member)
+}
 
 fn is_closed(line: Line, cliff: Cliff) -> Bool {
   claim result == not avoids_closed_areas(line, cliff)

@@ -211,6 +211,28 @@ test "a no can't be outvoted" {
   expect crag.status() == :consent_refused
 }
 
+test "a second climber is kept apart from the proposer, the reviewers and the village" {
+  var crag = approved_crag()
+  expect crag.act("ann", :test_climb(crag.no())) fails :own_route
+  expect crag.act(each("bo", "kham"), :test_climb(crag.no())) fails :same_person
+  expect crag.act(each("ann", "kham"), :test_climb(crag.yes())) fails :already_climbed
+  expect crag.act("eve", :test_climb(Verdict { ..crag.no(), revision: 2 })) fails :stale_revision
+
+  for name in ["eve", "fay"] { crag.act(name, :test_climb(crag.no())) }
+  climber = each("eve", "fay")
+  expect crag.act(climber, :review(crag.yes())) fails :same_person
+  expect crag.act(climber, :consent(crag.yes())) fails :same_person
+}
+
+test "a failed climb that's sent again has its new note, and keeps its place" {
+  var crag = approved_crag()
+  for name in ["eve", "fay"] { crag.act(name, :test_climb(crag.no())) }
+  crag.act("eve", :test_climb(Verdict { ..crag.no(), note: "It's at bolt 3" }))
+  expect crag.route.test_climb?.note == "It's at bolt 3"
+  crag.act("eve", :test_climb(crag.yes()))
+  expect crag.route.test_climb?.by.member == "fay" and crag.status() == :test_climb_failed
+}
+
 test "an objection outlasts later approvals, until its author takes it back" {
   var crag = Crag(safe_line())
   crag.act("eve", :review(crag.no()))
@@ -267,6 +289,7 @@ test "in a closed area a yes is refused, but a no is heard" {
   expect crag.act("kham", :consent(crag.yes())) fails :closed_area
   expect crag.act("eve", :review(crag.yes())) fails :closed_area
   expect crag.act("dao", :test_climb(crag.yes())) fails :closed_area
+  crag.act("fay", :test_climb(crag.no()))
   crag.act("bo", :review(crag.no()))
   crag.cliff = Cliff {}
   expect crag.status() == :reviewer_objects

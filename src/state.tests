@@ -221,6 +221,19 @@ test "a withdrawal or a new no is saved even past the day's limit" {
   expect state.accepts("runout", stop, on_day(1, name))
 }
 
+test "each climber's first failed climb is saved past the day's limit, and no repeat is" {
+  var state = state_with_approved_route()
+  state.roles.put("eve", :volunteer)
+  for _ in 0..1_000 {
+    state.save_step("eve's", :set_plan(safe_line()), on_day(1, "eve"))
+  }
+
+  state.save_step("runout", :test_climb(no), on_day(1, "dao"))
+  expect state.accepts("runout", :test_climb(no), on_day(1, "eve"))
+  state.save_step("runout", :test_climb(no), on_day(1, "eve"))
+  expect not state.accepts("runout", :test_climb(no), on_day(1, "eve"))
+}
+
 test "a member who was over their share before it had a limit can still work on their routes" {
   var state = club_state()
   for i in 0..600 {

@@ -65,6 +65,7 @@ spec fn Route.has_every_approval(self) -> Bool {
     and @reviews.size >= 2
     and (every _, review in @reviews { review.approves })
     and @test_climb?.approves == true
+    and @later_failures.is_empty()
 }
 
 spec fn Route.are_falls_settled(self, cliff: Cliff) -> Bool {

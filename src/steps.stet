@@ -63,7 +63,11 @@ pub fn Route.apply(edit self, step: Step, by: Signature, cliff: Cliff, new_neigh
   }
 
   claim if @test_climb is some(climb) and @test_climb != old @test_climb {
-    step is :test_climb(_) and climb.by == by
+    step is :test_climb(_) and (climb.by == by or (old @later_failures).has(climb))
+  }
+
+  claim every climb in @failed_climbs() {
+    (old self).failed_climbs().has(climb) or (step is :test_climb(_) and climb.by == by)
   }
 
   claim every ruling in @rulings {
@@ -71,7 +75,7 @@ pub fn Route.apply(edit self, step: Step, by: Signature, cliff: Cliff, new_neigh
       or (step is :rule(new) and ruling == Ruling { fall: new.fall, reason: new.reason, by })
   }
 
-  // No step leaves one person as both the village's yes and the test climber, whatever their roles.
+  // No step leaves one person as both the village's yes and a test climber, whatever their roles.
   claim (old self).has_consent_from_climber() or not @has_consent_from_climber()
 
   // Nor as both the village's yes and an approving reviewer.
@@ -82,10 +86,23 @@ pub fn Route.apply(edit self, step: Step, by: Signature, cliff: Cliff, new_neigh
   // A verdict is saved just as it was given, so a no never becomes a yes.
   claim if succeeds and step is :consent(verdict) { records(@consent, verdict, by) }
   claim if succeeds and step is :review(verdict) { records(@reviews.get(by.member), verdict, by) }
-  claim if succeeds and step is :test_climb(verdict) { records(@test_climb, verdict, by) }
 
-  // Within a revision, the village's answer stays until it gives another, and a review or a test
-  // climb stays until its own author does.
+  // A failed climb joins those that stand. A pass ends its author's, and is saved if that was the
+  // last. Neither changes the order of the rest.
+  claim if succeeds and step is :test_climb(verdict) {
+    (earlier, later) = ((old self).failed_climbs(), @failed_climbs())
+    if verdict.approves {
+      later == earlier.filter(climb => climb.by.member != by.member)
+        and (not later.is_empty() or records(@test_climb, verdict, by))
+    } else {
+      (any climb in later { records(climb, verdict, by) })
+        and later.size >= earlier.size
+        and every i, climb in earlier { later[i].by.member == climb.by.member }
+    }
+  }
+
+  // Within a revision, the village's answer stays until it gives another, and a review until its
+  // own author does. So does a pass, unless someone reports a failed climb.
   claim if @revision == old @revision and @consent != old @consent { step is :consent(_) }
   claim if @revision == old @revision {
     every member, review in old @reviews {
@@ -94,7 +111,10 @@ pub fn Route.apply(edit self, step: Step, by: Signature, cliff: Cliff, new_neigh
   }
 
   claim if @revision == old @revision and @test_climb != old @test_climb {
-    step is :test_climb(_) and if old @test_climb is some(climb) { climb.by.member == by.member }
+    step is :test_climb(verdict)
+      and if old @test_climb is some(climb) {
+        climb.by.member == by.member or (climb.approves and not verdict.approves)
+      }
   }
 
   // Only its author ends an objection or a failed test climb, whatever happens to the plan.
@@ -106,6 +126,10 @@ pub fn Route.apply(edit self, step: Step, by: Signature, cliff: Cliff, new_neigh
 
   claim if old @test_climb is some(climb) and not climb.approves {
     @test_climb == climb or (step is :test_climb(_) and climb.by.member == by.member)
+  }
+
+  claim every climb in (old self).failed_climbs() {
+    @failed_climbs().has(climb) or (step is :test_climb(_) and climb.by.member == by.member)
   }
 
   // Only the proposer makes a revision, and a plan that changes nothing doesn't.
@@ -172,7 +196,7 @@ pub fn Route.is_stopped_by(self, step: Step, by: Signature) -> Bool {
     :withdraw => true
     :consent(verdict) => not verdict.approves and @consent?.approves != false
     :review(verdict) => not verdict.approves and @reviews.get(by.member)?.approves != false
-    :test_climb(verdict) => not verdict.approves and @test_climb?.approves != false
+    :test_climb(verdict) => not verdict.approves and not @has_failed_climb_by(by.member)
     :move_bolt(_) | :set_plan(_) | :rule(_) | :measure(_) => false
   }
 }
@@ -185,7 +209,7 @@ spec fn records(decision: Decision?, verdict: Verdict, by: Signature) -> Bool {
 }
 
 spec fn Route.has_consent_from_climber(self) -> Bool {
-  @consent is some(given) and given.approves and @test_climb?.by.member == given.by.member
+  @consent is some(given) and given.approves and @was_climbed_by(given.by.member)
 }
 
 spec fn Route.has_consent_and_approval_from(self, member: Text) -> Bool {
@@ -247,17 +271,17 @@ fn Route.rule(edit self, new: NewRuling, by: Signature, cliff: Cliff) {
   @rulings.push(Ruling { fall: new.fall, reason: new.reason, by })
 }
 
-// A member's role can change, so having this one doesn't show that they aren't the test climber or
+// A member's role can change, so having this one doesn't show that they aren't a test climber or
 // a reviewer.
 fn Route.answer_for_village(edit self, verdict: Verdict, by: Signature, cliff: Cliff) {
-  if verdict.approves and @test_climb?.by.member == by.member { fail Refusal.same_person }
+  if verdict.approves and @is_test_climber(by.member) { fail Refusal.same_person }
   if verdict.approves and @reviews.get(by.member)?.approves == true { fail Refusal.same_person }
 
   @consent = @decide(verdict, :awaiting_consent, by, cliff)
 }
 
 fn Route.review(edit self, verdict: Verdict, by: Signature, cliff: Cliff) {
-  if @test_climb is some(climb) and climb.by.member == by.member { fail Refusal.same_person }
+  if @is_test_climber(by.member) { fail Refusal.same_person }
   if verdict.approves
       and @consent is some(given)
       and given.approves
@@ -270,15 +294,27 @@ fn Route.review(edit self, verdict: Verdict, by: Signature, cliff: Cliff) {
 
 fn Route.report_climb(edit self, verdict: Verdict, by: Signature, cliff: Cliff) {
   if @reviews.has(by.member) { fail Refusal.same_person }
-  if @test_climb is none and @consent?.by.member == by.member { fail Refusal.same_person }
+  if not @is_test_climber(by.member) {
+    // Otherwise a failed climb could be replaced by a friendlier climber's.
+    if verdict.approves and @test_climb is not none { fail Refusal.already_climbed }
+    if @consent?.by.member == by.member { fail Refusal.same_person }
+  }
 
-  // Otherwise a failed climb could be replaced by a friendlier climber's.
-  if @test_climb is some(climb) and climb.by.member != by.member { fail Refusal.already_climbed }
-
-  // Even a failed climb has to wait its turn, since it takes the test climber's place.
+  // Even a failed climb has to wait its turn if it's the first, since it takes the climber's place.
   if @test_climb is none { @check_reached(:awaiting_test_climb, cliff) }
 
-  @test_climb = @decide(verdict, :awaiting_test_climb, by, cliff)
+  climb = @decide(verdict, :awaiting_test_climb, by, cliff)
+  var failures = @failed_climbs()
+  if climb.approves {
+    failures.retain(failure => failure.by.member != by.member)
+  } else if failures.find_where(failure => failure.by.member == by.member) is some(place) {
+    failures[place] = climb
+  } else {
+    failures.push(climb)
+  }
+
+  @test_climb = if failures.is_empty() { climb } else { failures.remove(0) }
+  @later_failures = failures
 }
 
 // A measurement is recorded however bad it is, and `status` then holds the route back.

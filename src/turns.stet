@@ -11,7 +11,7 @@ spec fn Route.allows(self, step: Step, member: Text, cliff: Cliff) -> Bool {
     and @reviews.size >= 2
     and every _, review in @reviews { review.approves }
   is_climbed = is_reviewed and @test_climb?.approves == true
-  is_test_climber = @test_climb?.by.member == member
+  is_test_climber = @was_climbed_by(member)
   is_approving_reviewer = @reviews.get(member)?.approves == true
   is_consenter = @consent?.approves == true and @consent?.by.member == member
 
@@ -36,11 +36,20 @@ spec fn Route.allows(self, step: Step, member: Text, cliff: Cliff) -> Bool {
       and ((has_consent and not is_consenter) or not verdict.approves)
     :test_climb(verdict) => not is_proposer
       and not @reviews.has(member)
-      and ((@test_climb is none and @consent?.by.member != member) or is_test_climber)
+      and (is_test_climber or @consent?.by.member != member)
       and verdict.revision == @revision
-      and (is_reviewed or (is_test_climber and not verdict.approves))
+      and if verdict.approves {
+        is_reviewed and (is_test_climber or @test_climb is none)
+      } else {
+        is_reviewed or @test_climb is not none
+      }
     :measure(sent) =>
       is_proposer and sent.revision == @revision and is_clear and (is_climbed or @is_measured())
     :withdraw => is_proposer
   }
+}
+
+// This doesn't call `is_test_climber`, so that a slip there can't pass.
+spec fn Route.was_climbed_by(self, member: Text) -> Bool {
+  @test_climb?.by.member == member or any climb in @later_failures { climb.by.member == member }
 }

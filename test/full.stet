@@ -13,6 +13,7 @@ data Club {
   bo: web.Client,
   cy: web.Client,
   dao: web.Client,
+  eve: web.Client,
   kham: web.Client,
 }
 
@@ -59,7 +60,7 @@ fn Club.fill_memory(self) {
 }
 
 // Each way in which a member can take a route off the list.
-type Stop = closure | refusal | objection | failed_climb | withdrawal | ledge
+type Stop = closure | refusal | objection | failed_climb | second_climb | withdrawal | ledge
 
 fn Club.stop(self, way: Stop, id: Str, x: Int) {
   area = Area { left: x, right: x, bottom: 0, top: 500 }
@@ -68,6 +69,7 @@ fn Club.stop(self, way: Stop, id: Str, x: Int) {
     :refusal => send(@kham, "PUT", "/routes/{id}/consent", no)
     :objection => send(@bo, "PUT", "/routes/{id}/review", no)
     :failed_climb => send(@dao, "PUT", "/routes/{id}/test-climb", no)
+    :second_climb => send(@eve, "PUT", "/routes/{id}/test-climb", no)
     :withdrawal =>
       json.parse(@ann.request("/routes/{id}/withdrawal", web.Request { method: "POST" }).body)
     :ledge => send(@bo, "POST", "/ledges", Ledge { name, left: x, right: x, height: 300 })
@@ -87,6 +89,7 @@ fn main() {
     bo: enroll(admin, "bo", "bolter"),
     cy: enroll(admin, "cy", "bolter"),
     dao: enroll(admin, "dao", "volunteer"),
+    eve: enroll(admin, "eve", "volunteer"),
     kham: enroll(admin, "kham", "village"),
   }
 
