@@ -8,6 +8,7 @@ import server/two_worlds
 import ./cliff { Allowances, Ledge, placeholder_allowances }
 import ./club { admin_settings, Club, enroll, log_in, sign_up }
 import ./drawing { at, bent_line, high_line, runout_line, safe_line, short_line, vertical }
+import ./geometry { Across }
 import ./line { Line }
 
 fn with_server(scene: fn()) { scenarios.run(main, settings: admin_settings, scene) }
@@ -85,6 +86,7 @@ fn propose(client: TestClient, line: Line) -> Reply {
 }
 
 fn path_of(proposal: Reply) -> Text { "/routes/{proposal.text_at("id")}" }
+fn id_in(path: Str) -> Text { path.trim_prefix("/routes/") }
 
 test "a proposal is answered with its falls" with scenarios {
   with_server(() => {
@@ -649,8 +651,8 @@ test "a withdrawn route is still a neighbor if it was drilled, and where it was 
   })
 }
 
-fn approved_short_line(people: Club) -> Text {
-  path = path_of(propose(people.ann, short_line()))
+fn approved_short_line(people: Club, x: Across = 1_000) -> Text {
+  path = path_of(propose(people.ann, short_line(x)))
   gather_approvals(people, path)
   path
 }
@@ -756,12 +758,67 @@ test "a new neighbor still holds a route once what was earlier in its way is set
   })
 }
 
+test "a new neighbor that's then drilled toward a route still holds it, until its next revision"
+    with scenarios {
+  with_server(() => {
+    people = Club()
+    ann = people.ann
+    (a, b) = (approved_short_line(people), approved_short_line(people, 1_160))
+    expect_outcome(measure(ann, a, short_line(1_025)), "drilled_off_plan", [id_in(b)])
+    expect_outcome(measure(ann, b, short_line(1_135)), "open", [])
+    expect_outcome(measure(ann, a, short_line(1_025)), "drilled_off_plan", [id_in(b)])
+    expect_outcome(measure(ann, a, short_line(980)), "open", [])
+    for x in [1_025, 1_000] {
+      expect_outcome(measure(ann, a, short_line(x)), "drilled_off_plan", [id_in(b)])
+    }
+
+    trial = try_route(ann, a, short_line())
+    resent = ann.put("{a}/plan", json.encode(short_line()))
+    expect_outcome(resent, "awaiting_consent", [])
+    expect resent.int_at("revision") == 2 and would_end(trial) == [1, 2, 1, 0]
+    expect_as_reported(trial, resent)
+
+    gather_approvals(people, a, revision: 2)
+    expect_outcome(measure(ann, a, short_line(), revision: 2), "open", [])
+  })
+}
+
+// Two of these lean toward each other, if `side` is -1 for one and 1 for the other.
+fn leaning_line(side: Int, anchor: Across) -> Line {
+  Line {
+    start: at(5_100 + 100 * side, 0),
+    bolts: [at(5_100 + 60 * side, 350), at(5_100 + 30 * side, 480)],
+    anchor: at(anchor, 640),
+  }
+}
+
+test "a crossing that held a route still does, once the other route is drilled across its plan"
+    with scenarios {
+  with_server(() => {
+    people = Club()
+    ann = people.ann
+    a = ruled_and_approved(people, leaning_line(-1, 5_095))
+    b = ruled_and_approved(people, leaning_line(1, 5_105))
+    expect_outcome(measure(ann, a, leaning_line(-1, 5_115)), "drilled_off_plan", [id_in(b)])
+    expect measure(ann, b, leaning_line(1, 5_085)).status() == 200
+    if each(false, true) {
+      power_loss()
+      start([])
+    }
+
+    expect_outcome(measure(ann, a, leaning_line(-1, 5_115)), "drilled_off_plan", [id_in(b)])
+    corrected = measure(ann, a, leaning_line(-1, 5_080))
+    expect_outcome(corrected, "open", [])
+    expect corrected.text_at("neighbors.0.conflict") == "crowds"
+  })
+}
+
 fn try_line(client: TestClient, line: Line) -> Reply {
   client.post("/trials", json.object().put("line", line).finish())
 }
 
 fn try_route(client: TestClient, path: Str, plan: Line? = none) -> Reply {
-  var body = json.object().put("route", path.trim_prefix("/routes/"))
+  var body = json.object().put("route", id_in(path))
   if plan is some(line) { body = body.put("line", line) }
   client.post("/trials", body.finish())
 }
