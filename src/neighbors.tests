@@ -1,5 +1,8 @@
+import ./club { signed }
 import ./drawing { at, safe_line }
-import ./geometry { Point }
+import ./geometry { Across, Point }
+import ./replay
+import ./route { Measurement, Route, Verdict }
 
 test "parallel lines are crowded only inside the club's spacing" {
   expect conflict(safe_line(), safe_line(1_150), 150) is none
@@ -56,5 +59,91 @@ test "conflicts agree with a walk along both lines" (ours: [Small; 5], theirs: [
     expect found == :crowds
   } else {
     expect found is none
+  }
+}
+
+// Takes a step as the server does. A new id proposes a route.
+fn State.act(edit self, id: Str, name: Str, step: Step) {
+  route = replay.replayed(self, id, "Sticky Rice", step, signed(name)) else panic("it's refused")
+  @routes.put(id, route)
+}
+
+fn State.route(self, id: Str) -> Route { @routes.get(id) else panic("it was proposed") }
+
+fn State.plan(edit self, id: Str, line: Line) { @act(id, "ann", :set_plan(line)) }
+
+fn State.approve(edit self, id: Str) {
+  yes = Verdict { revision: @route(id).revision, approves: true }
+  @act(id, "kham", :consent(yes))
+  for name in ["bo", "cy"] { @act(id, name, :review(yes)) }
+  @act(id, "dao", :test_climb(yes))
+}
+
+fn State.measure(edit self, id: Str, line: Line) {
+  @act(id, "ann", :measure(Measurement { revision: @route(id).revision, line }))
+}
+
+// Route A starts at 1,000 and B at 1,200. Each anchor leans toward the other by some steps of 40
+// cm, so that the two may be clear, crowd or cross.
+type Lean = Int where 0 <= it <= 4
+
+fn line_a(lean: Lean) -> Line { Line { ..safe_line(), anchor: at(1_000 + 40 * lean, 1_050) } }
+
+fn line_b(lean: Lean) -> Line {
+  Line { ..safe_line(1_200), anchor: at(1_200 - 40 * lean, 1_050) }
+}
+
+type Change = measure_a(Lean) | resend_a | measure_b(Lean) | redraw_b(Lean) | set_spacing(Lean)
+
+fn State.closeness_to_b(self, line: Line) -> Int {
+  match conflict(line, @route("b").line(), @allowances.min_spacing) {
+    none => 0
+    some(:crowds) => 1
+    some(:crosses) => 2
+  }
+}
+
+test "whatever a new neighbor does next, only a clearer line or a new revision gets past it" (
+  plan: Lean,
+  changes: List<Change>,
+) {
+  var state = State {}
+  state.allowances.drilling_tolerance = 5_000  // So only a neighbor can hold a route.
+  for (id, line) in [("a", line_a(plan)), ("b", line_b(0))] {
+    state.plan(id, line)
+    state.approve(id)
+  }
+
+  // How close the plan was to B, each time that a measurement was closer.
+  var reviewed = List<Int>(), is_held = false
+  for change in changes {
+    match change {
+      :measure_a(lean) => {
+        (planned, measured) =
+          (state.closeness_to_b(line_a(plan)), state.closeness_to_b(line_a(lean)))
+        if measured > planned { reviewed.push(planned) }
+        is_held = reviewed.any(then => measured > then)
+        state.measure("a", line_a(lean))
+        expect (state.route("a").status(state.cliff()) == :open) != is_held
+      }
+      :resend_a => {
+        is_revised = is_held or state.route("a").line() != line_a(plan)
+        state.plan("a", line_a(plan))
+        expect (state.route("a").consent is none) == is_revised
+        if is_revised {
+          state.approve("a")
+          reviewed = []
+          is_held = false
+        }
+      }
+      :measure_b(lean) => state.measure("b", line_b(lean))
+      :redraw_b(lean) => if not state.route("b").is_measured() {
+        state.plan("b", line_b(lean))
+        state.approve("b")
+      }
+      :set_spacing(steps) => state.allowances.min_spacing = 50 * steps
+    }
+
+    expect state.route("a").new_neighbors == if is_held { ["b"] } else { [] }
   }
 }
