@@ -19,6 +19,7 @@
 13. A ruling is never carried to a line that's outside the tolerance, or to the fall before a different bolt.
 14. A carried ruling is always marked as carried, and keeps its author's words and signature.
 15. No route is open while anyone's failed test climb stands.
+16. A repeated measurement never opens a route while the crowding or crossing that held it remains.
 
 ## Other rules
 - The service starts with placeholder allowances, which stand until the admin sets the club's own.
@@ -32,7 +33,7 @@
 - A ruling covers one fall between two exact points, for as long as that fall gets no longer and gains no hazard. A ground fall needs a new ruling once the start is measured or redrawn any higher, even by mistake.
 - While a measured line is within the tolerance, a ruling that covers the plan's fall is carried to the measured fall before the same bolt or anchor, if that's flagged and no ruling covers it. It's carried even if the drilling took the fall past `max_fall`, or brought a new neighbor. A ruling on an earlier measurement isn't carried to its correction.
 - A ruling's reason has to have a letter in it, of any script.
-- Any change to a plan makes a new revision, and ends every yes, and the village's no. Rulings on the other stretches stay. Sending an unchanged plan does nothing, unless the route was measured somewhere else.
+- Any change to a plan makes a new revision, and ends every yes, and the village's no. Rulings on the other stretches stay. Sending an unchanged plan does nothing, unless the route was measured somewhere else or has new neighbors.
 - Once a route is measured, moving one bolt makes a plan with the others where they were measured.
 - A yes has to wait for the steps before it. A no can be given at any time, even on an open route, except that a first test climb always waits.
 - A reviewer's objection or a failed test climb can't be outvoted, and counts on each later revision as if it were given there. One that had already ended stays ended. A failed climb that's sent again takes the new note, and keeps its place among the others. Any representative can change the village's answer.
@@ -44,6 +45,7 @@
 - Neighbors are old routes, other live plans, and each route's last measured line, even if it's withdrawn. Lines that share a start or an anchor count as crossing.
 - A crossing or crowding that the plan already has is the reviewers' to weigh, and stops nothing by itself.
 - A route's drilled line and its newer plan are compared with a measurement one by one, and the route is a new neighbor if either is. It stays one until the measurement is sent again, even if it's erased or withdrawn, or `min_spacing` changes. A measurement that was saved before this rule has none.
+- If a new neighbor had a second line, which the plan already crowded or crossed, a correction may lie beside that one as the plan does. That ends once the second line is measured or redrawn anywhere else. For new neighbors that an earlier build saved, the plan is taken to have been clear of both lines.
 - A trial is refused for its caller first, then for its body, and then for its route. It's answered even if the plan couldn't be sent, as when its proposer has no role or a quota is used up.
 - A trial's `would_end` counts the village's no as a consent. It counts a ruling once, carried or not, even if the line repeats that stretch, and leaves out one that's saved but isn't in the report now.
 - The drawing is 2 km wide and 500 m high. A line has 1 to 60 bolts, and those and its anchor are above its start. An allowance is at most 50 m or 100%.

@@ -94,6 +94,8 @@ Once a route has a test climb, anyone who could have been its test climber may r
 
 When a measurement is sent, it and the plan are compared with every neighboring line, drilled or planned. A neighbor is *new* if the measured line crowds it and the plan is clear of it, or the measured line crosses it and the plan doesn't. The measurement is recorded, but the route is off plan, even within the tolerance: its proposer has to correct the measurement, or make it the plan. This is judged only when a measurement is sent, so a later proposal never takes an open route off the list.
 
+Once a neighbor is new, it's also new in each later measurement of that revision that crowds or crosses it as the plan didn't then, even if it has since been measured or redrawn. So even a measurement that's just on the plan can be held. While a route has new neighbors, sending any plan makes a new revision, even an unchanged one, which puts them before the reviewers.
+
 A list is `{items, next}`, and takes `?from=NEXT&limit=50`. An error is `{error, message}`.
 
 ## When a ruling is carried
@@ -188,7 +190,8 @@ These rules are about a route's measured line if its current revision has one, a
 - Two lines are said to cross exactly when they share a spot. Otherwise they're said to crowd exactly when some spot on one is closer than `min_spacing` to a spot on the other, even between bolts.
 - A route's report has each of its falls, and no others.
 - A report's neighbors are just the lines that the route crosses or crowds, out of these: the old routes, each other route's last measured line, and each other plan that's neither measured nor withdrawn.
-- When the neighbors of a measured line and of its plan are compared, just the new ones are listed, each once and in order. That list stays until the next measurement replaces it, or a new plan empties it.
+- When the neighbors of a measured line and of its plan are compared, just the new ones are listed, each once and in order. That list stays until the next measurement replaces it, or any plan that's taken empties it.
+- Once a neighbor is new, it's new in each later measurement of that revision that's in as bad a conflict with it, however it has been measured or redrawn, and whatever `min_spacing` is. That leaves out only a second line that it had then, and that hasn't moved. A new revision forgets them all.
 
 **Trials**
 - A bolt's room, or an extra bolt's, has every height that passes the four tests and no other, in ordered ranges that don't adjoin. Every bolt gets a move. Every flagged fall gets an addition, unless the line has 60 bolts.

@@ -1,9 +1,11 @@
 // Finds lines that cross or crowd each other.
+part neighbor_proofs
+
 import json { Json }
 import ./cliff { Length }
 import ./geometry { come_closer_than, Segment, share_a_spot }
 import ./line { Line }
-import ./route { Step }
+import ./route { Encounter, Measurement, Route, Step }
 import ./state { State }
 
 pub type Conflict = crosses | crowds
@@ -53,35 +55,78 @@ pub fn of_route(own_id: Str, line: Line, state: State) -> List<Neighbor> {
   search.found
 }
 
-// Returns the ids of the neighbors that are new in a measurement. Other steps bring none.
-pub fn brought_by(step: Step, own_id: Str, plan: Line, state: State) -> List<Text> {
+// Returns what makes each new neighbor of a measurement new. Other steps bring none.
+pub fn brought_by(step: Step, own_id: Str, route: Route, state: State) -> List<Encounter> {
   :measure(sent) = step else return []
-  new_ids(of_route(own_id, sent.line, state), of_route(own_id, plan, state))
+  measured = of_route(own_id, sent.line, state)
+  met_now(measured, of_route(own_id, route.plan, state), state)
+    + met_again(measured, route.encounters(), state)
 }
 
 // A route that has a drilled line and a plan is two neighbors, and is new if either of them is.
-fn new_ids(measured: [Neighbor], planned: [Neighbor]) -> List<Text> {
-  claim every neighbor in measured { result.has(neighbor.id) or neighbor.is_known_from(planned) }
-  claim every id in result {
-    any neighbor in measured { neighbor.id == id and not neighbor.is_known_from(planned) }
+fn met_now(measured: [Neighbor], planned: [Neighbor], state: State) -> List<Encounter> {
+  claim every neighbor in measured {
+    neighbor.is_known_from(planned) or any met in result { neighbor.is_met_as(met, planned, state) }
   }
 
-  claim every i in 1..result.size { result[i - 1] < result[i] }
+  claim every met in result {
+    any neighbor in measured {
+      not neighbor.is_known_from(planned) and neighbor.is_met_as(met, planned, state)
+    }
+  }
 
   known = Set.of(planned)
-  var ids = Set<Text>()
-  for i, neighbor in measured {
-    invariant every done in measured[..i] { ids.has(done.id) or done.is_known_from(planned) }
-    invariant every id in ids {
-      any done in measured { done.id == id and not done.is_known_from(planned) }
+  measured.filter(neighbor => not neighbor.is_among(known)).map(neighbor => {
+    did_plan_crowd = Neighbor { ..neighbor, conflict: :crowds }.is_among(known)
+    other = Neighbor {
+      ..neighbor,
+      is_drilled: not neighbor.is_drilled,
+      conflict: if did_plan_crowd { :crosses } else { :crowds },
     }
 
-    if not known.has(neighbor) and not known.has(Neighbor { ..neighbor, conflict: :crosses }) {
-      ids.add(neighbor.id)
-    }
+    other_line = if other.is_among(known) { other.line(state) } else { none }
+    Encounter { id: neighbor.id, did_plan_crowd, other_line }
+  })
+}
+
+// The plan isn't compared afresh with these, since the neighbor may have been drilled toward it.
+fn met_again(measured: [Neighbor], earlier: Set<Encounter>, state: State) -> List<Encounter> {
+  claim every met: Encounter {
+    result.has(met)
+      == (earlier.has(met) and any neighbor in measured { neighbor.repeats(met, state) })
   }
 
-  ids.keys().sorted()
+  by_id = measured.group_by(neighbor => neighbor.id)
+  earlier.keys().filter(met => {
+    by_id.get(met.id) is some(lines) and lines.any(neighbor => neighbor.repeats(met, state))
+  })
+}
+
+fn Neighbor.repeats(self, met: Encounter, state: State) -> Bool {
+  @id == met.id
+    and (@conflict is :crosses or not met.did_plan_crowd)
+    and (met.other_line is none or met.other_line != @line(state))
+}
+
+fn Neighbor.is_among(self, known: Set<Neighbor>) -> Bool {
+  known.has(self) or known.has(Neighbor { ..self, conflict: :crosses })
+}
+
+// This is none for an old route, which has no second line to be told from.
+fn Neighbor.line(self, state: State) -> Line? {
+  try state.routes.read(@id, route => if @is_drilled {
+    route.survey?.line
+  } else {
+    some(route.plan)
+  })
+}
+
+spec fn Neighbor.is_met_as(self, met: Encounter, planned: [Neighbor], state: State) -> Bool {
+  worse: Conflict = if met.did_plan_crowd { :crosses } else { :crowds }
+  other = Neighbor { ..self, is_drilled: not @is_drilled, conflict: worse }
+  met.id == @id
+    and met.did_plan_crowd == Neighbor { ..self, conflict: :crowds }.is_known_from(planned)
+    and met.other_line == if other.is_known_from(planned) { other.line(state) } else { none }
 }
 
 // Whether the plan has this same line for a neighbor, in a conflict that's at least as bad.

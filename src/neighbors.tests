@@ -2,7 +2,7 @@ import ./club { signed }
 import ./drawing { at, safe_line }
 import ./geometry { Across, Point }
 import ./replay
-import ./route { Measurement, Route, Verdict }
+import ./route { Verdict }
 
 test "parallel lines are crowded only inside the club's spacing" {
   expect conflict(safe_line(), safe_line(1_150), 150) is none
@@ -146,4 +146,52 @@ test "whatever a new neighbor does next, only a clearer line or a new revision g
 
     expect state.route("a").new_neighbors == if is_held { ["b"] } else { [] }
   }
+}
+
+// B was drilled at 1,160, and has a new plan. A's plan is at 1,000, and is approved.
+fn beside_redrawn_route(plan: Line) -> State {
+  var state = State {}
+  state.plan("b", safe_line(1_160))
+  state.approve("b")
+  state.measure("b", safe_line(1_160))
+  state.plan("b", plan)
+  state.approve("b")
+  state.plan("a", safe_line())
+  state.approve("a")
+  state
+}
+
+fn State.is_held_at(edit self, x: Across) -> Bool {
+  @measure("a", safe_line(x))
+  @route("a").new_neighbors == ["b"]
+}
+
+test "a correction may lie beside a new neighbor's second line just as the plan did" {
+  // A's plan crowds the first two of these, and crosses the third. At 1,020, A crosses the second.
+  var state = beside_redrawn_route(safe_line(each(1_100, 1_020, 1_000)))
+  expect state.is_held_at(1_020)
+  expect not state.is_held_at(each(1_000, 1_010))
+  expect state.is_held_at(1_020)
+}
+
+test "a second line that the plan crowded excuses no other line of that neighbor" {
+  var state = beside_redrawn_route(safe_line(1_100))
+  expect state.is_held_at(1_020)
+  if each(false, true) {
+    state.measure("b", safe_line(1_120))
+  } else {
+    state.allowances.min_spacing = 170
+  }
+
+  expect state.is_held_at(1_020)
+}
+
+test "a drilled line that the plan crowded doesn't excuse the line that's drilled in its place" {
+  var state = beside_redrawn_route(safe_line(1_210))
+  state.allowances.min_spacing = 200
+  expect state.is_held_at(1_020)
+  state.measure("b", safe_line(1_190))
+  expect state.is_held_at(1_020)
+  state.plan("b", safe_line(5_000))
+  expect state.is_held_at(1_020)
 }

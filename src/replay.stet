@@ -69,7 +69,7 @@ pub fn replayed(state: State, id: Str, name: Name, step: Step, by: Signature) ->
     return propose(name, plan, by, state.cliff()) catch _ { return none }
   }
 
-  new_neighbors = neighbors.brought_by(step, id, route.plan, state)
-  route.apply(step, by, state.cliff(), new_neighbors) catch _ { return none }
+  brought = neighbors.brought_by(step, id, route, state)
+  route.apply(step, by, state.cliff(), brought) catch _ { return none }
   route
 }

@@ -33,6 +33,9 @@ pub type Route {
   // The ids of the neighbors that the current revision's measurement brought. They're stored as
   // they were when it was sent, so that a later proposal can't take this route off the list.
   pub readonly new_neighbors: List<Text> = [],
+
+  // What has made a neighbor new in any of this revision's measurements. Read it by `encounters`.
+  saved_encounters: Set<Encounter> = Set(),
 }
   // Nobody approves their own route, and its test climbers are never among its reviewers.
   claim every ruling in @rulings { ruling.by.member != @proposer.member }
@@ -56,6 +59,22 @@ pub data Decision is Json { approves: Bool, note: Note?, by: Signature }
 
 // The positions that were measured after a revision was drilled.
 pub data Survey is Json { line: Line, revision: Int, by: Signature }
+
+// How the plan lay beside a neighbor, when a measurement came closer to it and made it new.
+pub data Encounter {
+  id: Text,
+  did_plan_crowd: Bool = false,  // If not, the plan was clear of it.
+
+  // A neighbor may have both a drilled line and a plan. This is the other of the two, if the plan
+  // was in a worse conflict with that one.
+  other_line: Line? = none,
+}
+
+// An earlier build saved only the ids, and the plan is taken to have been clear of those.
+pub fn Route.encounters(self) -> Set<Encounter> {
+  if not @saved_encounters.is_empty() { return @saved_encounters }
+  Set.of(@new_neighbors.map(id => Encounter { id }))
+}
 
 pub fn Route.is_measured(self) -> Bool { @survey?.revision == @revision }
 

@@ -13,7 +13,7 @@ fn Crag.new(line: Line) -> Crag {
 fn Crag.status(self) -> Status { @route.status(@cliff) }
 
 fn Crag.act(edit self, name: Str, step: Step) {
-  @route.apply(step, signed(name), @cliff, new_neighbors: [])
+  @route.apply(step, signed(name), @cliff, brought: [])
 }
 
 fn Crag.ruling_on(self, stretch: Int) -> Step {
@@ -393,6 +393,17 @@ test "a line that's drilled into a closed area can't be measured back out of it"
   expect crag.measure(safe_line()) fails :closed_area
   crag.act("ann", :set_plan(safe_line()))
   expect crag.status() == :awaiting_consent
+}
+
+test "the plan is taken to have been clear of a new neighbor that an earlier build saved" {
+  var crag = approved_crag()
+  crag.measure(safe_line(1_020))
+  crag.route = Route { ..crag.route, new_neighbors: ["tufa"] }
+  remembered = Set.of([Encounter { id: "tufa", did_plan_crowd: false, other_line: none }])
+  expect crag.route.encounters() == remembered
+
+  crag.measure(safe_line())
+  expect crag.status() == :open and crag.route.encounters() == remembered
 }
 
 // A fall before its second bolt just brushes the ground, if that's at height 0.

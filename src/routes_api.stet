@@ -139,8 +139,8 @@ fn take_step(caller: SignedIn<Text>, request: Request, id: Str, step: Step) -> R
     by = access.sign(state, tx, access.duty_for(step))
     var route = error.found(state.routes.get(id))
     if route.is_stopped_by(step, by) { tx.allow_when_full() }
-    new_neighbors = neighbors.brought_by(step, id, route.plan, state)
-    route.apply(step, by, state.cliff(), new_neighbors) catch refusal { fail refusal.error() }
+    brought = neighbors.brought_by(step, id, route, state)
+    route.apply(step, by, state.cliff(), brought) catch refusal { fail refusal.error() }
     state.save_route(edit tx, id, route, step, by)
     http.json_of(200, route_views.report(id, route, state))
   })

@@ -115,7 +115,7 @@ const yes = Verdict { revision: 1, approves: true }
 
 test "only the village consents" {
   var route = anns_route()
-  route.apply(:consent(yes), signed("kham"), Cliff {}, new_neighbors: [])
+  route.apply(:consent(yes), signed("kham"), Cliff {}, brought: [])
   id = each("rice", "new")
   expect who_may(state => state.record(id, route)) == ["kham"]
 }
@@ -128,7 +128,7 @@ test "only a bolter reviews or rules" {
     each(Step.rule(ruling), Step.review(Verdict { ..yes, approves: false })),
     signed("bo"),
     cliff,
-    new_neighbors: [],
+    brought: [],
   )
   id = each("rice", "new")
   expect who_may(state => state.record(id, route)) == ["bo"]
@@ -141,7 +141,7 @@ fn State.save_step(edit self, id: Str, step: Step, by: Signature) {
     propose("Sticky Rice", plan, by, @cliff())
   }
 
-  route.apply(step, by, @cliff(), neighbors.brought_by(step, id, route.plan, self))
+  route.apply(step, by, @cliff(), neighbors.brought_by(step, id, route, self))
   @routes.put(id, route)
   @history.insert((id, "{@history.size()}"), Event { step, revision: route.revision, by })
 }

@@ -23,8 +23,8 @@ pub data Verdict is Json { revision: Int, approves: Bool, note: Note? = none }
 
 pub data Measurement is Json { revision: Int, line: Line }
 
-// `new_neighbors` is what `neighbors.brought_by` gives for this step.
-pub fn Route.apply(edit self, step: Step, by: Signature, cliff: Cliff, new_neighbors: [Text]) {
+// `brought` is what `neighbors.brought_by` gives for this step.
+pub fn Route.apply(edit self, step: Step, by: Signature, cliff: Cliff, brought: [Encounter]) {
   claim succeeds == (old self).allows(step, by.member, cliff)
   claim if fails { identical(self, old self) }
   claim if succeeds and step is :move_bolt(move) {
@@ -132,13 +132,16 @@ pub fn Route.apply(edit self, step: Step, by: Signature, cliff: Cliff, new_neigh
     @failed_climbs().has(climb) or (step is :test_climb(_) and climb.by.member == by.member)
   }
 
-  // Only the proposer makes a revision, and a plan that changes nothing doesn't.
+  // Only the proposer makes a revision. A plan that changes nothing makes one just if the route has
+  // new neighbors.
   claim @proposer == old @proposer and @name == old @name
   claim if @revision != old @revision {
     (step is :move_bolt(_) | :set_plan(_))
       and by.member == @proposer.member
-      and (@plan != old @plan or @plan != (old self).line())
+      and (@plan != old @plan or @plan != (old self).line() or not (old @new_neighbors).is_empty())
   }
+
+  claim if succeeds and step is :move_bolt(_) | :set_plan(_) { @new_neighbors.is_empty() }
 
   // The saved measurement is the line that was sent, and only its proposer's next one changes it.
   claim if succeeds and step is :measure(sent) {
@@ -149,9 +152,16 @@ pub fn Route.apply(edit self, step: Step, by: Signature, cliff: Cliff, new_neigh
 
   // Its new neighbors are saved with it, and stay until the next measurement or the next plan.
   claim if succeeds and step is :measure(_) {
-    @new_neighbors == new_neighbors
+    @new_neighbors == sorted_ids(brought)
   } else {
     @new_neighbors == old @new_neighbors or @revision > old @revision
+  }
+
+  // What made them new stays for the whole revision, even once a correction is clear of them.
+  claim every encounter: Encounter {
+    is_kept = @revision == old @revision and (old self).encounters().has(encounter)
+    is_added = succeeds and step is :measure(_) and brought.has(encounter)
+    @encounters().has(encounter) == (is_kept or is_added)
   }
 
   // A ruling is saved as it was written, and is on one of the route's falls as they are now. It
@@ -184,7 +194,7 @@ pub fn Route.apply(edit self, step: Step, by: Signature, cliff: Cliff, new_neigh
     :consent(verdict) => @answer_for_village(verdict, by, cliff)
     :review(verdict) => @review(verdict, by, cliff)
     :test_climb(verdict) => @report_climb(verdict, by, cliff)
-    :measure(measurement) => @measure(measurement, by, cliff, new_neighbors)
+    :measure(measurement) => @measure(measurement, by, cliff, brought)
     :withdraw => @withdraw(by)
   }
 }
@@ -237,8 +247,9 @@ fn Route.set_plan(edit self, line: Line, by: Signature, cliff: Cliff) {
   if by.member != @proposer.member { fail Refusal.not_proposer }
   if is_closed(line, cliff) { fail Refusal.closed_area }
 
-  // Sending the same plan again shouldn't cost a route its approvals.
-  if line != @plan or line != @line() { @revise(line) }
+  // Sending the same plan again shouldn't cost a route its approvals. But a route that was drilled
+  // just on its plan has no other way to put a new neighbor before its reviewers.
+  if line != @plan or line != @line() or not @new_neighbors.is_empty() { @revise(line) }
 }
 
 fn Route.revise(edit self, plan: Line) {
@@ -249,6 +260,7 @@ fn Route.revise(edit self, plan: Line) {
   @reviews.retain((_, review) => not review.approves)
   if @test_climb?.approves == true { @test_climb = none }
   @new_neighbors = []
+  @saved_encounters = Set()
   @drop_stale_rulings(ground)
 }
 
@@ -323,7 +335,7 @@ fn Route.measure(
   measurement: Measurement,
   by: Signature,
   cliff: Cliff,
-  new_neighbors: [Text],
+  brought: [Encounter],
 ) {
   if by.member != @proposer.member { fail Refusal.not_proposer }
   if measurement.revision != @revision { fail Refusal.stale_revision }
@@ -335,8 +347,22 @@ fn Route.measure(
 
   ground = @line().start.y
   @survey = Survey { line: measurement.line, revision: @revision, by }
-  @new_neighbors = new_neighbors
+  var encounters = @encounters()
+  encounters.extend(brought)
+  @saved_encounters = encounters
+  @new_neighbors = sorted_ids(brought)
   @drop_stale_rulings(ground)
+}
+
+fn sorted_ids(encounters: [Encounter]) -> List<Text> {
+  claim every encounter in encounters { result.has(encounter.id) }
+  claim every id in result {
+    any encounter in encounters { encounter.id == id }
+  }
+
+  claim every i in 1..result.size { result[i - 1] < result[i] }
+
+  Set.of(encounters.map(encounter => encounter.id)).keys().sorted()
 }
 
 fn Route.withdraw(edit self, by: Signature) {

@@ -5,9 +5,7 @@ import ./route { Measurement, NewRuling, Step, Verdict }
 const yes = Verdict { revision: 1, approves: true }
 const no = Verdict { revision: 1, approves: false }
 
-fn Route.act(edit self, name: Str, step: Step) {
-  @apply(step, signed(name), Cliff {}, new_neighbors: [])
-}
+fn Route.act(edit self, name: Str, step: Step) { @apply(step, signed(name), Cliff {}, brought: []) }
 
 // Ann's route, with a ruling on each flagged fall and every approval.
 fn approved(line: Line) -> Route {

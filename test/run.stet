@@ -56,8 +56,11 @@ fn open_longest_route(admin: web.Client) {
 
   // The plan only crowds the other lines, but this shares their anchor.
   crossing = Measurement { revision: 1, line: Line { ..line, anchor: longest_line(0).anchor } }
-  held = send(ann, "PUT", "/routes/{id}/measurement", crossing)
-  if held.at("new_neighbors").items().count() != 2_999 { panic("a new neighbor was missed") }
+  for _ in 0..2 {
+    held = send(ann, "PUT", "/routes/{id}/measurement", crossing)
+    if held.at("new_neighbors").items().count() != 2_999 { panic("a new neighbor was missed") }
+  }
+
   _ = send(ann, "PUT", "/routes/{id}/measurement", Measurement { revision: 1, line })
 
   // No stretch of this is the plan's, so it's open only if every ruling is carried.
