@@ -813,6 +813,39 @@ test "a crossing that held a route still does, once the other route is drilled a
   })
 }
 
+fn expect_only_neighbor(report: Reply, path: Str, is_drilled: Bool) {
+  expect report.int_at("neighbors.size") == 1 and report.text_at("neighbors.0.id") == id_in(path)
+  expect report.text_at("neighbors.0.conflict") == "crosses"
+  expect report.json_at("neighbors.0.is_drilled") == "{is_drilled}"
+}
+
+test "a plan is still a neighbor while its measurement is mistyped, unless it's withdrawn"
+    with scenarios {
+  with_server(() => {
+    people = Club()
+    Club { ann, bo, .. } = people
+    a = approved_short_line(people)
+    expect_outcome(measure(ann, a, short_line(10_000)), "drilled_off_plan", [])
+    across = Line {
+      start: at(950, 0),
+      bolts: [at(990, 350), at(1_020, 480)],
+      anchor: at(1_050, 640),
+    }
+
+    expect_only_neighbor(try_line(bo, across), a, is_drilled: false)
+    b = propose(bo, across)
+    expect_only_neighbor(b, a, is_drilled: false)
+
+    if each(false, true) {
+      expect measure(ann, a, short_line()).status() == 200
+      expect_only_neighbor(bo.get(path_of(b)), a, is_drilled: true)
+    } else {
+      expect ann.post("{a}/withdrawal", "").status() == 200
+      expect bo.get(path_of(b)).int_at("neighbors.size") == 0
+    }
+  })
+}
+
 fn try_line(client: TestClient, line: Line) -> Reply {
   client.post("/trials", json.object().put("line", line).finish())
 }

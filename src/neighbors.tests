@@ -195,3 +195,13 @@ test "a drilled line that the plan crowded doesn't excuse the line that's drille
   state.plan("b", safe_line(5_000))
   expect state.is_held_at(1_020)
 }
+
+test "a measured route's plan is a neighbor just past the tolerance, as that's set now" {
+  var state = State {}
+  state.plan("a", safe_line())
+  state.approve("a")
+  state.measure("a", safe_line(1_030))
+  expect of_route("b", safe_line(), state).map(neighbor => neighbor.is_drilled) == [true]
+  state.allowances.drilling_tolerance = 29
+  expect of_route("b", safe_line(), state).map(neighbor => neighbor.is_drilled) == [true, false]
+}
