@@ -1,4 +1,4 @@
-// What must never happen to a neighbor, said without the rule for remembering one.
+// What must never happen to a neighbor, said without the rules for finding or remembering one.
 part of neighbors
 
 // Suppose that a measured line was in a worse conflict with a neighbor than the plan was, and the
@@ -67,4 +67,23 @@ proof fn equal_lines_conflict_alike(
       planned.has(Neighbor { ..neighbor, conflict: seen.conflict })
     }
   }
+}
+
+// Suppose that a line crosses the plan of a route which could still open there. Its report shows
+// that crossing, unless the route has been drilled as planned, and so is compared as drilled.
+pub proof fn no_live_plan_is_hidden(
+  own_id: Text,
+  line: Line,
+  id: Text,
+  route: Route,
+  state: State,
+) {
+  require identical(state.routes.row(id), some(route)), id != own_id, not route.is_withdrawn
+  require conflict(line, route.plan, state.allowances.min_spacing) == :crosses
+
+  spec as_planned = Neighbor { id, name: route.name, is_drilled: false, conflict: :crosses }
+  claim of_route(own_id, line, state).has(as_planned)
+    or (route.survey is some(survey)
+      and survey.revision == route.revision
+      and survey.line.follows(route.plan, state.allowances.drilling_tolerance))
 }
