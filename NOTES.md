@@ -42,9 +42,9 @@
 - While someone's approving review stands, their consenting yes gets 403 `same_person`, and so does the reverse. A no is heard from either. A route that was already saved with both from one person keeps them.
 - What someone decided stands after they lose their role. Accounts can't be deleted, since decisions are signed with them.
 - A route can't be handed to another proposer, and withdrawing it is final. Only its proposer withdraws it, so a departed member's plans stay as neighbors, and count toward the 2,000 routes.
-- Neighbors are old routes, other live plans, and each route's last measured line, even if it's withdrawn. Lines that share a start or an anchor count as crossing.
+- Neighbors are old routes, each route's last measured line, even if it's withdrawn, and other live plans. A plan is live unless it's withdrawn, or its measured line is within the tolerance as that's set now. So a route may be listed twice, as drilled and as planned. Lines that share a start or an anchor count as crossing.
 - A crossing or crowding that the plan already has is the reviewers' to weigh, and stops nothing by itself.
-- A route's drilled line and its newer plan are compared with a measurement one by one, and the route is a new neighbor if either is. It stays one until the measurement is sent again, even if it's erased or withdrawn, or `min_spacing` changes. A measurement that was saved before this rule has none.
+- A route's drilled line and its live plan are compared with a measurement one by one, and the route is a new neighbor if either is. It stays one until the measurement is sent again, even if it's erased or withdrawn, or `min_spacing` changes. A measurement that was saved before this rule has none.
 - If a new neighbor had a second line, which the plan already crowded or crossed, a correction may lie beside that one as the plan does. That ends once the second line is measured or redrawn anywhere else. For new neighbors that an earlier build saved, the plan is taken to have been clear of both lines.
 - A trial is refused for its caller first, then for its body, and then for its route. It's answered even if the plan couldn't be sent, as when its proposer has no role or a quota is used up.
 - A trial's `would_end` counts the village's no as a consent. It counts a ruling once, carried or not, even if the line repeats that stretch, and leaves out one that's saved but isn't in the report now.

@@ -84,7 +84,7 @@ Lengths are whole centimeters. A *point* is `{x, y}`, with y upward. A *line* is
 Reading or changing a route returns its report, which has:
 - `status`, the first thing in its way: `withdrawn`, `in_closed_area`, `has_flagged_falls`, `awaiting_consent` or `consent_refused`, `awaiting_reviews` or `reviewer_objects`, `awaiting_test_climb` or `test_climb_failed`, and `awaiting_measurement` or `drilled_off_plan`. If there's nothing, it's `open`.
 - `checks`, with the `fall` before each bolt and the anchor, whether it `is_flagged`, and any `ruling`, which is `{reason, by, is_carried}`.
-- the `neighbors` that it `crosses` or `crowds`, and the `closures` that it enters.
+- the `neighbors` that it `crosses` or `crowds`, and the `closures` that it enters. While another route's measured line is outside the drilling tolerance, its plan is a neighbor too, with `is_drilled` false, unless it's withdrawn.
 - `new_neighbors`, the ids of those that its measurement brought, each once and in ascending order. It's empty unless the current revision is measured.
 - its `plan` and `revision`, and its `consent`, `reviews`, `test_climb` and `measurement` so far.
 
@@ -189,7 +189,7 @@ These rules are about a route's measured line if its current revision has one, a
 - Allowing for more slack, stretch or clearance never shortens a fall or clears a flag.
 - Two lines are said to cross exactly when they share a spot. Otherwise they're said to crowd exactly when some spot on one is closer than `min_spacing` to a spot on the other, even between bolts.
 - A route's report has each of its falls, and no others.
-- A report's neighbors are just the lines that the route crosses or crowds, out of these: the old routes, each other route's last measured line, and each other plan that's neither measured nor withdrawn.
+- A report's neighbors are just the lines that the route crosses or crowds, out of these: the old routes, each other route's last measured line, and each other plan that's neither withdrawn nor measured within the tolerance.
 - When the neighbors of a measured line and of its plan are compared, just the new ones are listed, each once and in order. That list stays until the next measurement replaces it, or any plan that's taken empties it.
 - Once a neighbor is new, it's new in each later measurement of that revision that's in as bad a conflict with it, however it has been measured or redrawn, and whatever `min_spacing` is. That leaves out only a second line that it had then, and that hasn't moved. A new revision forgets them all.
 
@@ -206,7 +206,7 @@ These rules are about a route's measured line if its current revision has one, a
 
 **Where the proofs stop**
 - They show that the estimate follows its model, and not that real falls do.
-- They don't show that a reviewer saw each neighbor. One may be drawn after the reviews. And a plan is nobody's neighbor once it's measured, even if the measurement was mistyped. So two routes that cross can both open with no reviewer warned.
+- They don't show that a reviewer saw each neighbor. One may be drawn after the reviews, and that stops nothing.
 - They don't show that a ruling's author saw the start where it is now. A ruling that's sent after the start was raised is taken, if the fall that it quotes still reads the same.
 - They don't show that a carried ruling was written for the plan. One that was written for an earlier measurement is carried too, if it covers the plan's fall.
 - They take Stet's store and its sign-in on trust.

@@ -69,7 +69,7 @@ proof fn equal_lines_conflict_alike(
   }
 }
 
-// Suppose that a line crosses the plan of a route which could still open there. Its report shows
+// Suppose that a line crosses the plan of a route which hasn't been withdrawn. Its report shows
 // that crossing, unless the route has been drilled as planned, and so is compared as drilled.
 pub proof fn no_live_plan_is_hidden(
   own_id: Text,

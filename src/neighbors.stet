@@ -47,7 +47,8 @@ pub fn of_route(own_id: Str, line: Line, state: State) -> List<Neighbor> {
       search.compare(id, other.name, survey.line, is_drilled: true)
     }
 
-    if not other.is_measured() and not other.is_withdrawn {
+    // A measurement that's past the tolerance may be mistyped, and a correction opens the route.
+    if not other.is_withdrawn and not other.is_within_tolerance(state.allowances) {
       search.compare(id, other.name, other.plan, is_drilled: false)
     }
   }
@@ -154,7 +155,8 @@ spec fn Neighbor.is_other_route(self, own_id: Str, line: Line, state: State) -> 
     and if @is_drilled {
       other.survey is some(survey) and conflict(line, survey.line, spacing) == @conflict
     } else {
-      not other.is_measured()
+      not (other.is_measured()
+          and other.line().follows(other.plan, state.allowances.drilling_tolerance))
         and not other.is_withdrawn
         and conflict(line, other.plan, spacing) == @conflict
     }

@@ -6,7 +6,7 @@ part rulings, status, steps, turns
 
 import json { Json }
 import server/store
-import ./cliff { Cliff }
+import ./cliff { Allowances, Cliff }
 import ./falls { Fall }
 import ./geometry { Point }
 import ./line { Line }
@@ -83,6 +83,10 @@ pub fn Route.line(self) -> Line {
   claim if @survey?.revision == @revision { @survey?.line == result } else { result == @plan }
 
   if @survey is some(survey) and @is_measured() { survey.line } else { @plan }
+}
+
+pub fn Route.is_within_tolerance(self, allowances: Allowances) -> Bool {
+  @is_measured() and @line().follows(@plan, allowances.drilling_tolerance)
 }
 
 pub fn Route.falls(self, cliff: Cliff) -> List<Fall> { falls.along(@line(), cliff) }

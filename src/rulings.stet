@@ -22,16 +22,12 @@ fn Route.covering_ruling(self, fall: Fall) -> read Ruling? {
 // The club's tolerance accepts a longer fall than the plan's. It doesn't accept one onto the ground
 // or a ledge that the ruling's author never saw it hit.
 fn Route.carried_ruling(self, index: Size, fall: Fall, cliff: Cliff) -> read Ruling? {
-  if not (fall.is_flagged() and @is_within_tolerance(cliff)) { return none }
+  if not (fall.is_flagged() and @is_within_tolerance(cliff.allowances)) { return none }
 
   planned = falls.estimate(@plan.start, @plan.stretches()[index], cliff)
   @rulings.first_where(ruling => {
     planned.is_no_worse_than(ruling.fall) and fall.hits_no_more_than(ruling.fall)
   })
-}
-
-fn Route.is_within_tolerance(self, cliff: Cliff) -> Bool {
-  @is_measured() and @line().follows(@plan, cliff.allowances.drilling_tolerance)
 }
 
 fn Route.has_unruled_fall(self, cliff: Cliff) -> Bool {

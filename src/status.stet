@@ -49,7 +49,8 @@ pub fn Route.status(self, cliff: Cliff) -> Status {
   if not climb.approves { return :test_climb_failed }
 
   if not @is_measured() { return :awaiting_measurement }
-  if @new_neighbors.is_empty() and @is_within_tolerance(cliff) { :open } else { :drilled_off_plan }
+  is_on_plan = @new_neighbors.is_empty() and @is_within_tolerance(cliff.allowances)
+  if is_on_plan { :open } else { :drilled_off_plan }
 }
 
 spec fn Route.was_measured_on_plan(self, cliff: Cliff) -> Bool {
