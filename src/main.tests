@@ -1288,6 +1288,37 @@ test "a ruling is carried to a line that a new neighbor holds back" with scenari
   })
 }
 
+// The decking line from higher ground, and so far to the side that its second fall is still 510.
+fn raised_line() -> Line { Line { ..decking_line(), start: at(1_280, 140) } }
+
+test "a ruling is refused if the start was redrawn at another height after its fall was copied"
+    with scenarios {
+  with_server(() => {
+    Club { ann, bo, .. } = Club()
+    proposed = propose(ann, decking_line())
+    path = path_of(proposed)
+    redrawn = ann.put("{path}/plan", json.encode(raised_line()))
+    for report in [proposed, redrawn] { expect report.int_at("checks.1.fall.length") == 510 }
+
+    expect_refusal(bo.post("{path}/rulings", ruling_on(proposed, 1)), 409, "no_such_fall")
+    expect_unruled(ann.get(path))
+    expect bo.post("{path}/rulings", ruling_on(redrawn, 1)).text_at("status") == "awaiting_consent"
+  })
+}
+
+test "a repeated request doesn't revive a ruling that higher ground has ended" with scenarios {
+  with_server(() => {
+    people = Club()
+    Club { ann, bo, .. } = people
+    path = ruled_and_approved(people, decking_line())
+    earlier = ruling_on(ann.get(path), 1, "Fall 1")
+    measured = measure(ann, path, Line { ..decking_line(), start: at(1_000, 9) })
+    expect_refusal(bo.post("{path}/rulings", earlier), 409, "no_such_fall")
+    expect_unruled(ann.get(path))
+    expect bo.post("{path}/rulings", ruling_on(measured, 1)).text_at("status") == "open"
+  })
+}
+
 // With `only: []`, `simulate` adds no faults, and just tries other orders of the server's tasks.
 test "a review that races with a moved bolt never counts for the new plan" with scenarios {
   with_server(() => {
@@ -1364,6 +1395,21 @@ test "a ruling that races with a corrected measurement leaves the plan's ruling 
     if replies[0].status() != 200 { expect_refusal(replies[0], 409, "no_such_fall") }
     expect_carried(people.ann.get(path), 1, planned)
     expect open_count() == 1
+  })
+}
+
+test "a ruling that races with a raised start is either refused or ended" with scenarios {
+  with_server(() => {
+    Club { ann, bo, .. } = Club()
+    proposed = propose(ann, decking_line())
+    path = path_of(proposed)
+    replies = simulate(only: [], () => tasks.map_index(2, i => match i {
+      0 => bo.post("{path}/rulings", ruling_on(proposed, 1))
+      else => ann.put("{path}/plan", json.encode(raised_line()))
+    }))
+
+    if replies[0].status() != 200 { expect_refusal(replies[0], 409, "no_such_fall") }
+    expect_unruled(ann.get(path))
   })
 }
 
