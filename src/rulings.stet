@@ -86,3 +86,18 @@ pub proof fn no_strike_opens_unruled(route: Route, cliff: Cliff, index: Size, le
   prove route.are_falls_settled(cliff)
   if route.ruling_for(index, fall, cliff) is some(found) { prove here.has(found) }
 }
+
+// A bolter copied one of the falls of the route `seen`. Whatever has happened since, to the route
+// or the cliff, a ruling on that fall is taken only if the start is at the height that they saw.
+pub proof fn no_ruling_is_for_other_ground(
+  seen: Route,
+  seen_cliff: Cliff,
+  new: NewRuling,
+  route: Route,
+  cliff: Cliff,
+  member: Text,
+) {
+  require seen.falls(seen_cliff).has(new.fall)
+
+  claim if route.allows(:rule(new), member, cliff) { route.line().start.y == seen.line().start.y }
+}
