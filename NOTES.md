@@ -20,6 +20,7 @@
 14. A carried ruling is always marked as carried, and keeps its author's words and signature.
 15. No route is open while anyone's failed test climb stands.
 16. A repeated measurement never opens a route while the crowding or crossing that held it remains.
+17. No new ruling settles a ground fall from a higher start than its author saw.
 
 ## Other rules
 - The service starts with placeholder allowances, which stand until the admin sets the club's own.
@@ -30,7 +31,7 @@
 - A closed area is a rectangle, including its edges. An odd shape is closed as several, and a ramp or rising ground is drawn as several ledges.
 - A closure, a ledge or an allowance applies at once to every route, and can take an open one off the list. Undoing it puts the route back, with its approvals. A reopened area leaves no record in the API.
 - A plan that enters a closed area is refused. A measurement that enters one is recorded, and holds the route until the area is reopened or the route gets a new plan.
-- A ruling covers one fall between two exact points, for as long as that fall gets no longer and gains no hazard. A ground fall needs a new ruling once the start is measured or redrawn any higher, even by mistake.
+- A ruling covers one fall between two exact points, for as long as that fall gets no longer and gains no hazard. A ground fall needs a new ruling once the start is measured or redrawn any higher, even by mistake. A fall that an earlier build reported has no `start_height`, and has to be copied afresh.
 - While a measured line is within the tolerance, a ruling that covers the plan's fall is carried to the measured fall before the same bolt or anchor, if that's flagged and no ruling covers it. It's carried even if the drilling took the fall past `max_fall`, or brought a new neighbor. A ruling on an earlier measurement isn't carried to its correction.
 - A ruling's reason has to have a letter in it, of any script.
 - Any change to a plan makes a new revision, and ends every yes, and the village's no. Rulings on the other stretches stay. Sending an unchanged plan does nothing, unless the route was measured somewhere else or has new neighbors.

@@ -83,7 +83,7 @@ Lengths are whole centimeters. A *point* is `{x, y}`, with y upward. A *line* is
 
 Reading or changing a route returns its report, which has:
 - `status`, the first thing in its way: `withdrawn`, `in_closed_area`, `has_flagged_falls`, `awaiting_consent` or `consent_refused`, `awaiting_reviews` or `reviewer_objects`, `awaiting_test_climb` or `test_climb_failed`, and `awaiting_measurement` or `drilled_off_plan`. If there's nothing, it's `open`.
-- `checks`, with the `fall` before each bolt and the anchor, whether it `is_flagged`, and any `ruling`, which is `{reason, by, is_carried}`.
+- `checks`, with the `fall` before each bolt and the anchor, whether it `is_flagged`, and any `ruling`, which is `{reason, by, is_carried}`. A fall has its line's `start_height`, so a ruling gets 409 `no_such_fall` if its fall was copied when the start was at another height.
 - the `neighbors` that it `crosses` or `crowds`, and the `closures` that it enters. While another route's measured line is outside the drilling tolerance, its plan is a neighbor too, with `is_drilled` false, unless it's withdrawn.
 - `new_neighbors`, the ids of those that its measurement brought, each once and in ascending order. It's empty unless the current revision is measured.
 - its `plan` and `revision`, and its `consent`, `reviews`, `test_climb` and `measurement` so far.
@@ -180,6 +180,7 @@ These rules are about a route's measured line if its current revision has one, a
 - Only its author ends an objection or a failed test climb, whatever happens to the plan. Failed climbs stay in the order that they were first reported.
 - A ruling stays until another is written on the same stretch, or that stretch is in neither the plan nor its measured line.
 - A saved ruling on a ground fall also ends whenever the start is measured or redrawn higher than it last was, even back to its planned height.
+- A ruling on a copied fall is taken only while the start is at the height that it had then. It never settles a ground fall from a higher start, carried or not.
 - Moving a bolt gives new estimates for the stretches on both sides of it, and changes no other. No yes, answer from the village or measurement carries over to a new plan.
 
 **Falls and neighbors**
@@ -207,7 +208,7 @@ These rules are about a route's measured line if its current revision has one, a
 **Where the proofs stop**
 - They show that the estimate follows its model, and not that real falls do.
 - They don't show that a reviewer saw each neighbor. One may be drawn after the reviews, and that stops nothing.
-- They don't show that a ruling's author saw the start where it is now. A ruling that's sent after the start was raised is taken, if the fall that it quotes still reads the same.
+- They don't show which start a ruling's author saw, if an earlier build saved that ruling.
 - They don't show that a carried ruling was written for the plan. One that was written for an earlier measurement is carried too, if it covers the plan's fall.
 - They take Stet's store and its sign-in on trust.
 

@@ -3,7 +3,7 @@ part fall_proofs
 
 import json { Json }
 import ./cliff { Allowances, Cliff, Ledge, Length }
-import ./geometry { distance, Point, Segment }
+import ./geometry { distance, Height, Point, Segment }
 import ./line { Line }
 
 pub data Fall is Json {
@@ -12,6 +12,10 @@ pub data Fall is Json {
   is_too_long: Bool,
   hits_ground: Bool,
   ledges: Set<Text>,  // the ids of those that the climber could strike
+
+  // This lets a ruling be refused if the ground has moved since its fall was copied. It's none only
+  // in a fall that an earlier build reported.
+  start_height: Height? = none,
 }
 
 pub fn Fall.is_flagged(self) -> Bool { @is_too_long or @hits_ground or not @ledges.is_empty() }
@@ -59,7 +63,7 @@ pub proof fn a_move_rechecks_both_sides(line: Line, number: Int, position: Point
 }
 
 pub fn estimate(start: Point, stretch: Segment, cliff: Cliff) -> Fall {
-  claim result.stretch == stretch
+  claim result.stretch == stretch and result.start_height == start.y
 
   if stretch.from == start { unroped(stretch, cliff) } else { roped(start, stretch, cliff) }
 }
@@ -114,6 +118,7 @@ fn unroped(stretch: Segment, cliff: Cliff) -> Fall {
     is_too_long: length > cliff.allowances.max_fall,
     hits_ground: length > cliff.allowances.max_first_bolt or not left_behind.is_empty(),
     ledges: ledges_in(zone, start, cliff).union(left_behind),
+    start_height: start.y,
   }
 }
 
@@ -182,6 +187,7 @@ fn roped(start: Point, stretch: Segment, cliff: Cliff) -> Fall {
     is_too_long: length > cliff.allowances.max_fall,
     hits_ground: zone.bottom <= start.y,
     ledges: ledges_in(zone, start, cliff),
+    start_height: start.y,
   }
 }
 

@@ -6,6 +6,7 @@
 //   It keeps each verdict as it was given (7), and carries objections and failed climbs over (8).
 // - `falls.along` estimates each stretch afresh, whenever a route is read or changed (3, 4 and 6).
 // - `Route.ruling_for` carries a plan's ruling to its measured fall, which a report marks (13, 14).
+// - `Route.rule` takes only a fall as it is now, which includes its start's height (17).
 // - `neighbors.brought_by` finds a measurement's new neighbors, which keep a route off plan (9).
 //   `Route.encounters` keeps what made each one new, for the rest of that revision (16).
 // - `Slot.room` in src/advice.stet tries a bolt at every height in its reach (11).

@@ -420,6 +420,30 @@ test "a ruling on a ground fall doesn't cover ground that turns out to be higher
   expect crag.status() == :has_flagged_falls and crag.unsettled()[1]
 }
 
+test "a ruling that an earlier build saved still counts, but a fall that it reported is refused" {
+  var crag = Crag(low_line(0))
+  fall = Fall { ..crag.route.falls(crag.cliff)[1], start_height: none }
+  expect crag.act("bo", :rule(NewRuling { fall, reason: "It's soft" })) fails :no_such_fall
+
+  crag.route = Route {
+    ..crag.route,
+    rulings: [Ruling { fall, reason: "It's soft", by: signed("bo") }],
+  }
+
+  expect crag.status() == :awaiting_consent
+  crag.act("ann", :set_plan(low_line(1)))
+  expect crag.status() == :has_flagged_falls
+}
+
+test "a ruling on any fall is refused if the start has moved up or down since it was copied" {
+  var crag = Crag(Line { ..runout_line(), start: at(1_000, 5) })
+  ruling = crag.ruling_on(4)
+  length = crag.route.falls(crag.cliff)[4].length
+  crag.act("ann", :set_plan(Line { ..runout_line(), start: at(1_000, each(4, 6)) }))
+  expect crag.route.falls(crag.cliff)[4].length == length
+  expect crag.act("bo", ruling) fails :no_such_fall
+}
+
 type LowGround = Int where 0 <= it < 350
 
 // How far past the ground each fall would carry the climber's harness.

@@ -101,3 +101,23 @@ pub proof fn no_ruling_is_for_other_ground(
 
   claim if route.allows(:rule(new), member, cliff) { route.line().start.y == seen.line().start.y }
 }
+
+// No ruling on a ground fall was written for a lower start than the route has now. That's so of a
+// proposal, and of a route that an earlier build saved, and `Route.apply` keeps it so.
+spec fn Route.was_ruled_from_no_lower(self) -> Bool {
+  every ruling in @rulings {
+    if ruling.fall.hits_ground and ruling.fall.start_height is some(seen) {
+      @line().start.y <= seen
+    }
+  }
+}
+
+// So a ruling never settles a ground fall from a higher start than its author saw, carried or not.
+pub proof fn no_higher_ground_is_settled(route: Route, cliff: Cliff, index: Size, fall: Fall) {
+  require route.was_ruled_from_no_lower(), fall.hits_ground
+
+  claim if route.ruling_for(index, fall, cliff) is some(found)
+      and found.fall.start_height is some(seen) {
+    route.line().start.y <= seen
+  }
+}

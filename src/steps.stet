@@ -183,6 +183,8 @@ pub fn Route.apply(edit self, step: Step, by: Signature, cliff: Cliff, brought: 
     every ruling in @rulings { not ruling.fall.hits_ground }
   }
 
+  claim if (old self).was_ruled_from_no_lower() { @was_ruled_from_no_lower() }
+
   claim @is_withdrawn == (old @is_withdrawn or (succeeds and step is :withdraw))
 
   if @is_withdrawn { fail Refusal.withdrawn }
@@ -253,7 +255,7 @@ fn Route.set_plan(edit self, line: Line, by: Signature, cliff: Cliff) {
 }
 
 fn Route.revise(edit self, plan: Line) {
-  ground = @line().start.y
+  @drop_stale_rulings(plan, line: plan)
   @plan = plan
   @revision += 1
   @consent = none  // Even its no ends, since the village has to answer again anyway.
@@ -261,16 +263,16 @@ fn Route.revise(edit self, plan: Line) {
   if @test_climb?.approves == true { @test_climb = none }
   @new_neighbors = []
   @saved_encounters = Set()
-  @drop_stale_rulings(ground)
 }
 
-// The plan's rulings are kept beside the measured line's, in case a measurement was mistyped.
-fn Route.drop_stale_rulings(edit self, earlier_ground: Int) {
-  stretches = @plan.stretches() + @line().stretches()
+// Takes the plan and the line that the route is about to have. The plan's rulings are kept beside
+// the measured line's, in case a measurement was mistyped.
+fn Route.drop_stale_rulings(edit self, plan: Line, line: Line) {
+  stretches = plan.stretches() + line.stretches()
   @rulings.retain(ruling => stretches.has(ruling.fall.stretch))
 
   // Higher ground is hit harder, though the fall is no longer and has the same flags.
-  if @line().start.y > earlier_ground { @rulings.retain(ruling => not ruling.fall.hits_ground) }
+  if line.start.y > @line().start.y { @rulings.retain(ruling => not ruling.fall.hits_ground) }
 }
 
 fn Route.rule(edit self, new: NewRuling, by: Signature, cliff: Cliff) {
@@ -345,13 +347,12 @@ fn Route.measure(
   if is_closed(@line(), cliff) { fail Refusal.closed_area }
   if not @is_measured() { @check_reached(:awaiting_measurement, cliff) }
 
-  ground = @line().start.y
+  @drop_stale_rulings(@plan, measurement.line)
   @survey = Survey { line: measurement.line, revision: @revision, by }
   var encounters = @encounters()
   encounters.extend(brought)
   @saved_encounters = encounters
   @new_neighbors = sorted_ids(brought)
-  @drop_stale_rulings(ground)
 }
 
 fn sorted_ids(encounters: [Encounter]) -> List<Text> {
