@@ -8,7 +8,7 @@ import server/two_worlds
 import ./cliff { Allowances, Ledge, placeholder_allowances }
 import ./club { admin_settings, Club, enroll, log_in, sign_up }
 import ./drawing { at, bent_line, high_line, runout_line, safe_line, short_line, vertical }
-import ./geometry { Across }
+import ./geometry { Across, Height }
 import ./line { Line }
 
 fn with_server(scene: fn()) { scenarios.run(main, settings: admin_settings, scene) }
@@ -1227,6 +1227,51 @@ test "a ruling on the measured fall is shown in place of the carried one" with s
 
     corrected = measure(people.ann, path, drilled_at(556))
     expect_carried(corrected, 1, planned)
+    for report in [measured, ruled, corrected] { expect report.text_at("status") == "open" }
+  })
+}
+
+// Its last fall runs from the bolt at 900, and is the only one that may be flagged.
+fn long_finish(start: Height, anchor: Height) -> Line {
+  Line { ..vertical([370, 500, 700, 900, anchor]), start: at(1_000, start) }
+}
+
+test "a ruling on one measurement isn't carried to its correction, though it covers the plan's fall"
+    with scenarios {
+  with_server(() => {
+    people = Club()
+    Club { ann, bo, .. } = people
+    path = ruled_and_approved(people, long_finish(20, 1_212))
+    expect ann.get(path).int_at("checks.4.fall.length") == 799 and ruled_checks(ann.get(path)) == []
+    measured = measure(ann, path, long_finish(0, 1_212))
+    expect measured.int_at("checks.4.fall.length") == 801
+    expect bo.post("{path}/rulings", ruling_on(measured, 4)).text_at("status") == "open"
+
+    corrected = measure(ann, path, vertical([370, 500, 700, 870, 1_242]))
+    expect corrected.int_at("checks.4.fall.length") == 924
+    expect_unruled(corrected)
+  })
+}
+
+test "a ruling on one measurement doesn't stop the plan's on that stretch from being carried"
+    with scenarios {
+  with_server(() => {
+    people = Club()
+    Club { ann, cy, .. } = people
+    path = ruled_and_approved(people, long_finish(20, 1_280))
+    planned = ann.get(path)
+    measured = measure(ann, path, long_finish(5, 1_280))
+    expect_carried(measured, 4, planned)
+    ruled = cy.post("{path}/rulings", ruling_on(measured, 4))
+    expect ruled.text_at("checks.4.ruling.by.name") == "cy"
+    expect ruled.json_at("checks.4.ruling.is_carried") == "false"
+
+    power_loss()
+    start([])
+    corrected = measure(ann, path, long_finish(5, 1_305))
+    expect_carried(corrected, 4, planned)
+    expect [planned, measured, corrected].map(report => report.int_at("checks.4.fall.length"))
+      == [941, 943, 995]
     for report in [measured, ruled, corrected] { expect report.text_at("status") == "open" }
   })
 }
