@@ -1,7 +1,7 @@
 import ./cliff { Closure }
 import ./club { signed }
 import ./drawing { at, high_line, runout_line, safe_line, vertical, with_ledge }
-import ./geometry { Rectangle }
+import ./geometry { Rectangle, Segment }
 
 // Ann's route, and the cliff that it's on.
 data Crag { route: Route, cliff: Cliff = Cliff {} }
@@ -605,5 +605,46 @@ test "every climber's warning is heard, and holds the route until they take it b
     expect crag.route.test_climb?.by.member == shown.map(climber => climber.name)
     expect (crag.status() == :test_climb_failed) == (is_reviewed and not warners.is_empty())
     expect (crag.status() == :open) == (passer is not none and crag.route.is_measured())
+  }
+}
+
+// With so few places, a measured line often has the plan's last stretch.
+type Shift = Int where -1 <= it <= 1
+type Sequel = measured(start: Shift, anchor: Shift) | ruled
+
+fn long_finish(start: Shift, anchor: Int) -> Line {
+  Line { ..vertical([370, 500, 700, 900, anchor]), start: at(1_000, 20 + 20 * start) }
+}
+
+fn Crag.last_fall(self) -> Fall { @route.falls(@cliff)[4] }
+
+fn Crag.last_ruling(self) -> Ruling? { @route.ruling_for(4, @last_fall(), @cliff) }
+
+test "a ruling that's written after drilling changes nothing but the falls that it covers" (
+  sequels: List<Sequel>,
+) {
+  // The plan's last fall is just short of being flagged, or is ruled on by Bo.
+  anchor = each(1_212, 1_280)
+  var crag = drilled_crag(long_finish(0, anchor), long_finish(0, anchor))
+  var unruled_twin = copy crag, accepted = Map<Segment, Int>()
+  for sequel in sequels {
+    match sequel {
+      :measured(start, shift) => {
+        crag.measure(long_finish(start, anchor + 25 * shift))
+        unruled_twin.measure(crag.route.line())
+      }
+      :ruled => if crag.last_fall().is_flagged() {
+        crag.act("cy", crag.ruling_on(4))
+        accepted[crag.last_fall().stretch] = crag.last_fall().length
+      }
+    }
+
+    fall = crag.last_fall()
+    accepted.retain((stretch, _) => stretch == fall.stretch or stretch.to.y == anchor)
+    if accepted.get(fall.stretch) is some(length) and fall.length <= length {
+      expect crag.last_ruling()?.by.member == "cy"
+    } else {
+      expect crag.last_ruling() == unruled_twin.last_ruling()
+    }
   }
 }
