@@ -1,7 +1,7 @@
 # Notes
 
 ## Open questions about the spec
-- Should a ruling be carried to a measured fall that hits the ground or a ledge that the ruled fall didn't? Read word for word, the ticket on carrying says yes, though it only speaks of longer falls. But a ruling on a long fall into clear air would then open a route with a strike that no bolter has seen, against rules 3 and 6. So it isn't carried, and that fall waits for a ruling of its own.
+None.
 
 ## Rules that must always hold
 1. No route proceeds through an area that the village has closed, whatever any reviewer says.
@@ -32,7 +32,8 @@
 - A closure, a ledge or an allowance applies at once to every route, and can take an open one off the list. Undoing it puts the route back, with its approvals. A reopened area leaves no record in the API.
 - A plan that enters a closed area is refused. A measurement that enters one is recorded, and holds the route until the area is reopened or the route gets a new plan.
 - A ruling covers one fall between two exact points, for as long as that fall gets no longer and gains no hazard. A ground fall needs a new ruling once the start is measured or redrawn any higher, even by mistake. A fall that an earlier build reported has no `start_height`, and has to be copied afresh.
-- While a measured line is within the tolerance, a ruling that covers the plan's fall is carried to the measured fall before the same bolt or anchor, if that's flagged and no ruling covers it. It's carried even if the drilling took the fall past `max_fall`, or brought a new neighbor. A ruling on an earlier measurement isn't carried to its correction.
+- While a measured line is within the tolerance, a ruling that covers the plan's fall is carried to the measured fall before the same bolt or anchor, if that's flagged and no ruling covers it. It isn't carried to a ground or ledge strike that its author didn't see. It is carried to a fall that's only longer, even past `max_fall`, and to a line that brought a new neighbor.
+- A ruling that's written once the revision is measured replaces only other such rulings on its stretch, and a check shows the newest that covers its fall. On a new revision, all that stay count as the plan's, as do those that an earlier build saved.
 - A ruling's reason has to have a letter in it, of any script.
 - Any change to a plan makes a new revision, and ends every yes, and the village's no. Rulings on the other stretches stay. Sending an unchanged plan does nothing, unless the route was measured somewhere else or has new neighbors.
 - Once a route is measured, moving one bolt makes a plan with the others where they were measured.

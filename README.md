@@ -102,6 +102,7 @@ A list is `{items, next}`, and takes `?from=NEXT&limit=50`. An error is `{error,
 
 No bolt is drilled to the centimeter, so a ruling on the plan's fall before a bolt or the anchor also counts for the measured fall before that same one, even if the drilling made it longer. The check then shows the author's reason and signature, with `is_carried` true. A ruling is carried while all of these hold:
 - The current revision's whole measured line is within `drilling_tolerance` of its plan.
+- The route had the ruling when its current revision was first measured. A later ruling counts for just the falls that it covers, and doesn't stop the plan's from being carried, even on the same stretch.
 - The ruling covers the plan's fall: that's no longer than the one that was ruled on, and has no new hazard.
 - The measured fall is flagged, and no ruling covers it. A bolter may still rule on it, and that ruling is then the one shown.
 - The measured fall doesn't hit the ground, or any ledge, that the ruled fall didn't.
@@ -168,7 +169,7 @@ These rules are about a route's measured line if its current revision has one, a
 - A line is within tolerance exactly when it has as many bolts as its plan, and its start, each bolt and its anchor are that close to their places, in any direction.
 
 **Carried rulings**
-- A check shows a ruling exactly when one covers its fall, or is carried to it on the four conditions under "When a ruling is carried". So none is carried to a line that's outside the tolerance, or from the plan's fall before a different bolt.
+- A check shows a ruling exactly when one covers its fall, or is carried to it on the five conditions under "When a ruling is carried". So none is carried to a line that's outside the tolerance, or from the plan's fall before a different bolt.
 - The ruling that's shown has its author's reason and signature, and is marked as carried exactly when no ruling covers that fall.
 - If a fall on an open route hits the ground or a ledge, a ruling on that stretch, as measured or as planned, accepted hitting the same thing. The fall may hit it harder than the ruled one did.
 
@@ -178,7 +179,7 @@ These rules are about a route's measured line if its current revision has one, a
 - A plan, a ruling, a verdict or a measurement is saved as it was given, except that a pass only ends its author's failed climb while someone else's stands. A verdict or a measurement has to name the current revision, and only the proposer's measurement changes the saved one.
 - Within a revision, only its own author changes a review, and only the village changes its answer. A passed test climb stays until its author climbs again, or someone reports a failed one. Only the proposer makes a new revision.
 - Only its author ends an objection or a failed test climb, whatever happens to the plan. Failed climbs stay in the order that they were first reported.
-- A ruling stays until another is written on the same stretch, or that stretch is in neither the plan nor its measured line.
+- A ruling stays until another is written on the same stretch, or that stretch is in neither the plan nor its measured line. Once a revision is measured, no new ruling replaces one of its plan's.
 - A saved ruling on a ground fall also ends whenever the start is measured or redrawn higher than it last was, even back to its planned height.
 - A ruling on a copied fall is taken only while the start is at the height that it had then. It never settles a ground fall from a higher start, carried or not.
 - Moving a bolt gives new estimates for the stretches on both sides of it, and changes no other. No yes, answer from the village or measurement carries over to a new plan.
@@ -208,8 +209,7 @@ These rules are about a route's measured line if its current revision has one, a
 **Where the proofs stop**
 - They show that the estimate follows its model, and not that real falls do.
 - They don't show that a reviewer saw each neighbor. One may be drawn after the reviews, and that stops nothing.
-- They don't show which start a ruling's author saw, if an earlier build saved that ruling.
-- They don't show that a carried ruling was written for the plan. One that was written for an earlier measurement is carried too, if it covers the plan's fall.
+- If an earlier build saved a ruling, they don't show which start its author saw, or that it was written for the plan.
 - They take Stet's store and its sign-in on trust.
 
 REVIEWS.md has examples of the gaps in neighbors and rulings.

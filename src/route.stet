@@ -17,8 +17,8 @@ pub type Route {
   pub readonly name: Name,
   pub readonly proposer: Signature,
   pub readonly plan: Line,
-  pub readonly revision: Int = 1,  // counts the plans that it has had
-  pub readonly rulings: List<Ruling> = [],
+  pub readonly revision: Int = 1,           // counts the plans that it has had
+  pub readonly rulings: List<Ruling> = [],  // oldest first
 
   // These four count for the current revision, though an objection or a failed test climb may have
   // been given on an earlier one.
@@ -48,12 +48,22 @@ pub type Route {
   }
   claim @later_failures.is_empty() or @test_climb?.approves == false
   claim if @survey is some(survey) { survey.revision <= @revision }
+  claim every ruling in @rulings {
+    if ruling.survey_revision is some(number) {
+      @survey is some(survey) and number <= survey.revision
+    }
+  }
   claim @new_neighbors.is_empty() or @survey?.revision == @revision
 
 pub Route is store.Row
 
 // An experienced bolter's written reason for accepting a flagged fall.
-pub data Ruling { fall: Fall, reason: Note, by: Signature }
+pub data Ruling {
+  fall: Fall,
+  reason: Note,
+  by: Signature,
+  survey_revision: Int? = none,  // the last that had been measured, when this was written
+}
 
 pub data Decision is Json { approves: Bool, note: Note?, by: Signature }
 

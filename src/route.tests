@@ -610,7 +610,6 @@ test "every climber's warning is heard, and holds the route until they take it b
 
 // With so few places, a measured line often has the plan's last stretch.
 type Shift = Int where -1 <= it <= 1
-type Sequel = measured(start: Shift, anchor: Shift) | ruled
 
 fn long_finish(start: Shift, anchor: Int) -> Line {
   Line { ..vertical([370, 500, 700, 900, anchor]), start: at(1_000, 20 + 20 * start) }
@@ -619,6 +618,45 @@ fn long_finish(start: Shift, anchor: Int) -> Line {
 fn Crag.last_fall(self) -> Fall { @route.falls(@cliff)[4] }
 
 fn Crag.last_ruling(self) -> Ruling? { @route.ruling_for(4, @last_fall(), @cliff) }
+
+test "a later ruling on a shorter fall leaves the plan's own ruling standing" {
+  var crag = drilled_crag(long_finish(0, 1_280), long_finish(1, 1_280))
+  crag.act("cy", crag.ruling_on(4))
+  expect crag.last_ruling()?.by.member == "cy"
+
+  plan = crag.route.plan
+  crag.act("ann", each(Step.measure(Measurement { revision: 1, line: plan }), Step.set_plan(plan)))
+  expect crag.last_ruling()?.by.member == "bo"
+}
+
+test "a ruling on a measured line is carried once that line has been made the plan" {
+  var crag = drilled_crag(long_finish(0, 1_212), long_finish(-1, 1_212))
+  crag.act("cy", crag.ruling_on(4))
+  crag.act("ann", :set_plan(crag.route.line()))
+
+  // A ruling on the new plan is carried too, though an earlier revision was measured before it.
+  author = each("cy", "bo")
+  if author == "bo" { crag.act("bo", crag.ruling_on(4)) }
+  crag.gather_approvals()
+  crag.measure(long_finish(-1, 1_230))
+  expect crag.status() == :open and crag.last_ruling()?.by.member == author
+}
+
+test "a ruling that an earlier build saved counts as the plan's" {
+  var crag = drilled_crag(long_finish(0, 1_212), long_finish(-1, 1_212))
+  saved = Ruling { fall: crag.last_fall(), reason: "It's steep", by: signed("bo") }
+  crag.route = Route { ..crag.route, rulings: [saved] }
+  crag.measure(long_finish(-1, 1_230))
+  expect crag.status() == :open
+}
+
+test "repeated rulings on a measured fall replace each other" {
+  var crag = drilled_crag(long_finish(0, 1_280), long_finish(0, 1_280))
+  for name in ["cy", "eve", "cy"] { crag.act(name, crag.ruling_on(4)) }
+  expect crag.route.rulings.map(ruling => ruling.by.member) == ["bo", "cy"]
+}
+
+type Sequel = measured(start: Shift, anchor: Shift) | ruled
 
 test "a ruling that's written after drilling changes nothing but the falls that it covers" (
   sequels: List<Sequel>,

@@ -16,8 +16,11 @@ pub fn Route.ruling_for(self, index: Size, fall: Fall, cliff: Cliff) -> read Rul
 }
 
 fn Route.covering_ruling(self, fall: Fall) -> read Ruling? {
-  @rulings.first_where(ruling => fall.is_no_worse_than(ruling.fall))
+  @rulings.last_where(ruling => fall.is_no_worse_than(ruling.fall))
 }
+
+// Whether the ruling was written before the current revision was first measured.
+fn Route.is_for_plan(self, ruling: Ruling) -> Bool { ruling.survey_revision != @revision }
 
 // The club's tolerance accepts a longer fall than the plan's. It doesn't accept one onto the ground
 // or a ledge that the ruling's author never saw it hit.
@@ -25,8 +28,10 @@ fn Route.carried_ruling(self, index: Size, fall: Fall, cliff: Cliff) -> read Rul
   if not (fall.is_flagged() and @is_within_tolerance(cliff.allowances)) { return none }
 
   planned = falls.estimate(@plan.start, @plan.stretches()[index], cliff)
-  @rulings.first_where(ruling => {
-    planned.is_no_worse_than(ruling.fall) and fall.hits_no_more_than(ruling.fall)
+  @rulings.last_where(ruling => {
+    @is_for_plan(ruling)
+      and planned.is_no_worse_than(ruling.fall)
+      and fall.hits_no_more_than(ruling.fall)
   })
 }
 
@@ -57,6 +62,7 @@ pub spec fn Route.carries(self, ruling: Ruling, index: Int, fall: Fall, cliff: C
   @survey is some(survey)
     and survey.revision == @revision
     and survey.line.follows(@plan, cliff.allowances.drilling_tolerance)
+    and @is_for_plan(ruling)
     and 0 <= index <= @plan.bolts.size
     and ruling.covers(falls.estimate(@plan.start, @plan.stretches()[index], cliff))
     and not is_clean(fall)

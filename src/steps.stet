@@ -71,8 +71,7 @@ pub fn Route.apply(edit self, step: Step, by: Signature, cliff: Cliff, brought: 
   }
 
   claim every ruling in @rulings {
-    (old @rulings).has(ruling)
-      or (step is :rule(new) and ruling == Ruling { fall: new.fall, reason: new.reason, by })
+    (old @rulings).has(ruling) or (step is :rule(new) and ruling.records(new, by))
   }
 
   // No step leaves one person as both the village's yes and a test climber, whatever their roles.
@@ -166,14 +165,17 @@ pub fn Route.apply(edit self, step: Step, by: Signature, cliff: Cliff, brought: 
 
   // A ruling is saved as it was written, and is on one of the route's falls as they are now. It
   // stays until it's replaced, or its stretch is in neither the plan nor the measured line, or the
-  // ground that its fall hits is raised.
+  // ground that its fall hits is raised. Once the route is measured, none of the plan's is
+  // replaced.
   claim if succeeds and step is :rule(new) {
-    @falls(cliff).has(new.fall) and @rulings.has(Ruling { fall: new.fall, reason: new.reason, by })
+    @falls(cliff).has(new.fall) and any ruling in @rulings { ruling.records(new, by) }
   }
 
   claim every ruling in old @rulings {
     @rulings.has(ruling)
-      or (step is :rule(new) and new.fall.stretch == ruling.fall.stretch)
+      or (step is :rule(new)
+        and new.fall.stretch == ruling.fall.stretch
+        and not (@is_measured() and @is_for_plan(ruling)))
       or not (@plan.stretches().has(ruling.fall.stretch)
         or @line().stretches().has(ruling.fall.stretch))
       or (ruling.fall.hits_ground and @line().start.y > (old self).line().start.y)
@@ -181,6 +183,14 @@ pub fn Route.apply(edit self, step: Step, by: Signature, cliff: Cliff, brought: 
 
   claim if @line().start.y > (old self).line().start.y {
     every ruling in @rulings { not ruling.fall.hits_ground }
+  }
+
+  // The plan's rulings are all that the route has until it's measured, and it gains none after
+  // that.
+  claim every ruling in @rulings {
+    @is_for_plan(ruling)
+      == (not (@is_measured() and (old self).is_measured())
+        or ((old @rulings).has(ruling) and (old self).is_for_plan(ruling)))
   }
 
   claim if (old self).was_ruled_from_no_lower() { @was_ruled_from_no_lower() }
@@ -218,6 +228,10 @@ spec fn records(decision: Decision?, verdict: Verdict, by: Signature) -> Bool {
     and saved.approves == verdict.approves
     and saved.note == verdict.note
     and saved.by == by
+}
+
+spec fn Ruling.records(self, new: NewRuling, by: Signature) -> Bool {
+  @fall == new.fall and @reason == new.reason and @by == by
 }
 
 spec fn Route.has_consent_from_climber(self) -> Bool {
@@ -281,8 +295,17 @@ fn Route.rule(edit self, new: NewRuling, by: Signature, cliff: Cliff) {
   if not (new.fall.is_flagged() and @falls(cliff).has(new.fall)) { fail Refusal.no_such_fall }
   if not has_letters(new.reason) { fail Refusal.no_reason }
 
-  @rulings.retain(ruling => ruling.fall.stretch != new.fall.stretch)
-  @rulings.push(Ruling { fall: new.fall, reason: new.reason, by })
+  // Once the route is measured, the plan's rulings aren't replaced, since only they are carried.
+  @rulings = @rulings.filter(ruling => {
+    ruling.fall.stretch != new.fall.stretch or (@is_measured() and @is_for_plan(ruling))
+  })
+
+  @rulings.push(Ruling {
+    fall: new.fall,
+    reason: new.reason,
+    by,
+    survey_revision: @survey?.revision,
+  })
 }
 
 // A member's role can change, so having this one doesn't show that they aren't a test climber or

@@ -80,3 +80,11 @@ test "a ruling counts once, whether it's carried to one of its repeats or to bot
   route.act("ann", :measure(Measurement { revision: 1, line: drilled }))
   expect route.status(Cliff {}) == :open and would_end(route, short_line()).rulings == 1
 }
+
+test "a ruling on a measured line wouldn't end if that line were made the plan" {
+  var route = approved(short_line())
+  route.act("ann", :measure(Measurement { revision: 1, line: runout_line() }))
+  route.act("cy", :rule(NewRuling { fall: route.falls(Cliff {})[4], reason: "It's steep" }))
+  expect would_end(route, runout_line()).rulings == 0
+  expect would_end(route, short_line()).rulings == 1
+}
