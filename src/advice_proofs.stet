@@ -97,8 +97,11 @@ pub proof fn an_advised_addition_is_safe(line: Line, n: Int, extended: Line, cli
   spec stretch = line.stretches()[i]
   spec spot = extended.bolts[i]
   prove added.is_for(line, i, cliff)
+
+  // The extra bolt splits that stretch in two. The search is slow and unsteady without these.
   prove extended.stretches()[i] == Segment { from: stretch.from, to: spot }
   prove extended.stretches()[i + 1] == Segment { from: spot, to: stretch.to }
+
   prove not falls.would_flag(line.start, extended.stretches()[i], cliff)
   prove not falls.would_flag(line.start, extended.stretches()[i + 1], cliff)
   prove avoids_closed_areas(extended.stretches()[i], cliff)

@@ -100,6 +100,8 @@ pub fn Route.apply(edit self, step: Step, by: Signature, cliff: Cliff, brought: 
     }
   }
 
+  claim if step is not :test_climb(_) { @failed_climbs() == (old self).failed_climbs() }
+
   // Within a revision, the village's answer stays until it gives another, and a review until its
   // own author does. So does a pass, unless someone reports a failed climb.
   claim if @revision == old @revision and @consent != old @consent { step is :consent(_) }
