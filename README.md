@@ -177,7 +177,7 @@ These rules are about a route's measured line if its current revision has one, a
 - A proposer neither rules on their own route nor approves it, and no test climber is a reviewer. No step makes one person both the village's yes and either a test climber or an approving reviewer.
 - A route accepts a step exactly when it's that person's turn, as src/turns.stet spells out, though a role or a quota may still refuse it. A refused step changes nothing.
 - A plan, a ruling, a verdict or a measurement is saved as it was given, except that a pass only ends its author's failed climb while someone else's stands. A verdict or a measurement has to name the current revision, and only the proposer's measurement changes the saved one.
-- Within a revision, only its own author changes a review, and only the village changes its answer. A passed test climb stays until its author climbs again, or someone reports a failed one. Only the proposer makes a new revision.
+- Within a revision, only its own author changes a review, and only the village changes its answer. A passed test climb stays for its revision, unless its author climbs again or someone reports a failed one. Only the proposer makes a new revision.
 - Only its author ends an objection or a failed test climb, whatever happens to the plan. Failed climbs stay in the order that they were first reported.
 - A ruling stays until another is written on the same stretch, or that stretch is in neither the plan nor its measured line. Once a revision is measured, no new ruling replaces one of its plan's.
 - A saved ruling on a ground fall also ends whenever the start is measured or redrawn higher than it last was, even back to its planned height.
@@ -212,11 +212,13 @@ These rules are about a route's measured line if its current revision has one, a
 - If an earlier build saved a ruling, they don't show which start its author saw, or that it was written for the plan.
 - They take Stet's store and its sign-in on trust.
 
-REVIEWS.md has examples of the gaps in neighbors and rulings.
+REVIEWS.md has examples of what's still open.
 
 **Only tested**
 - That a closed area which a line misses doesn't hold it up or narrow a bolt's room. The same goes for a ledge that it doesn't step off.
 - That the new neighbors are right when a measurement leaves a route held, and something else opens it later.
+- That a neighbor which was new stops being so, once a correction is no closer to it than the plan was.
+- Which ruling a check shows, if several count for its fall.
 - That each request is turned into the right step or trial, and is answered from the right route and cliff.
 - That closures, ledges, old routes and allowances are saved as they're sent.
 - Who may draw or read, and that someone with no role can't tell that a route has been proposed.

@@ -1,5 +1,7 @@
 # Reviews
 
+Each review describes the build that it names. The three bugs of 2027-01-08 and the first two of 2027-01-09 have since been fixed.
+
 ## 2027-01-08, at d939ac4
 
 I read the code and its claims, and tried the built server over HTTP: README.md's walkthrough, carrying against corrections and second rulings, the gaps that README.md and NOTES.md name, odd JSON, text and paths, strangers, repeats, 60 three-way races, a kill and restart, a second process on the same data, and a journal that was cut short. With 2,000 routes of 60 bolts, and 1,000 each of ledges, closures and old routes, the slowest request that I timed took 0.8 s. I saw no panic, and no lost history. I didn't try a full disk or memory.
