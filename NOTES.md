@@ -6,21 +6,16 @@ None.
 ## Rules that must always hold
 1. No route proceeds through an area that the village has closed, whatever any reviewer says.
 2. Only the village's representative closes an area, reopens it, or consents to a route.
-3. No route goes ahead with a flagged fall, until a bolt is moved or someone rules on that fall in writing.
+3. No route goes ahead with a flagged fall, until a bolt is moved or someone rules on that fall in writing. No new ruling settles a ground fall from a higher start than its author saw.
 4. Moving a bolt rechecks the stretches on both sides of it, and nobody's approval is carried over to a plan that they didn't see.
-5. No route opens without the village's consent, two experienced bolters' reviews and a test climb by someone else. Nobody approves their own route.
+5. No route opens without the village's consent, two experienced bolters' reviews and a test climb by someone else. Nobody approves their own route, and no step makes one person both the village's yes and an approving reviewer.
 6. No route is listed as open until its drilled positions have been measured, and have passed the same checks.
 7. What someone decided about a route is never lost or rewritten.
-8. Only its author ends an objection or a failed test climb, whatever happens to the plan.
-9. No route opens on a measurement that brought a new neighbor.
-10. No step makes one person both the village's yes and an approving reviewer.
+8. Only its author ends an objection or a failed test climb, whatever happens to the plan, and no route is open while one stands.
+9. No route opens on a measurement that brought a new neighbor, or on a repeated one while the crowding or crossing that held it remains.
+10. A ruling is never carried to a line that's outside the tolerance, or to the fall before a different bolt. A carried ruling is always marked as carried, and keeps its author's words and signature.
 11. Every height that's advised clears both of its falls and keeps both stretches out of closed areas, and no height that passes the four tests of a bolt's room is left out.
 12. A trial changes nothing, and says just what the report would say if that plan were sent and taken.
-13. A ruling is never carried to a line that's outside the tolerance, or to the fall before a different bolt.
-14. A carried ruling is always marked as carried, and keeps its author's words and signature.
-15. No route is open while anyone's failed test climb stands.
-16. A repeated measurement never opens a route while the crowding or crossing that held it remains.
-17. No new ruling settles a ground fall from a higher start than its author saw.
 
 ## Other rules
 - The service starts with placeholder allowances, which stand until the admin sets the club's own.
@@ -38,15 +33,15 @@ None.
 - Any change to a plan makes a new revision, and ends every yes, and the village's no. Rulings on the other stretches stay. Sending an unchanged plan does nothing, unless the route was measured somewhere else or has new neighbors.
 - Once a route is measured, moving one bolt makes a plan with the others where they were measured.
 - A yes has to wait for the steps before it. A no can be given at any time, even on an open route, except that a first test climb always waits.
-- A reviewer's objection or a failed test climb can't be outvoted, and counts on each later revision as if it were given there. One that had already ended stays ended. A failed climb that's sent again takes the new note, and keeps its place among the others. Any representative can change the village's answer.
+- A reviewer's objection or a failed test climb can't be outvoted, and counts on each later revision as if it were given there. A failed climb that's sent again takes the new note, and keeps its place among the others. Any representative can change the village's answer.
 - A measurement can be sent again to correct it, and the approvals stay. To keep a line that was drilled off plan, its proposer makes it the plan, and sends the measurement again once that's approved.
 - A new role doesn't let whoever consented to a route report a test climb on it. Nor can anyone whose test climb stands, passed or failed, consent to it or review it.
-- While someone's approving review stands, their consenting yes gets 403 `same_person`, and so does the reverse. A no is heard from either. A route that was already saved with both from one person keeps them.
+- While someone's approving review stands, their consenting yes gets 403 `same_person`, and so does the reverse. A no is heard from either.
 - What someone decided stands after they lose their role. Accounts can't be deleted, since decisions are signed with them.
 - A route can't be handed to another proposer, and withdrawing it is final. Only its proposer withdraws it, so a departed member's plans stay as neighbors, and count toward the 2,000 routes.
 - Neighbors are old routes, each route's last measured line, even if it's withdrawn, and other live plans. A plan is live unless it's withdrawn, or its measured line is within the tolerance as that's set now. So a route may be listed twice, as drilled and as planned. Lines that share a start or an anchor count as crossing.
 - A crossing or crowding that the plan already has is the reviewers' to weigh, and stops nothing by itself.
-- A route's drilled line and its live plan are compared with a measurement one by one, and the route is a new neighbor if either is. It stays one until the measurement is sent again, even if it's erased or withdrawn, or `min_spacing` changes. A measurement that was saved before this rule has none.
+- A route's drilled line and its live plan are compared with a measurement one by one, and the route is a new neighbor if either is. It stays one until the measurement is sent again, even if it's erased or withdrawn, or `min_spacing` changes.
 - If a new neighbor had a second line, which the plan already crowded or crossed, a correction may lie beside that one as the plan does. That ends once the second line is measured or redrawn anywhere else. For new neighbors that an earlier build saved, the plan is taken to have been clear of both lines.
 - A trial is refused for its caller first, then for its body, and then for its route. It's answered even if the plan couldn't be sent, as when its proposer has no role or a quota is used up.
 - A trial's `would_end` counts the village's no as a consent. It counts a ruling once, carried or not, even if the line repeats that stretch, and leaves out one that's saved but isn't in the report now.
