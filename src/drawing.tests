@@ -23,6 +23,12 @@ pub fn bent_line(x: Across) -> Line { short_line().with_bolt_at(2, at(x, 480)) }
 // This has a flagged fall, before the anchor.
 pub fn runout_line() -> Line { vertical([350, 480, 650, 850, 1_200]) }
 
+// The fall before its second bolt hits the ground.
+pub fn decking_line() -> Line { vertical([350, 550, 650]) }
+
+// The decking line, with its second bolt drilled at this height.
+pub fn drilled_at(height: Int) -> Line { vertical([350, height, 650]) }
+
 // This starts at (1,000, `height`), and its one bolt is 390 cm higher, at `x`.
 pub fn high_line(x: Across, height: Height = 2_000) -> Line {
   Line { start: at(1_000, height), bolts: [at(x, height + 390)], anchor: at(x, height + 500) }

@@ -3,15 +3,21 @@ import json
 import tasks
 import server/access_test { Customer }
 import server/request_search
-import server/scenarios { anonymous, power_loss, Reply, start, TestClient }
+import server/scenarios { anonymous, power_loss, Reply, start }
 import server/two_worlds
 import ./cliff { Allowances, Ledge, placeholder_allowances }
-import ./club { admin_settings, Club, enroll, log_in, sign_up }
-import ./drawing { at, bent_line, high_line, runout_line, safe_line, short_line, vertical }
+import ./club { Club, enroll, log_in, sign_up }
+import ./drawing {
+  at, bent_line, decking_line, drilled_at, high_line, runout_line, safe_line, short_line, vertical,
+}
 import ./geometry { Across, Height }
 import ./line { Line }
-
-fn with_server(scene: fn()) { scenarios.run(main, settings: admin_settings, scene) }
+import ./scenes {
+  approved_short_line, expect_as_reported, expect_carried, expect_event, expect_outcome,
+  expect_refusal, expect_unruled, gather_approvals, gather_consent_and_reviews, high_shelf, id_in,
+  measure, no, old_route, open_count, path_of, propose, ruled_and_approved, ruled_checks, ruling_on,
+  shelf, shrine, try_line, try_route, with_server, would_end, yes, yes_on,
+}
 
 test "an account sees the club's records only while it has a role" with scenarios {
   with_server(() => {
@@ -37,8 +43,6 @@ test "an admin can't take the village's place" with scenarios {
   })
 }
 
-const shrine = `{"area":{"left":900,"right":1100,"bottom":700,"top":720},"reason":"A shrine"}`
-
 test "only the village closes an area, and only the village reopens it" with scenarios {
   with_server(() => {
     Club { admin, ann, bo, kham, .. } = Club()
@@ -54,8 +58,6 @@ test "only the village closes an area, and only the village reopens it" with sce
     expect ann.get("/closures").int_at("items.size") == 0
   })
 }
-
-const shelf = `{"name":"Shelf","left":900,"right":1100,"height":800}`
 
 test "a bolter draws a ledge, and only an admin erases it" with scenarios {
   with_server(() => {
@@ -80,13 +82,6 @@ test "an admin sets the club's allowances" with scenarios {
     expect bo.get("/allowances").int_at("slack") == 75
   })
 }
-
-fn propose(client: TestClient, line: Line) -> Reply {
-  client.post("/routes", json.object().put("name", "Sticky Rice").put("plan", line).finish())
-}
-
-fn path_of(proposal: Reply) -> Text { "/routes/{proposal.text_at("id")}" }
-fn id_in(path: Str) -> Text { path.trim_prefix("/routes/") }
 
 test "a proposal is answered with its falls" with scenarios {
   with_server(() => {
@@ -133,10 +128,6 @@ test "a new ledge or closure applies to a route that's already proposed" with sc
   })
 }
 
-fn ruling_on(report: Reply, stretch: Int, reason: Str = "The fall is clean") -> Text {
-  "\{\"fall\":{report.json_at("checks.{stretch}.fall")},\"reason\":{json.quote(reason)}}"
-}
-
 test "only an experienced bolter rules on a fall, and has to give a reason" with scenarios {
   with_server(() => {
     Club { admin, ann, bo, dao, kham, .. } = Club()
@@ -153,8 +144,6 @@ test "only an experienced bolter rules on a fall, and has to give a reason" with
     expect ruled.text_at("status") == "awaiting_consent"
   })
 }
-
-const high_shelf = `{"name":"Shelf","left":900,"right":1100,"height":2000}`
 
 test "a first bolt that's out past the edge of the start's ledge is flagged" with scenarios {
   with_server(() => {
@@ -193,9 +182,6 @@ test "a proposer moves a bolt or adds one, and gets the new falls" with scenario
   })
 }
 
-const yes = `{"revision":1,"approves":true}`
-const no = `{"revision":1,"approves":false}`
-
 test "each approval has to come from its own role" with scenarios {
   with_server(() => {
     Club { admin, ann, bo, cy, dao, kham } = Club()
@@ -215,30 +201,6 @@ test "each approval has to come from its own role" with scenarios {
     expect dao.put("{path}/test-climb", yes).text_at("status") == "awaiting_measurement"
   })
 }
-
-fn yes_on(revision: Int) -> Text {
-  json.object().put("revision", revision).put("approves", true).finish()
-}
-
-fn gather_consent_and_reviews(people: Club, path: Str, revision: Int = 1) {
-  expect people.kham.put("{path}/consent", yes_on(revision)).status() == 200
-  expect people.bo.put("{path}/review", yes_on(revision)).status() == 200
-  expect people.cy.put("{path}/review", yes_on(revision)).status() == 200
-}
-
-fn gather_approvals(people: Club, path: Str, revision: Int = 1) {
-  gather_consent_and_reviews(people, path, revision)
-  expect people.dao.put("{path}/test-climb", yes_on(revision)).status() == 200
-}
-
-fn measure(client: TestClient, path: Str, line: Line, revision: Int = 1) -> Reply {
-  client.put(
-    "{path}/measurement",
-    json.object().put("revision", revision).put("line", line).finish(),
-  )
-}
-
-fn open_count() -> Int { anonymous().get("/open-routes").int_at("items.size") }
 
 test "a route is listed once it's measured, and not while the village closes its area"
     with scenarios {
@@ -306,14 +268,6 @@ test "a route's history keeps the decisions that a moved bolt has ended" with sc
     rest = bo.get("{path}/history?from={history.text_at("next")}")
     expect rest.int_at("items.size") == 1 and rest.text_at("items.0.step.type") == "move_bolt"
   })
-}
-
-// Expects this to be the route's newest event, and its `number`th. `body` is what the request sent.
-fn expect_event(history: Reply, number: Int, name: Str, kind: Str, body: Str) {
-  expect history.int_at("items.size") == number
-  expect history.text_at("items.{number - 1}.by.name") == name
-  step = history.json_at("items.{number - 1}.step")
-  expect step == "\{\"type\":\"{kind}\"{if body.is_empty() { "}" } else { "," + body[1..] }}"
 }
 
 test "each request is recorded as it was sent, and changes only the route in its path"
@@ -396,10 +350,6 @@ test "an objection stands after its author loses their role" with scenarios {
     expect eve.client.put("{path}/review", yes).status() == 403
     expect ann.get(path).text_at("status") == "reviewer_objects"
   })
-}
-
-fn expect_refusal(reply: Reply, status: Int, code: Str) {
-  expect reply.status() == status and reply.text_at("error") == code
 }
 
 test "an objection holds a route through a new plan, until its author approves" with scenarios {
@@ -607,10 +557,6 @@ test "someone with no role can't tell that a route has been proposed" with scena
   })
 }
 
-fn old_route(line: Line) -> Text {
-  json.object().put("name", "Tufa King").put("line", line).finish()
-}
-
 test "a proposal is flagged for the old routes and other plans that it crosses or crowds"
     with scenarios {
   with_server(() => {
@@ -649,17 +595,6 @@ test "a withdrawn route is still a neighbor if it was drilled, and where it was 
     expect report.int_at("neighbors.size") == 1
     expect report.json_at("neighbors.0.is_drilled") == "true"
   })
-}
-
-fn approved_short_line(people: Club, x: Across = 1_000) -> Text {
-  path = path_of(propose(people.ann, short_line(x)))
-  gather_approvals(people, path)
-  path
-}
-
-fn expect_outcome(report: Reply, status: Str, new_neighbors: List<Text>) {
-  expect report.text_at("status") == status
-  expect report.json_at("new_neighbors") == json.encode(new_neighbors)
 }
 
 test "a measurement that crowds a new neighbor has to be corrected, or made the plan"
@@ -846,37 +781,12 @@ test "a plan is still a neighbor while its measurement is mistyped, unless it's 
   })
 }
 
-fn try_line(client: TestClient, line: Line) -> Reply {
-  client.post("/trials", json.object().put("line", line).finish())
-}
-
-fn try_route(client: TestClient, path: Str, plan: Line? = none) -> Reply {
-  var body = json.object().put("route", id_in(path))
-  if plan is some(line) { body = body.put("line", line) }
-  client.post("/trials", body.finish())
-}
-
-fn expect_as_reported(trial: Reply, report: Reply) {
-  expect trial.status() == 200
-  for field in ["status", "checks", "neighbors", "closures"] {
-    expect trial.json_at(field) == report.json_at(field)
-  }
-}
-
-// Returns how many consents, reviews, test climbs and rulings the trial would end.
-fn would_end(trial: Reply) -> List<Int> {
-  ["consent", "reviews", "test_climb", "rulings"].map(kind => trial.int_at("would_end.{kind}"))
-}
-
 // `place` is such as "moves.0".
 fn room(trial: Reply, place: Str) -> List<(Int, Int)> {
   List.filled_by(trial.int_at("{place}.room.size"), i => {
     (trial.int_at("{place}.room.{i}.low"), trial.int_at("{place}.room.{i}.high"))
   })
 }
-
-// The fall before its second bolt hits the ground.
-fn decking_line() -> Line { vertical([350, 550, 650]) }
 
 fn expect_advice_on_decking_line(trial: Reply) {
   expect trial.int_at("moves.size") == 2
@@ -1095,39 +1005,6 @@ test "a trial is refused for its caller, then for its body, and then for its rou
   })
 }
 
-// Bo rules on each flagged fall, with a reason that names it.
-fn ruled_and_approved(people: Club, plan: Line) -> Text {
-  report = propose(people.ann, plan)
-  path = path_of(report)
-  for i in 0..=plan.bolts.size {
-    if report.json_at("checks.{i}.is_flagged") == "true" {
-      expect people.bo.post("{path}/rulings", ruling_on(report, i, "Fall {i}")).status() == 200
-    }
-  }
-
-  gather_approvals(people, path)
-  path
-}
-
-// The decking line, with its second bolt drilled at this height.
-fn drilled_at(height: Int) -> Line { vertical([350, height, 650]) }
-
-// Returns the positions of the checks that show a ruling.
-fn ruled_checks(report: Reply) -> List<Int> {
-  List
-    .filled_by(report.int_at("checks.size"), i => i)
-    .filter(i => report.json_at("checks.{i}").contains(`"ruling":`))
-}
-
-// Expects the check to show the ruling that it did in `earlier`, but marked as carried.
-fn expect_carried(report: Reply, stretch: Int, earlier: Reply) {
-  place = "checks.{stretch}.ruling"
-  expect earlier.json_at("{place}.is_carried") == "false"
-  expect report.json_at("{place}.is_carried") == "true"
-  expect report.text_at("{place}.reason") == "Fall {stretch}"
-  expect report.json_at("{place}.by") == earlier.json_at("{place}.by")
-}
-
 test "a route that's drilled as planned keeps its ruling, which is marked as carried"
     with scenarios {
   with_server(() => {
@@ -1175,10 +1052,6 @@ test "each flagged fall is carried its own ruling, and no other fall gets one" w
       expect_carried(report, stretch, planned)
     }
   })
-}
-
-fn expect_unruled(report: Reply) {
-  expect report.text_at("status") == "has_flagged_falls" and ruled_checks(report) == []
 }
 
 test "a ruling is carried only while the whole line is within the tolerance" with scenarios {
@@ -1364,7 +1237,6 @@ test "a repeated request doesn't revive a ruling that higher ground has ended" w
   })
 }
 
-// With `only: []`, `simulate` adds no faults, and just tries other orders of the server's tasks.
 test "a review that races with a moved bolt never counts for the new plan" with scenarios {
   with_server(() => {
     Club { ann, bo, cy, kham, .. } = Club()
