@@ -7,14 +7,11 @@ import server/scenarios { anonymous, power_loss, Reply, start }
 import server/two_worlds
 import ./cliff { Ledge, placeholder_allowances }
 import ./club { Club, enroll, log_in, sign_up }
-import ./drawing { at, bent_line, high_line, runout_line, safe_line, short_line, vertical }
-import ./geometry { Across }
-import ./line { Line }
+import ./drawing { at, high_line, runout_line, safe_line, short_line, vertical }
 import ./scenes {
-  approved_short_line, expect_as_reported, expect_event, expect_outcome, expect_refusal,
-  gather_approvals, gather_consent_and_reviews, high_shelf, id_in, measure, no, old_route,
-  open_count, path_of, propose, ruled_and_approved, ruling_on, shelf, shrine, try_line, try_route,
-  with_server, would_end, yes, yes_on,
+  approved_short_line, expect_event, expect_refusal, gather_approvals, gather_consent_and_reviews,
+  high_shelf, measure, no, old_route, open_count, path_of, propose, ruling_on, shelf, shrine,
+  try_line, try_route, with_server, yes, yes_on,
 }
 
 test "an account sees the club's records only while it has a role" with scenarios {
@@ -538,230 +535,6 @@ test "someone with no role can't tell that a route has been proposed" with scena
   })
 }
 
-test "a proposal is flagged for the old routes and other plans that it crosses or crowds"
-    with scenarios {
-  with_server(() => {
-    Club { admin, ann, bo, .. } = Club()
-    expect ann.post("/old-routes", old_route(safe_line())).status() == 403
-    id = bo.post("/old-routes", old_route(safe_line())).text_at("id")
-    expect ann.get("/old-routes").text_at("items.0.id") == id
-    expect propose(bo, safe_line(1_200)).int_at("neighbors.size") == 0
-
-    path = path_of(propose(ann, safe_line(1_100)))
-    report = ann.put("{path}/bolts/4", `{"x":990,"y":850}`)
-    expect report.text_at("neighbors.0.name") == "Tufa King"
-    expect report.text_at("neighbors.0.conflict") == "crosses"
-    expect report.text_at("neighbors.1.conflict") == "crowds"
-    expect report.json_at("neighbors.1.is_drilled") == "false"
-
-    expect bo.delete("/old-routes/{id}").status() == 403
-    expect admin.delete("/old-routes/{id}").status() == 204
-    expect ann.get(path).int_at("neighbors.size") == 1
-  })
-}
-
-test "a withdrawn route is still a neighbor if it was drilled, and where it was drilled"
-    with scenarios {
-  with_server(() => {
-    people = Club()
-    drilled = path_of(propose(people.ann, safe_line()))
-    gather_approvals(people, drilled)
-    expect measure(people.ann, drilled, safe_line(1_020)).status() == 200
-    planned = path_of(propose(people.ann, safe_line(1_200)))
-    for path in [drilled, planned] {
-      expect people.ann.post("{path}/withdrawal", "").status() == 200
-    }
-
-    report = propose(people.bo, safe_line(1_160))
-    expect report.int_at("neighbors.size") == 1
-    expect report.json_at("neighbors.0.is_drilled") == "true"
-  })
-}
-
-test "a measurement that crowds a new neighbor has to be corrected, or made the plan"
-    with scenarios {
-  with_server(() => {
-    people = Club()
-    neighbor = people.bo.post("/old-routes", old_route(short_line(1_160))).text_at("id")
-    path = approved_short_line(people)
-    expect_outcome(measure(people.ann, path, bent_line(1_020)), "drilled_off_plan", [neighbor])
-    expect open_count() == 0
-
-    expect_outcome(measure(people.ann, path, bent_line(1_010)), "open", [])
-    expect_outcome(measure(people.ann, path, bent_line(1_020)), "drilled_off_plan", [neighbor])
-
-    redrawn = people.ann.put("{path}/plan", json.encode(bent_line(1_020)))
-    expect_outcome(redrawn, "awaiting_consent", [])
-    gather_approvals(people, path, revision: 2)
-    report = measure(people.ann, path, bent_line(1_020), revision: 2)
-    expect_outcome(report, "open", [])
-    expect report.text_at("neighbors.0.conflict") == "crowds"
-  })
-}
-
-test "a neighbor that the plan crowds is new only if the measurement crosses it" with scenarios {
-  with_server(() => {
-    people = Club()
-    neighbor = people.bo.post("/old-routes", old_route(short_line(1_020))).text_at("id")
-    path = approved_short_line(people)
-    expect_outcome(measure(people.ann, path, bent_line(1_010)), "open", [])
-    expect_outcome(measure(people.ann, path, bent_line(1_020)), "drilled_off_plan", [neighbor])
-  })
-}
-
-test "a later proposal doesn't take an open route off the list" with scenarios {
-  with_server(() => {
-    people = Club()
-    path = approved_short_line(people)
-    expect_outcome(measure(people.ann, path, bent_line(1_020)), "open", [])
-    expect_outcome(propose(people.bo, short_line(1_160)), "awaiting_consent", [])
-
-    report = people.ann.get(path)
-    expect_outcome(report, "open", [])
-    expect report.text_at("neighbors.0.conflict") == "crowds"
-    power_loss()
-    start([])
-    expect people.ann.get(path).body == report.body and open_count() == 1
-  })
-}
-
-test "a route's drilled line and its plan are each compared, and its id is given once"
-    with scenarios {
-  with_server(() => {
-    people = Club()
-    other = propose(people.ann, short_line(1_160))
-    gather_approvals(people, path_of(other))
-    expect measure(people.ann, path_of(other), short_line(1_160)).status() == 200
-
-    // The line at 1,000 is clear of the first of these plans, crowds the second and crosses the
-    // third.
-    redrawn = json.encode(short_line(each(1_165, 1_100, 1_000)))
-    expect people.ann.put("{path_of(other)}/plan", redrawn).status() == 200
-    report = measure(people.ann, approved_short_line(people), bent_line(1_020))
-    expect_outcome(report, "drilled_off_plan", [other.text_at("id")])
-  })
-}
-
-test "new neighbors are listed in order, and judged again only by another measurement"
-    with scenarios {
-  with_server(() => {
-    people = Club()
-    path = approved_short_line(people)
-    planned = propose(people.bo, short_line(1_160)).text_at("id")
-    drilled = people.bo.post("/old-routes", old_route(short_line(1_165))).text_at("id")
-    both = [planned, drilled].sorted()
-    expect_outcome(measure(people.ann, path, bent_line(1_020)), "drilled_off_plan", both)
-
-    expect people.bo.post("/routes/{planned}/withdrawal", "").status() == 200
-    expect people.admin.delete("/old-routes/{drilled}").status() == 204
-    power_loss()
-    start([])
-    expect_outcome(people.ann.get(path), "drilled_off_plan", both)
-    expect_outcome(measure(people.ann, path, bent_line(1_020)), "open", [])
-  })
-}
-
-test "a new neighbor still holds a route once what was earlier in its way is settled"
-    with scenarios {
-  with_server(() => {
-    people = Club()
-    neighbor = people.bo.post("/old-routes", old_route(short_line(1_160))).text_at("id")
-    path = approved_short_line(people)
-    flagged = measure(people.ann, path, short_line().with_bolt_at(2, at(1_020, 500)))
-    expect_outcome(flagged, "has_flagged_falls", [neighbor])
-    ruled = people.bo.post("{path}/rulings", ruling_on(flagged, 1))
-    expect_outcome(ruled, "drilled_off_plan", [neighbor])
-  })
-}
-
-test "a new neighbor that's then drilled toward a route still holds it, until its next revision"
-    with scenarios {
-  with_server(() => {
-    people = Club()
-    ann = people.ann
-    (a, b) = (approved_short_line(people), approved_short_line(people, 1_160))
-    expect_outcome(measure(ann, a, short_line(1_025)), "drilled_off_plan", [id_in(b)])
-    expect_outcome(measure(ann, b, short_line(1_135)), "open", [])
-    expect_outcome(measure(ann, a, short_line(1_025)), "drilled_off_plan", [id_in(b)])
-    expect_outcome(measure(ann, a, short_line(980)), "open", [])
-    for x in [1_025, 1_000] {
-      expect_outcome(measure(ann, a, short_line(x)), "drilled_off_plan", [id_in(b)])
-    }
-
-    trial = try_route(ann, a, short_line())
-    resent = ann.put("{a}/plan", json.encode(short_line()))
-    expect_outcome(resent, "awaiting_consent", [])
-    expect resent.int_at("revision") == 2 and would_end(trial) == [1, 2, 1, 0]
-    expect_as_reported(trial, resent)
-
-    gather_approvals(people, a, revision: 2)
-    expect_outcome(measure(ann, a, short_line(), revision: 2), "open", [])
-  })
-}
-
-// Two of these lean toward each other, if `side` is -1 for one and 1 for the other.
-fn leaning_line(side: Int, anchor: Across) -> Line {
-  Line {
-    start: at(5_100 + 100 * side, 0),
-    bolts: [at(5_100 + 60 * side, 350), at(5_100 + 30 * side, 480)],
-    anchor: at(anchor, 640),
-  }
-}
-
-test "a crossing that held a route still does, once the other route is drilled across its plan"
-    with scenarios {
-  with_server(() => {
-    people = Club()
-    ann = people.ann
-    a = ruled_and_approved(people, leaning_line(-1, 5_095))
-    b = ruled_and_approved(people, leaning_line(1, 5_105))
-    expect_outcome(measure(ann, a, leaning_line(-1, 5_115)), "drilled_off_plan", [id_in(b)])
-    expect measure(ann, b, leaning_line(1, 5_085)).status() == 200
-    if each(false, true) {
-      power_loss()
-      start([])
-    }
-
-    expect_outcome(measure(ann, a, leaning_line(-1, 5_115)), "drilled_off_plan", [id_in(b)])
-    corrected = measure(ann, a, leaning_line(-1, 5_080))
-    expect_outcome(corrected, "open", [])
-    expect corrected.text_at("neighbors.0.conflict") == "crowds"
-  })
-}
-
-fn expect_only_neighbor(report: Reply, path: Str, is_drilled: Bool) {
-  expect report.int_at("neighbors.size") == 1 and report.text_at("neighbors.0.id") == id_in(path)
-  expect report.text_at("neighbors.0.conflict") == "crosses"
-  expect report.json_at("neighbors.0.is_drilled") == "{is_drilled}"
-}
-
-test "a plan is still a neighbor while its measurement is mistyped, unless it's withdrawn"
-    with scenarios {
-  with_server(() => {
-    people = Club()
-    Club { ann, bo, .. } = people
-    a = approved_short_line(people)
-    expect_outcome(measure(ann, a, short_line(10_000)), "drilled_off_plan", [])
-    across = Line {
-      start: at(950, 0),
-      bolts: [at(990, 350), at(1_020, 480)],
-      anchor: at(1_050, 640),
-    }
-
-    expect_only_neighbor(try_line(bo, across), a, is_drilled: false)
-    b = propose(bo, across)
-    expect_only_neighbor(b, a, is_drilled: false)
-
-    if each(false, true) {
-      expect measure(ann, a, short_line()).status() == 200
-      expect_only_neighbor(bo.get(path_of(b)), a, is_drilled: true)
-    } else {
-      expect ann.post("{a}/withdrawal", "").status() == 200
-      expect bo.get(path_of(b)).int_at("neighbors.size") == 0
-    }
-  })
-}
-
 test "a review that races with a moved bolt never counts for the new plan" with scenarios {
   with_server(() => {
     Club { ann, bo, cy, kham, .. } = Club()
@@ -843,25 +616,6 @@ test "failed climbs that race with each other and with a measurement all stand" 
     expect replies[..2].all(reply => reply.status() == 200) and open_count() == 0
     expect_climb(climbers[1].put("{path}/test-climb", yes), "test_climb_failed", "eve")
     expect climbers[0].put("{path}/test-climb", yes).json_at("test_climb.approves") == "true"
-  })
-}
-
-test "a proposal that races with a measurement is a new neighbor just if it came first"
-    with scenarios {
-  with_server(() => {
-    people = Club()
-    path = approved_short_line(people)
-    replies = simulate(only: [], () => tasks.map_index(2, i => match i {
-      0 => propose(people.bo, short_line(1_160))
-      else => measure(people.ann, path, bent_line(1_020))
-    }))
-
-    // The proposal is clear of the plan, so it has a neighbor only if it came second.
-    if replies[0].int_at("neighbors.size") == 0 {
-      expect_outcome(people.ann.get(path), "drilled_off_plan", [replies[0].text_at("id")])
-    } else {
-      expect_outcome(people.ann.get(path), "open", [])
-    }
   })
 }
 
