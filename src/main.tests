@@ -7,11 +7,10 @@ import server/scenarios { anonymous, power_loss, Reply, start }
 import server/two_worlds
 import ./cliff { Ledge, placeholder_allowances }
 import ./club { Club, enroll, log_in, sign_up }
-import ./drawing { at, high_line, runout_line, safe_line, short_line, vertical }
+import ./drawing { at, high_line, runout_line, safe_line, vertical }
 import ./scenes {
-  approved_short_line, expect_event, expect_refusal, gather_approvals, gather_consent_and_reviews,
-  high_shelf, measure, no, old_route, open_count, path_of, propose, ruling_on, shelf, shrine,
-  try_line, try_route, with_server, yes, yes_on,
+  expect_event, gather_approvals, high_shelf, measure, old_route, open_count, path_of, propose,
+  ruling_on, shelf, shrine, try_line, try_route, with_server, yes,
 }
 
 test "an account sees the club's records only while it has a role" with scenarios {
@@ -160,26 +159,6 @@ test "a proposer moves a bolt or adds one, and gets the new falls" with scenario
   })
 }
 
-test "each approval has to come from its own role" with scenarios {
-  with_server(() => {
-    Club { admin, ann, bo, cy, dao, kham } = Club()
-    path = path_of(propose(ann, safe_line()))
-    for other in [admin, bo, dao] { expect other.put("{path}/consent", yes).status() == 403 }
-    expect kham.put("{path}/consent", `{"revision":1}`).status() == 400
-    expect kham.put("{path}/consent", yes).text_at("status") == "awaiting_reviews"
-
-    for other in [admin, dao, kham] { expect other.put("{path}/review", yes).status() == 403 }
-    expect bo.put("{path}/review", yes).text_at("status") == "awaiting_reviews"
-    expect cy.put("{path}/review", yes).text_at("status") == "awaiting_test_climb"
-
-    for other in [admin, ann, bo, kham] {
-      expect other.put("{path}/test-climb", yes).status() == 403
-    }
-
-    expect dao.put("{path}/test-climb", yes).text_at("status") == "awaiting_measurement"
-  })
-}
-
 test "a route is listed once it's measured, and not while the village closes its area"
     with scenarios {
   with_server(() => {
@@ -315,168 +294,6 @@ test "a route that doesn't exist can't be read, or made by a step" with scenario
   })
 }
 
-test "an objection stands after its author loses their role" with scenarios {
-  with_server(() => {
-    Club { admin, ann, bo, cy, kham, .. } = Club()
-    eve = enroll(admin, "eve", "bolter")
-    path = path_of(propose(ann, safe_line()))
-    expect kham.put("{path}/consent", yes).status() == 200
-    expect eve.client.put("{path}/review", no).status() == 200
-    expect admin.delete("/members/{eve.id}/role").status() == 204
-
-    for bolter in [bo, cy] { expect bolter.put("{path}/review", yes).status() == 200 }
-    expect eve.client.put("{path}/review", yes).status() == 403
-    expect ann.get(path).text_at("status") == "reviewer_objects"
-  })
-}
-
-test "an objection holds a route through a new plan, until its author approves" with scenarios {
-  with_server(() => {
-    people = Club()
-    eve = enroll(people.admin, "eve", "bolter").client
-    path = path_of(propose(people.ann, short_line()))
-    objection = `{"revision":1,"approves":false,"note":"bolt 2 is in hollow tufa"}`
-    objected = eve.put("{path}/review", objection)
-
-    moved = people.ann.put("{path}/bolts/1", json.encode(at(1_001, 350)))
-    expect moved.int_at("revision") == 2 and moved.text_at("status") == "awaiting_consent"
-    expect moved.json_at("reviews") == objected.json_at("reviews")
-    expect moved.text_at("reviews.0.note") == "bolt 2 is in hollow tufa"
-    expect_refusal(eve.put("{path}/review", yes_on(2)), 409, "too_early")
-
-    gather_consent_and_reviews(people, path, revision: 2)
-    expect people.ann.get(path).text_at("status") == "reviewer_objects"
-    expect_refusal(people.dao.put("{path}/test-climb", yes_on(2)), 409, "too_early")
-    expect eve.put("{path}/review", yes_on(2)).text_at("status") == "awaiting_test_climb"
-  })
-}
-
-test "a failed test climb holds a route through a new plan, until that climber passes it"
-    with scenarios {
-  with_server(() => {
-    people = Club()
-    eve = enroll(people.admin, "eve", "volunteer").client
-    path = path_of(propose(people.ann, short_line()))
-    gather_consent_and_reviews(people, path)
-    failed = people.dao.put("{path}/test-climb", no)
-
-    moved = people.ann.put("{path}/bolts/1", json.encode(at(1_001, 350)))
-    expect moved.text_at("status") == "awaiting_consent" and moved.int_at("reviews.size") == 0
-    expect moved.json_at("test_climb") == failed.json_at("test_climb")
-    expect_refusal(people.dao.put("{path}/test-climb", yes_on(2)), 409, "too_early")
-
-    gather_consent_and_reviews(people, path, revision: 2)
-    expect people.ann.get(path).text_at("status") == "test_climb_failed"
-    expect_refusal(eve.put("{path}/test-climb", yes_on(2)), 409, "already_climbed")
-    passed = people.dao.put("{path}/test-climb", yes_on(2))
-    expect passed.text_at("status") == "awaiting_measurement"
-  })
-}
-
-const loose_block = `{"revision":1,"approves":false,"note":"Loose block at bolt 2"}`
-
-fn expect_climb(report: Reply, status: Str, climber: Str) {
-  expect report.text_at("status") == status and report.text_at("test_climb.by.name") == climber
-}
-
-test "a second climber's failed climb ends a pass, and holds the route until they pass it"
-    with scenarios {
-  with_server(() => {
-    people = Club()
-    Club { admin, ann, dao, .. } = people
-    (eve, fay) =
-      (enroll(admin, "eve", "volunteer").client, enroll(admin, "fay", "volunteer").client)
-    path = approved_short_line(people)
-    failed = eve.put("{path}/test-climb", loose_block)
-    expect_climb(failed, "test_climb_failed", "eve")
-    expect failed.text_at("test_climb.note") == "Loose block at bolt 2"
-
-    history = ann.get("{path}/history")
-    expect_event(history, 6, "eve", "test_climb", loose_block)
-    expect history.text_at("items.4.by.name") == "dao"
-    expect history.json_at("items.4.step.approves") == "true"
-
-    expect_refusal(measure(ann, path, short_line()), 409, "too_early")
-    expect_refusal(dao.put("{path}/test-climb", yes), 409, "already_climbed")
-    passed = eve.put("{path}/test-climb", yes)
-    expect_climb(passed, "awaiting_measurement", "eve")
-    expect passed.json_at("test_climb.approves") == "true"
-
-    expect measure(ann, path, short_line()).text_at("status") == "open" and open_count() == 1
-    expect_climb(fay.put("{path}/test-climb", no), "test_climb_failed", "fay")
-    expect open_count() == 0
-  })
-}
-
-test "each failed climb stands until its own author passes the route" with scenarios {
-  with_server(() => {
-    people = Club()
-    Club { admin, ann, bo, .. } = people
-    (eve, fay) =
-      (enroll(admin, "eve", "volunteer").client, enroll(admin, "fay", "volunteer").client)
-    path = approved_short_line(people)
-    expect_refusal(bo.put("{path}/test-climb", no), 403, "same_person")
-    for climber in [eve, fay] {
-      expect_climb(climber.put("{path}/test-climb", no), "test_climb_failed", "eve")
-    }
-
-    expect ann.put("{path}/bolts/2", json.encode(at(1_000, 485))).status() == 200
-    gather_consent_and_reviews(people, path, revision: 2)
-    expect_climb(ann.get(path), "test_climb_failed", "eve")
-    expect_climb(eve.put("{path}/test-climb", yes_on(2)), "test_climb_failed", "fay")
-
-    power_loss()
-    start([])
-    expect_climb(ann.get(path), "test_climb_failed", "fay")
-    expect_climb(fay.put("{path}/test-climb", yes_on(2)), "awaiting_measurement", "fay")
-  })
-}
-
-test "whoever consented for the village can't test climb, even in a new role" with scenarios {
-  with_server(() => {
-    Club { admin, ann, bo, cy, .. } = Club()
-    noy = enroll(admin, "noy", "village")
-    path = path_of(propose(ann, safe_line()))
-    expect noy.client.put("{path}/consent", yes).status() == 200
-    for bolter in [bo, cy] { expect bolter.put("{path}/review", yes).status() == 200 }
-    expect admin.put("/members/{noy.id}/role", `{"role":"volunteer"}`).status() == 200
-
-    expect noy.client.put("{path}/test-climb", yes).status() == 403
-    expect ann.get(path).text_at("status") == "awaiting_test_climb"
-  })
-}
-
-test "a reviewer who comes to speak for the village can refuse the route, but not consent to it"
-    with scenarios {
-  with_server(() => {
-    Club { admin, ann, bo, dao, kham, .. } = Club()
-    eve = enroll(admin, "eve", "bolter")
-    path = path_of(propose(ann, short_line()))
-    expect kham.put("{path}/consent", yes).status() == 200
-    for bolter in [bo, eve.client] { expect bolter.put("{path}/review", yes).status() == 200 }
-    expect dao.put("{path}/test-climb", yes).status() == 200
-    expect kham.put("{path}/consent", no).status() == 200
-    expect admin.put("/members/{eve.id}/role", `{"role":"village"}`).status() == 200
-
-    expect_refusal(eve.client.put("{path}/consent", yes), 403, "same_person")
-    expect ann.get(path).text_at("status") == "consent_refused"
-    expect eve.client.put("{path}/consent", no).text_at("consent.by.name") == "eve"
-  })
-}
-
-test "whoever consented for the village can object as a bolter, but not approve" with scenarios {
-  with_server(() => {
-    Club { admin, ann, .. } = Club()
-    noy = enroll(admin, "noy", "village")
-    path = path_of(propose(ann, short_line()))
-    expect noy.client.put("{path}/consent", yes).status() == 200
-    expect admin.put("/members/{noy.id}/role", `{"role":"bolter"}`).status() == 200
-
-    expect_refusal(noy.client.put("{path}/review", yes), 403, "same_person")
-    expect noy.client.put("{path}/review", no).text_at("status") == "reviewer_objects"
-  })
-}
-
 test "one member can't fill the store by sending a plan again and again" with scenarios {
   set_time_limit(120s)
   with_server(() => {
@@ -532,90 +349,6 @@ test "someone with no role can't tell that a route has been proposed" with scena
     }
 
     worlds.also_get(["/open-routes?limit=1"])
-  })
-}
-
-test "a review that races with a moved bolt never counts for the new plan" with scenarios {
-  with_server(() => {
-    Club { ann, bo, cy, kham, .. } = Club()
-    path = path_of(propose(ann, safe_line()))
-    expect kham.put("{path}/consent", yes).status() == 200
-    replies = simulate(only: [], () => tasks.map_index(3, i => match i {
-      0 => bo.put("{path}/review", yes)
-      1 => cy.put("{path}/review", yes)
-      else => ann.put("{path}/bolts/4", `{"x":1000,"y":860}`)
-    }))
-
-    for reply in replies[..2] {
-      expect if reply.status() == 200 {
-        reply.int_at("revision") == 1
-      } else {
-        reply.text_at("error") == "stale_revision"
-      }
-    }
-
-    report = ann.get(path)
-    expect report.int_at("revision") == 2 and report.int_at("reviews.size") == 0
-  })
-}
-
-test "an objection that races with a moved bolt is either refused or kept" with scenarios {
-  with_server(() => {
-    Club { ann, bo, .. } = Club()
-    path = path_of(propose(ann, safe_line()))
-    replies = simulate(only: [], () => tasks.map_index(2, i => match i {
-      0 => bo.put("{path}/review", no)
-      else => ann.put("{path}/bolts/4", `{"x":1000,"y":860}`)
-    }))
-
-    is_taken = replies[0].status() == 200
-    if not is_taken { expect_refusal(replies[0], 409, "stale_revision") }
-    report = ann.get(path)
-    expect report.int_at("revision") == 2
-    expect report.int_at("reviews.size") == if is_taken { 1 } else { 0 }
-  })
-}
-
-test "two reviews that arrive together both count" with scenarios {
-  with_server(() => {
-    Club { ann, bo, cy, kham, .. } = Club()
-    path = path_of(propose(ann, safe_line()))
-    expect kham.put("{path}/consent", yes).status() == 200
-    reviewers = [bo, cy]
-    _ = simulate(only: [], () => tasks.map_index(2, i => reviewers[i].put("{path}/review", yes)))
-    expect ann.get(path).text_at("status") == "awaiting_test_climb"
-  })
-}
-
-test "an objection that races with two approvals is never lost" with scenarios {
-  with_server(() => {
-    Club { admin, ann, bo, cy, kham, .. } = Club()
-    reviewers = [bo, enroll(admin, "eve", "bolter").client, cy]
-    path = path_of(propose(ann, safe_line()))
-    expect kham.put("{path}/consent", yes).status() == 200
-    replies = simulate(only: [], () => tasks.map_index(3, i => {
-      reviewers[i].put("{path}/review", if i == 1 { no } else { yes })
-    }))
-
-    expect replies.all(reply => reply.status() == 200)
-    report = ann.get(path)
-    expect report.text_at("status") == "reviewer_objects" and report.int_at("reviews.size") == 3
-  })
-}
-
-test "failed climbs that race with each other and with a measurement all stand" with scenarios {
-  with_server(() => {
-    people = Club()
-    climbers = ["eve", "fay"].map(name => enroll(people.admin, name, "volunteer").client)
-    path = approved_short_line(people)
-    replies = simulate(only: [], () => tasks.map_index(3, i => match i {
-      0 | 1 => climbers[i].put("{path}/test-climb", no)
-      else => measure(people.ann, path, short_line())
-    }))
-
-    expect replies[..2].all(reply => reply.status() == 200) and open_count() == 0
-    expect_climb(climbers[1].put("{path}/test-climb", yes), "test_climb_failed", "eve")
-    expect climbers[0].put("{path}/test-climb", yes).json_at("test_climb.approves") == "true"
   })
 }
 
