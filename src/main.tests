@@ -3,7 +3,7 @@
 import json
 import server/access_test { Customer }
 import server/request_search
-import server/scenarios { anonymous }
+import server/scenarios { anonymous, power_loss, start }
 import server/two_worlds
 import ./cliff { Ledge, placeholder_allowances }
 import ./club { Club, log_in, sign_up }
@@ -78,6 +78,18 @@ test "an admin can't take the village's place" with scenarios {
     admin = log_in("admin")
     id = admin.get("/members").text_at("items.0.id")
     expect admin.put("/members/{id}/role", `{"role":"village"}`).text_at("error") == "is_admin"
+  })
+}
+
+test "logging out ends a token for good, and logging in gives another" with scenarios {
+  with_server(() => {
+    ann = Club().ann
+    expect ann.post("/logout", "").status() == 204
+    expect ann.get("/routes").status() == 401
+    power_loss()
+    start([])
+    expect ann.get("/routes").status() == 401
+    expect propose(log_in("ann"), safe_line()).status() == 201
   })
 }
 

@@ -1,4 +1,5 @@
 // Which lines a report lists as neighbors, through the server.
+import json
 import server/scenarios { Reply }
 import ./club { Club }
 import ./drawing { at, safe_line, short_line }
@@ -8,8 +9,13 @@ import ./scenes {
   propose, try_line, with_server,
 }
 
-fn expect_only_neighbor(report: Reply, path: Str, is_drilled: Bool) {
-  expect report.int_at("neighbors.size") == 1 and report.text_at("neighbors.0.id") == id_in(path)
+// This crosses the short line at 1,000.
+fn crossing_line() -> Line {
+  Line { start: at(950, 0), bolts: [at(990, 350), at(1_020, 480)], anchor: at(1_050, 640) }
+}
+
+fn expect_only_neighbor(report: Reply, id: Str, is_drilled: Bool) {
+  expect report.int_at("neighbors.size") == 1 and report.text_at("neighbors.0.id") == id
   expect report.text_at("neighbors.0.conflict") == "crosses"
   expect report.json_at("neighbors.0.is_drilled") == "{is_drilled}"
 }
@@ -61,22 +67,45 @@ test "a plan is still a neighbor while its measurement is mistyped, unless it's 
     Club { ann, bo, .. } = people
     a = approved_short_line(people)
     expect_outcome(measure(ann, a, short_line(10_000)), "drilled_off_plan", [])
-    across = Line {
-      start: at(950, 0),
-      bolts: [at(990, 350), at(1_020, 480)],
-      anchor: at(1_050, 640),
-    }
-
-    expect_only_neighbor(try_line(bo, across), a, is_drilled: false)
-    b = propose(bo, across)
-    expect_only_neighbor(b, a, is_drilled: false)
+    expect_only_neighbor(try_line(bo, crossing_line()), id_in(a), is_drilled: false)
+    b = propose(bo, crossing_line())
+    expect_only_neighbor(b, id_in(a), is_drilled: false)
 
     if each(false, true) {
       expect measure(ann, a, short_line()).status() == 200
-      expect_only_neighbor(bo.get(path_of(b)), a, is_drilled: true)
+      expect_only_neighbor(bo.get(path_of(b)), id_in(a), is_drilled: true)
     } else {
       expect ann.post("{a}/withdrawal", "").status() == 200
       expect bo.get(path_of(b)).int_at("neighbors.size") == 0
     }
+  })
+}
+
+test "a line that's drawn after the reviews is listed, and stops nothing" with scenarios {
+  with_server(() => {
+    people = Club()
+    path = approved_short_line(people)
+    drawn = people.bo.post("/old-routes", old_route(crossing_line())).text_at("id")
+    expect people.ann.get(path).text_at("status") == "awaiting_measurement"
+
+    report = measure(people.ann, path, short_line())
+    expect_outcome(report, "open", [])
+    expect_only_neighbor(report, drawn, is_drilled: true)
+  })
+}
+
+test "a redrawn route's first bolts are a neighbor until it's measured again" with scenarios {
+  with_server(() => {
+    people = Club()
+    Club { ann, bo, .. } = people
+    path = approved_short_line(people)
+    expect measure(ann, path, short_line()).status() == 200
+    expect ann.put("{path}/plan", json.encode(short_line(3_000))).status() == 200
+    expect_only_neighbor(try_line(bo, short_line()), id_in(path), is_drilled: true)
+    expect_only_neighbor(try_line(bo, short_line(3_000)), id_in(path), is_drilled: false)
+
+    gather_approvals(people, path, revision: 2)
+    expect measure(ann, path, short_line(3_000), revision: 2).status() == 200
+    expect try_line(bo, short_line()).int_at("neighbors.size") == 0
   })
 }

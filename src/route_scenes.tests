@@ -2,10 +2,10 @@
 import json
 import server/scenarios { anonymous }
 import ./club { Club, enroll }
-import ./drawing { runout_line, safe_line, vertical }
+import ./drawing { at, runout_line, safe_line, short_line, vertical }
 import ./scenes {
-  expect_event, gather_approvals, measure, open_count, path_of, propose, ruling_on, try_route,
-  with_server, yes,
+  approved_short_line, expect_event, gather_approvals, measure, open_count, path_of, propose,
+  ruling_on, try_route, with_server, yes,
 }
 
 test "a proposal is answered with its falls" with scenarios {
@@ -35,6 +35,27 @@ test "a line that can't be climbed or drawn is refused" with scenarios {
   })
 }
 
+test "a name, a note and a page each have a limit, and text is counted in characters"
+    with scenarios {
+  with_server(() => {
+    Club { ann, kham, .. } = Club()
+    expect propose(ann, short_line(), "ກ".repeat(101)).status() == 400
+    proposed = propose(ann, short_line(), "ກ".repeat(100))
+    expect proposed.status() == 201
+
+    path = path_of(proposed)
+    for (length, status, events) in [(2_001, 400, 1), (2_000, 200, 2)] {
+      verdict = `{"revision":1,"approves":true,"note":"NOTE"}`.replace("NOTE", "ກ".repeat(length))
+      expect kham.put("{path}/consent", verdict).status() == status
+      expect ann.get("{path}/history").int_at("items.size") == events
+    }
+
+    for (limit, status) in [(0, 400), (1, 200), (200, 200), (201, 400)] {
+      expect ann.get("/routes?limit={limit}").status() == status
+    }
+  })
+}
+
 test "a proposer moves a bolt or adds one, and gets the new falls" with scenarios {
   with_server(() => {
     Club { ann, bo, .. } = Club()
@@ -48,6 +69,24 @@ test "a proposer moves a bolt or adds one, and gets the new falls" with scenario
 
     redrawn = ann.put("{path}/plan", json.encode(vertical([350, 480, 650, 850, 1_000, 1_200])))
     expect redrawn.text_at("status") == "awaiting_consent" and redrawn.int_at("revision") == 3
+  })
+}
+
+test "putting a bolt where it is makes a revision only if the route was measured off its plan"
+    with scenarios {
+  with_server(() => {
+    people = Club()
+    ann = people.ann
+    path = approved_short_line(people)
+    expect measure(ann, path, short_line()).status() == 200
+    unmoved = ann.put("{path}/bolts/1", json.encode(at(1_000, 350)))
+    expect unmoved.text_at("status") == "open" and unmoved.int_at("revision") == 1
+
+    corrected = vertical([350, 485, 650])
+    expect measure(ann, path, corrected).text_at("status") == "open"
+    revised = ann.put("{path}/bolts/1", json.encode(at(1_000, 350)))
+    expect revised.text_at("status") == "awaiting_consent" and revised.int_at("revision") == 2
+    expect revised.json_at("plan") == json.encode(corrected)
   })
 }
 

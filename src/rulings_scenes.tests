@@ -129,6 +129,22 @@ test "each flagged fall is carried its own ruling, and no other fall gets one" w
   })
 }
 
+test "a ruling on a ground fall is carried to one that's much harder" with scenarios {
+  with_server(() => {
+    people = Club()
+    path = ruled_and_approved(people, vertical([350, 500, 650]))
+    planned = people.ann.get(path)
+    report = measure(people.ann, path, vertical([320, 530, 650]))
+    for (shown, length) in [(planned, 405), (report, 528)] {
+      expect shown.int_at("checks.1.fall.length") == length
+      expect shown.json_at("checks.1.fall.hits_ground") == "true"
+    }
+
+    expect_carried(report, 1, planned)
+    expect report.text_at("status") == "open"
+  })
+}
+
 test "a ruling is carried only while the whole line is within the tolerance" with scenarios {
   with_server(() => {
     people = Club()

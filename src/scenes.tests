@@ -24,8 +24,8 @@ pub fn yes_on(revision: Int) -> Text {
   json.object().put("revision", revision).put("approves", true).finish()
 }
 
-pub fn propose(client: TestClient, line: Line) -> Reply {
-  client.post("/routes", json.object().put("name", "Sticky Rice").put("plan", line).finish())
+pub fn propose(client: TestClient, line: Line, name: Str = "Sticky Rice") -> Reply {
+  client.post("/routes", json.object().put("name", name).put("plan", line).finish())
 }
 
 pub fn path_of(proposal: Reply) -> Text { "/routes/{proposal.text_at("id")}" }

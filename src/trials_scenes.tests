@@ -97,6 +97,23 @@ test "any member tries a plan for an approved route, which stays as it was" with
   })
 }
 
+test "a plan can be tried even if its proposer has lost their role, and can't send it"
+    with scenarios {
+  with_server(() => {
+    people = Club()
+    Club { admin, ann, bo, .. } = people
+    path = approved_short_line(people)
+    proposer = bo.get(path).text_at("proposer.member")
+    expect admin.delete("/members/{proposer}/role").status() == 204
+
+    plan = vertical([350, 490, 650])
+    expect_refusal(ann.put("{path}/plan", json.encode(plan)), 403, "not_allowed")
+    trial = try_route(bo, path, plan)
+    expect trial.text_at("status") == "awaiting_consent" and would_end(trial) == [1, 2, 1, 0]
+    expect bo.get(path).text_at("status") == "awaiting_measurement"
+  })
+}
+
 test "a trial keeps a ruling just where the new plan would" with scenarios {
   with_server(() => {
     Club { ann, bo, cy, kham, .. } = Club()
