@@ -1,6 +1,7 @@
 // The people who appear in the tests.
 import json
 import server/scenarios { anonymous, as_user, TestClient }
+import ./route { Step, Verdict }
 import ./signature { Signature }
 
 pub const admin_settings: List<Text> = ["ADMIN_NAME=admin", "ADMIN_PASSWORD=admin of the crag"]
@@ -47,3 +48,9 @@ pub fn Club.new(prefix: Str = "") -> Club {
 }
 
 pub fn signed(name: Str) -> Signature { Signature { member: name, name, at: Moment.epoch() } }
+
+// Who takes which step to approve a revision, once its falls are settled.
+pub fn approvals(revision: Int) -> List<(Text, Step)> {
+  yes = Verdict { revision, approves: true }
+  [("kham", :consent(yes)), ("bo", :review(yes)), ("cy", :review(yes)), ("dao", :test_climb(yes))]
+}

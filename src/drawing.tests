@@ -29,6 +29,11 @@ pub fn decking_line() -> Line { vertical([350, 550, 650]) }
 // The decking line, with its second bolt drilled at this height.
 pub fn drilled_at(height: Int) -> Line { vertical([350, height, 650]) }
 
+// Its last fall runs from the bolt at 900, and is the only one that may be flagged.
+pub fn long_finish(start: Height, anchor: Height) -> Line {
+  Line { ..vertical([370, 500, 700, 900, anchor]), start: at(1_000, start) }
+}
+
 // This starts at (1,000, `height`), and its one bolt is 390 cm higher, at `x`.
 pub fn high_line(x: Across, height: Height = 2_000) -> Line {
   Line { start: at(1_000, height), bolts: [at(x, height + 390)], anchor: at(x, height + 500) }

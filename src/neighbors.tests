@@ -1,8 +1,7 @@
 import ./club { signed }
 import ./drawing { at, safe_line }
 import ./geometry { Across, Point }
-import ./replay
-import ./route { Verdict }
+import ./state { approve, save_step }
 
 test "parallel lines are crowded only inside the club's spacing" {
   expect conflict(safe_line(), safe_line(1_150), 150) is none
@@ -62,25 +61,19 @@ test "conflicts agree with a walk along both lines" (ours: [Small; 5], theirs: [
   }
 }
 
-// Takes a step as the server does. A new id proposes a route.
-fn State.act(edit self, id: Str, name: Str, step: Step) {
-  route = replay.replayed(self, id, "Sticky Rice", step, signed(name)) else panic("it's refused")
-  @routes.put(id, route)
-}
-
 fn State.route(self, id: Str) -> Route { @routes.get(id) else panic("it was proposed") }
 
-fn State.plan(edit self, id: Str, line: Line) { @act(id, "ann", :set_plan(line)) }
-
-fn State.approve(edit self, id: Str) {
-  yes = Verdict { revision: @route(id).revision, approves: true }
-  @act(id, "kham", :consent(yes))
-  for name in ["bo", "cy"] { @act(id, name, :review(yes)) }
-  @act(id, "dao", :test_climb(yes))
+fn State.plan(edit self, id: Str, line: Line) {
+  save_step(edit self, id, :set_plan(line), signed("ann"))
 }
 
 fn State.measure(edit self, id: Str, line: Line) {
-  @act(id, "ann", :measure(Measurement { revision: @route(id).revision, line }))
+  save_step(
+    edit self,
+    id,
+    :measure(Measurement { revision: @route(id).revision, line }),
+    signed("ann"),
+  )
 }
 
 // Route A starts at 1,000 and B at 1,200. Each anchor leans toward the other by some steps of 40
@@ -111,7 +104,7 @@ test "whatever a new neighbor does next, only a clearer line or a new revision g
   state.allowances.drilling_tolerance = 5_000  // So only a neighbor can hold a route.
   for (id, line) in [("a", line_a(plan)), ("b", line_b(0))] {
     state.plan(id, line)
-    state.approve(id)
+    approve(edit state, id)
   }
 
   // How close the plan was to B, each time that a measurement was closer.
@@ -131,7 +124,7 @@ test "whatever a new neighbor does next, only a clearer line or a new revision g
         state.plan("a", line_a(plan))
         expect (state.route("a").consent is none) == is_revised
         if is_revised {
-          state.approve("a")
+          approve(edit state, "a")
           reviewed = []
           is_held = false
         }
@@ -139,7 +132,7 @@ test "whatever a new neighbor does next, only a clearer line or a new revision g
       :measure_b(lean) => state.measure("b", line_b(lean))
       :redraw_b(lean) => if not state.route("b").is_measured() {
         state.plan("b", line_b(lean))
-        state.approve("b")
+        approve(edit state, "b")
       }
       :set_spacing(steps) => state.allowances.min_spacing = 50 * steps
     }
@@ -152,12 +145,12 @@ test "whatever a new neighbor does next, only a clearer line or a new revision g
 fn beside_redrawn_route(plan: Line) -> State {
   var state = State {}
   state.plan("b", safe_line(1_160))
-  state.approve("b")
+  approve(edit state, "b")
   state.measure("b", safe_line(1_160))
   state.plan("b", plan)
-  state.approve("b")
+  approve(edit state, "b")
   state.plan("a", safe_line())
-  state.approve("a")
+  approve(edit state, "a")
   state
 }
 
@@ -199,7 +192,7 @@ test "a drilled line that the plan crowded doesn't excuse the line that's drille
 test "a measured route's plan is a neighbor just past the tolerance, as that's set now" {
   var state = State {}
   state.plan("a", safe_line())
-  state.approve("a")
+  approve(edit state, "a")
   state.measure("a", safe_line(1_030))
   expect of_route("b", safe_line(), state).map(neighbor => neighbor.is_drilled) == [true]
   state.allowances.drilling_tolerance = 29

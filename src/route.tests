@@ -1,22 +1,22 @@
 import ./cliff { Closure }
-import ./club { signed }
-import ./drawing { at, high_line, runout_line, safe_line, vertical, with_ledge }
+import ./club { approvals, signed }
+import ./drawing { at, high_line, long_finish, runout_line, safe_line, vertical, with_ledge }
 import ./geometry { Rectangle, Segment }
 
 // Ann's route, and the cliff that it's on.
-data Crag { route: Route, cliff: Cliff = Cliff {} }
+pub data Crag { route: Route, cliff: Cliff = Cliff {} }
 
 fn Crag.new(line: Line) -> Crag {
   Crag { route: propose("Sticky Rice", line, signed("ann"), Cliff {}) }
 }
 
-fn Crag.status(self) -> Status { @route.status(@cliff) }
+pub fn Crag.status(self) -> Status { @route.status(@cliff) }
 
-fn Crag.act(edit self, name: Str, step: Step) {
+pub fn Crag.act(edit self, name: Str, step: Step) {
   @route.apply(step, signed(name), @cliff, brought: [])
 }
 
-fn Crag.ruling_on(self, stretch: Int) -> Step {
+pub fn Crag.ruling_on(self, stretch: Int) -> Step {
   :rule(NewRuling {
     fall: @route.falls(@cliff)[stretch],
     reason: "It's steep, so the fall is clean",
@@ -28,6 +28,40 @@ fn Crag.close(edit self, area: Rectangle) {
 }
 
 const between_bolts = Rectangle { left: 900, right: 1_100, bottom: 700, top: 720 }
+
+fn move(number: Int, to: Point) -> Step { :move_bolt(BoltMove { number, to }) }
+
+fn Crag.unsettled(self) -> List<Bool> {
+  estimates = @route.falls(@cliff)
+  List.filled_by(estimates.size, i => {
+    estimates[i].is_flagged() and @route.ruling_for(i, estimates[i], @cliff) is none
+  })
+}
+
+fn Crag.rule_on_flagged_falls(edit self) {
+  for i, is_flagged in @unsettled() {
+    if is_flagged { @act("bo", @ruling_on(i)) }
+  }
+}
+
+fn Crag.yes(self) -> Verdict { Verdict { revision: @route.revision, approves: true } }
+pub fn Crag.no(self) -> Verdict { Verdict { revision: @route.revision, approves: false } }
+
+fn Crag.gather_approvals(edit self) {
+  for (name, step) in approvals(@route.revision) { @act(name, step) }
+}
+
+pub fn Crag.measure(edit self, line: Line, name: Str = "ann") {
+  @act(name, :measure(Measurement { revision: @route.revision, line }))
+}
+
+// The plan has a ruling on each flagged fall, and every approval.
+pub fn approved_crag(plan: Line = safe_line(), cliff: Cliff = Cliff {}) -> Crag {
+  var crag = Crag { ..Crag(plan), cliff }
+  crag.rule_on_flagged_falls()
+  crag.gather_approvals()
+  crag
+}
 
 test "a flagged fall is settled by someone else's ruling" {
   var crag = Crag(runout_line())
@@ -75,21 +109,6 @@ test "there's no ruling on a closed area" {
   expect crag.act("bo", crag.ruling_on(4)) fails :closed_area
 }
 
-fn move(number: Int, to: Point) -> Step { :move_bolt(BoltMove { number, to }) }
-
-fn Crag.unsettled(self) -> List<Bool> {
-  estimates = @route.falls(@cliff)
-  List.filled_by(estimates.size, i => {
-    estimates[i].is_flagged() and @route.ruling_for(i, estimates[i], @cliff) is none
-  })
-}
-
-fn Crag.rule_on_flagged_falls(edit self) {
-  for i, is_flagged in @unsettled() {
-    if is_flagged { @act("bo", @ruling_on(i)) }
-  }
-}
-
 test "moving a bolt can mend the stretch above it and spoil the one below" {
   var crag = Crag(runout_line())
   crag.act("ann", move(4, at(1_000, 1_000)))
@@ -123,22 +142,6 @@ test "a line can be redrawn out of a closed area, but not into one" {
   expect crag.status() == :awaiting_consent
   expect crag.act("ann", move(3, at(1_090, 650))) fails :closed_area
   expect crag.act("ann", move(4, at(1_090, 850))) fails :closed_area
-}
-
-fn Crag.yes(self) -> Verdict { Verdict { revision: @route.revision, approves: true } }
-fn Crag.no(self) -> Verdict { Verdict { revision: @route.revision, approves: false } }
-
-fn Crag.gather_approvals(edit self) {
-  @act("kham", :consent(@yes()))
-  @act("bo", :review(@yes()))
-  @act("cy", :review(@yes()))
-  @act("dao", :test_climb(@yes()))
-}
-
-fn approved_crag() -> Crag {
-  var crag = Crag(safe_line())
-  crag.gather_approvals()
-  crag
 }
 
 test "consent comes first, then two reviewers, and then someone else's test climb" {
@@ -293,10 +296,6 @@ test "in a closed area a yes is refused, but a no is heard" {
   crag.act("bo", :review(crag.no()))
   crag.cliff = Cliff {}
   expect crag.status() == :reviewer_objects
-}
-
-fn Crag.measure(edit self, line: Line, name: Str = "ann") {
-  @act(name, :measure(Measurement { revision: @route.revision, line }))
 }
 
 test "only its proposer measures a route, once it's approved" {
@@ -506,9 +505,7 @@ test "higher ground leaves the rulings on falls that don't reach it" {
 
 // The plan is ruled on and approved, and then measured as `drilled`.
 fn drilled_crag(plan: Line, drilled: Line, cliff: Cliff = Cliff {}) -> Crag {
-  var crag = Crag { ..Crag(plan), cliff }
-  crag.rule_on_flagged_falls()
-  crag.gather_approvals()
+  var crag = approved_crag(plan, cliff)
   crag.measure(drilled)
   crag
 }
@@ -608,19 +605,12 @@ test "every climber's warning is heard, and holds the route until they take it b
   }
 }
 
-// With so few places, a measured line often has the plan's last stretch.
-type Shift = Int where -1 <= it <= 1
-
-fn long_finish(start: Shift, anchor: Int) -> Line {
-  Line { ..vertical([370, 500, 700, 900, anchor]), start: at(1_000, 20 + 20 * start) }
-}
-
 fn Crag.last_fall(self) -> Fall { @route.falls(@cliff)[4] }
 
 fn Crag.last_ruling(self) -> Ruling? { @route.ruling_for(4, @last_fall(), @cliff) }
 
 test "a later ruling on a shorter fall leaves the plan's own ruling standing" {
-  var crag = drilled_crag(long_finish(0, 1_280), long_finish(1, 1_280))
+  var crag = drilled_crag(long_finish(20, 1_280), long_finish(40, 1_280))
   crag.act("cy", crag.ruling_on(4))
   expect crag.last_ruling()?.by.member == "cy"
 
@@ -630,7 +620,7 @@ test "a later ruling on a shorter fall leaves the plan's own ruling standing" {
 }
 
 test "a ruling on a measured line is carried once that line has been made the plan" {
-  var crag = drilled_crag(long_finish(0, 1_212), long_finish(-1, 1_212))
+  var crag = drilled_crag(long_finish(20, 1_212), long_finish(0, 1_212))
   crag.act("cy", crag.ruling_on(4))
   crag.act("ann", :set_plan(crag.route.line()))
 
@@ -638,24 +628,26 @@ test "a ruling on a measured line is carried once that line has been made the pl
   author = each("cy", "bo")
   if author == "bo" { crag.act("bo", crag.ruling_on(4)) }
   crag.gather_approvals()
-  crag.measure(long_finish(-1, 1_230))
+  crag.measure(long_finish(0, 1_230))
   expect crag.status() == :open and crag.last_ruling()?.by.member == author
 }
 
 test "a ruling that an earlier build saved counts as the plan's" {
-  var crag = drilled_crag(long_finish(0, 1_212), long_finish(-1, 1_212))
+  var crag = drilled_crag(long_finish(20, 1_212), long_finish(0, 1_212))
   saved = Ruling { fall: crag.last_fall(), reason: "It's steep", by: signed("bo") }
   crag.route = Route { ..crag.route, rulings: [saved] }
-  crag.measure(long_finish(-1, 1_230))
+  crag.measure(long_finish(0, 1_230))
   expect crag.status() == :open
 }
 
 test "repeated rulings on a measured fall replace each other" {
-  var crag = drilled_crag(long_finish(0, 1_280), long_finish(0, 1_280))
+  var crag = drilled_crag(long_finish(20, 1_280), long_finish(20, 1_280))
   for name in ["cy", "eve", "cy"] { crag.act(name, crag.ruling_on(4)) }
   expect crag.route.rulings.map(ruling => ruling.by.member) == ["bo", "cy"]
 }
 
+// With so few places, a measured line often has the plan's last stretch.
+type Shift = Int where -1 <= it <= 1
 type Sequel = measured(start: Shift, anchor: Shift) | ruled
 
 test "a ruling that's written after drilling changes nothing but the falls that it covers" (
@@ -663,12 +655,12 @@ test "a ruling that's written after drilling changes nothing but the falls that 
 ) {
   // The plan's last fall is just short of being flagged, or is ruled on by Bo.
   anchor = each(1_212, 1_280)
-  var crag = drilled_crag(long_finish(0, anchor), long_finish(0, anchor))
+  var crag = drilled_crag(long_finish(20, anchor), long_finish(20, anchor))
   var unruled_twin = copy crag, accepted = Map<Segment, Int>()
   for sequel in sequels {
     match sequel {
       :measured(start, shift) => {
-        crag.measure(long_finish(start, anchor + 25 * shift))
+        crag.measure(long_finish(20 + 20 * start, anchor + 25 * shift))
         unruled_twin.measure(crag.route.line())
       }
       :ruled => if crag.last_fall().is_flagged() {

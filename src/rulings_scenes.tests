@@ -4,17 +4,11 @@ import tasks
 import server/scenarios { power_loss, start }
 import ./cliff { Allowances, placeholder_allowances }
 import ./club { Club }
-import ./drawing { at, decking_line, drilled_at, runout_line, short_line, vertical }
-import ./geometry { Height }
+import ./drawing { at, decking_line, drilled_at, long_finish, runout_line, short_line, vertical }
 import ./line { Line }
 import ./scenes {
   expect_carried, expect_event, expect_outcome, expect_refusal, expect_unruled, measure, old_route,
   open_count, path_of, propose, ruled_and_approved, ruled_checks, ruling_on, with_server,
-}
-
-// Its last fall runs from the bolt at 900, and is the only one that may be flagged.
-fn long_finish(start: Height, anchor: Height) -> Line {
-  Line { ..vertical([370, 500, 700, 900, anchor]), start: at(1_000, start) }
 }
 
 // The decking line from higher ground, and so far to the side that its second fall is still 510.

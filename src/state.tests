@@ -1,11 +1,22 @@
 // These tests break each rule in `State.rules` on purpose. The handlers never do, so nothing else
 // would notice if a rule were weakened or removed.
-import ./club { signed }
+import ./club { approvals, signed }
 import ./drawing { at, runout_line, safe_line, with_ledge }
 import ./geometry { Rectangle }
-import ./neighbors
 import ./route { BoltMove, Measurement, NewRuling, propose, Verdict }
 import ./falls
+
+// Saves a step as a handler does, but without the rules. A new id proposes a route.
+pub fn save_step(edit state: State, id: Str, step: Step, by: Signature) {
+  route = replay.replayed(state, id, "Sticky Rice", step, by) else panic("it's refused")
+  state.routes.put(id, route)
+  state.history.insert((id, "{state.history.size()}"), Event { step, revision: route.revision, by })
+}
+
+pub fn approve(edit state: State, id: Str) {
+  revision = state.routes.get(id)?.revision else panic("it was proposed")
+  for (name, step) in approvals(revision) { save_step(edit state, id, step, signed(name)) }
+}
 
 fn closure(x: Int) -> Closure {
   area = Rectangle { left: x, right: x + 100, bottom: 0, top: 3_000 }
@@ -105,9 +116,12 @@ test "a route changes only along with its history, which is never rewritten" {
 test "there are at most 2,000 routes" {
   proposal = Step.set_plan(safe_line())
   var state = club_state()
-  for i in 2..2_000 { state.save_step("{i}", proposal, signed("member {i % 4}")) }
+  for i in 2..2_000 {
+    save_step(edit state, "{i}", proposal, signed("member {i % 4}"))
+  }
+
   expect state.accepts("last", proposal, signed("ann"))
-  state.save_step("last", proposal, signed("ann"))
+  save_step(edit state, "last", proposal, signed("ann"))
   expect not state.accepts("another", proposal, signed("ann"))
 }
 
@@ -134,21 +148,9 @@ test "only a bolter reviews or rules" {
   expect who_may(state => state.record(id, route)) == ["bo"]
 }
 
-// Saves a step as a handler does, but without the rules. A new id proposes a route.
-fn State.save_step(edit self, id: Str, step: Step, by: Signature) {
-  var route = @routes.get(id) else {
-    :set_plan(plan) = step else panic("a route begins with its plan")
-    propose("Sticky Rice", plan, by, @cliff())
-  }
-
-  route.apply(step, by, @cliff(), neighbors.brought_by(step, id, route, self))
-  @routes.put(id, route)
-  @history.insert((id, "{@history.size()}"), Event { step, revision: route.revision, by })
-}
-
 fn State.accepts(self, id: Str, step: Step, by: Signature) -> Bool {
   var after = copy self, tx = saved_state.fake_tx(by.member, by.at)
-  after.save_step(id, step, by)
+  save_step(edit after, id, step, by)
   saved_state.run_rules(self, after, edit tx)
   tx.broken_rule is none
 }
@@ -160,9 +162,9 @@ fn on_day(day: Int, name: Str) -> Signature {
 test "one member can't use up the club's routes, however slowly they propose" {
   var state = club_state()
   proposal = Step.set_plan(safe_line())
-  for day in 1..499 { state.save_step("{day}", proposal, on_day(day, "ann")) }
+  for day in 1..499 { save_step(edit state, "{day}", proposal, on_day(day, "ann")) }
   expect state.accepts("last", proposal, on_day(499, "ann"))
-  state.save_step("last", proposal, on_day(499, "ann"))
+  save_step(edit state, "last", proposal, on_day(499, "ann"))
   expect not state.accepts("another", proposal, on_day(500, "ann"))
   expect state.accepts("another", proposal, on_day(500, "bo"))
 }
@@ -178,11 +180,9 @@ fn state_with_approved_route() -> State {
   var state = club_state()
   state.roles.put("cy", :bolter)
   state.roles.put("dao", :volunteer)
-  state.save_step("runout", :set_plan(runout_line()), signed("ann"))
-  state.save_step("runout", runout_ruling(), signed("bo"))
-  state.save_step("runout", :consent(yes), signed("kham"))
-  for name in ["bo", "cy"] { state.save_step("runout", :review(yes), signed(name)) }
-  state.save_step("runout", :test_climb(yes), signed("dao"))
+  save_step(edit state, "runout", :set_plan(runout_line()), signed("ann"))
+  save_step(edit state, "runout", runout_ruling(), signed("bo"))
+  approve(edit state, "runout")
   state
 }
 
@@ -199,9 +199,9 @@ test "whichever step a member repeats, they can store only 1,000 in a day" {
   )
 
   var state = state_with_approved_route()
-  for _ in 1..1_000 { state.save_step("runout", step, on_day(1, name)) }
+  for _ in 1..1_000 { save_step(edit state, "runout", step, on_day(1, name)) }
   expect state.accepts("runout", step, on_day(1, name))
-  state.save_step("runout", step, on_day(1, name))
+  save_step(edit state, "runout", step, on_day(1, name))
 
   expect not state.accepts("runout", step, on_day(1, name))
   expect state.accepts("runout", step, on_day(2, name))
@@ -217,7 +217,7 @@ test "a withdrawal or a new no is saved even past the day's limit" {
   )
 
   var state = state_with_approved_route()
-  for _ in 0..1_000 { state.save_step("runout", usual, on_day(1, name)) }
+  for _ in 0..1_000 { save_step(edit state, "runout", usual, on_day(1, name)) }
   expect state.accepts("runout", stop, on_day(1, name))
 }
 
@@ -225,19 +225,19 @@ test "each climber's first failed climb is saved past the day's limit, and no re
   var state = state_with_approved_route()
   state.roles.put("eve", :volunteer)
   for _ in 0..1_000 {
-    state.save_step("eve's", :set_plan(safe_line()), on_day(1, "eve"))
+    save_step(edit state, "eve's", :set_plan(safe_line()), on_day(1, "eve"))
   }
 
-  state.save_step("runout", :test_climb(no), on_day(1, "dao"))
+  save_step(edit state, "runout", :test_climb(no), on_day(1, "dao"))
   expect state.accepts("runout", :test_climb(no), on_day(1, "eve"))
-  state.save_step("runout", :test_climb(no), on_day(1, "eve"))
+  save_step(edit state, "runout", :test_climb(no), on_day(1, "eve"))
   expect not state.accepts("runout", :test_climb(no), on_day(1, "eve"))
 }
 
 test "a member who was over their share before it had a limit can still work on their routes" {
   var state = club_state()
   for i in 0..600 {
-    state.save_step("{i}", :set_plan(safe_line()), signed("ann"))
+    save_step(edit state, "{i}", :set_plan(safe_line()), signed("ann"))
   }
 
   expect state.accepts("rice", :set_plan(runout_line()), on_day(1, "ann"))
