@@ -57,14 +57,6 @@ pub type Route {
 
 pub Route is store.Row
 
-// An experienced bolter's written reason for accepting a flagged fall.
-pub data Ruling {
-  fall: Fall,
-  reason: Note,
-  by: Signature,
-  survey_revision: Int? = none,  // the last that had been measured, when this was written
-}
-
 pub data Decision is Json { approves: Bool, note: Note?, by: Signature }
 
 // The positions that were measured after a revision was drilled.

@@ -281,35 +281,6 @@ fn Route.revise(edit self, plan: Line) {
   @saved_encounters = Set()
 }
 
-// Takes the plan and the line that the route is about to have. The plan's rulings are kept beside
-// the measured line's, in case a measurement was mistyped.
-fn Route.drop_stale_rulings(edit self, plan: Line, line: Line) {
-  stretches = plan.stretches() + line.stretches()
-  @rulings.retain(ruling => stretches.has(ruling.fall.stretch))
-
-  // Higher ground is hit harder, though the fall is no longer and has the same flags.
-  if line.start.y > @line().start.y { @rulings.retain(ruling => not ruling.fall.hits_ground) }
-}
-
-fn Route.rule(edit self, new: NewRuling, by: Signature, cliff: Cliff) {
-  if by.member == @proposer.member { fail Refusal.own_route }
-  if is_closed(@line(), cliff) { fail Refusal.closed_area }
-  if not (new.fall.is_flagged() and @falls(cliff).has(new.fall)) { fail Refusal.no_such_fall }
-  if not has_letters(new.reason) { fail Refusal.no_reason }
-
-  // Once the route is measured, the plan's rulings aren't replaced, since only they are carried.
-  @rulings = @rulings.filter(ruling => {
-    ruling.fall.stretch != new.fall.stretch or (@is_measured() and @is_for_plan(ruling))
-  })
-
-  @rulings.push(Ruling {
-    fall: new.fall,
-    reason: new.reason,
-    by,
-    survey_revision: @survey?.revision,
-  })
-}
-
 // A member's role can change, so having this one doesn't show that they aren't a test climber or
 // a reviewer.
 fn Route.answer_for_village(edit self, verdict: Verdict, by: Signature, cliff: Cliff) {
