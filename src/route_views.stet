@@ -85,7 +85,6 @@ fn fall_checks(route: Route, cliff: Cliff) -> List<FallCheck> {
   claim result.size == expected.size
   claim every i, shown in result { identical(shown.fall, expected[i]) }
   claim every i, shown in result { shown.before == route.line().name_of_end(i) }
-  claim every shown in result { shown.ruling is none or not route.rulings.is_empty() }
   claim every shown in result {
     shown.is_flagged
       == (shown.fall.is_too_long or shown.fall.hits_ground or not shown.fall.ledges.is_empty())
@@ -118,9 +117,9 @@ fn fall_checks(route: Route, cliff: Cliff) -> List<FallCheck> {
   List.filled_by(estimates.size, i => {
     fall = estimates[i]
     ruling = route.ruling_for(i, fall, cliff).map(found => RulingView {
-      reason: found.reason,
-      by: found.by,
-      is_carried: not fall.is_no_worse_than(found.fall),
+      reason: found.ruling.reason,
+      by: found.ruling.by,
+      is_carried: found.is_carried,
     })
 
     FallCheck { before: line.name_of_end(i), fall, is_flagged: fall.is_flagged(), ruling }

@@ -39,18 +39,21 @@ fn Route.drop_stale_rulings(edit self, plan: Line, line: Line) {
   if line.start.y > @line().start.y { @rulings.retain(ruling => not ruling.fall.hits_ground) }
 }
 
+pub data FoundRuling { ruling: read Ruling, is_carried: Bool }
+
 // `fall` is the one on the line's stretch at `index`.
-pub fn Route.ruling_for(self, index: Size, fall: Fall, cliff: Cliff) -> read Ruling? {
+pub fn Route.ruling_for(self, index: Size, fall: Fall, cliff: Cliff) -> FoundRuling? {
   claim (result is not none)
     == any ruling in @rulings { ruling.covers(fall) or @carries(ruling, index, fall, cliff) }
 
-  spec is_covered = any ruling in @rulings { ruling.covers(fall) }
-  claim if result is some(found) {
-    @rulings.has(found)
-      and if is_covered { found.covers(fall) } else { @carries(found, index, fall, cliff) }
+  claim if result is some(FoundRuling { ruling, is_carried }) {
+    @rulings.has(ruling)
+      and is_carried == (every other in @rulings { not other.covers(fall) })
+      and if is_carried { @carries(ruling, index, fall, cliff) } else { ruling.covers(fall) }
   }
 
-  @covering_ruling(fall) else @carried_ruling(index, fall, cliff)
+  if @covering_ruling(fall) is some(ruling) { return FoundRuling { ruling, is_carried: false } }
+  FoundRuling { ruling: try @carried_ruling(index, fall, cliff), is_carried: true }
 }
 
 fn Route.covering_ruling(self, fall: Fall) -> read Ruling? {
@@ -128,7 +131,7 @@ pub proof fn no_strike_opens_unruled(route: Route, cliff: Cliff, index: Size, le
   }
 
   prove route.are_falls_settled(cliff)
-  if route.ruling_for(index, fall, cliff) is some(found) { prove here.has(found) }
+  if route.ruling_for(index, fall, cliff) is some(found) { prove here.has(found.ruling) }
 }
 
 // A bolter copied one of the falls of the route `seen`. Whatever has happened since, to the route
@@ -161,7 +164,7 @@ pub proof fn no_higher_ground_is_settled(route: Route, cliff: Cliff, index: Size
   require route.was_ruled_from_no_lower(), fall.hits_ground
 
   claim if route.ruling_for(index, fall, cliff) is some(found)
-      and found.fall.start_height is some(seen) {
+      and found.ruling.fall.start_height is some(seen) {
     route.line().start.y <= seen
   }
 }

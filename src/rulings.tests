@@ -25,7 +25,7 @@ fn Crag.overshoots(self) -> List<Int> {
 
 fn Crag.last_fall(self) -> Fall { @route.falls(@cliff)[4] }
 
-fn Crag.last_ruling(self) -> Ruling? { @route.ruling_for(4, @last_fall(), @cliff) }
+fn Crag.last_ruling(self) -> Ruling? { @route.ruling_for(4, @last_fall(), @cliff)?.ruling }
 
 test "a flagged fall is settled by someone else's ruling" {
   var crag = Crag(runout_line())

@@ -124,5 +124,5 @@ fn ended(now: Route, tried: Route, cliff: Cliff) -> Ended {
 fn shown_rulings(route: Route, cliff: Cliff) -> List<Ruling> {
   estimates = route.falls(cliff)
   shown = List.filled_by(estimates.size, i => route.ruling_for(i, estimates[i], cliff))
-  route.rulings.filter(ruling => shown.any(found => found == ruling))
+  route.rulings.filter(ruling => shown.any(found => found?.ruling == ruling))
 }
