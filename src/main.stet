@@ -7,7 +7,7 @@
 // - `falls.along` estimates each stretch afresh, whenever a route is read or changed (3, 4 and 6).
 // - `Route.ruling_for` carries a plan's ruling to its measured fall, which a report marks (10).
 // - `Route.rule` takes only a fall as it is now, which includes its start's height (3).
-// - `neighbors.brought_by` finds a measurement's new neighbors, which keep a route off plan (9).
+// - `new_neighbors.of_step` finds a measurement's new neighbors, which keep a route off plan (9).
 //   `Route.encounters` keeps what made each one new, for the rest of that revision (9).
 // - `Slot.room` in src/advice.stet tries a bolt at every height in its reach (11).
 // - `State.rules` keeps each decision to its role, and protects the history (2, 5 and 7).

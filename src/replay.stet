@@ -2,6 +2,7 @@
 // so all that's claimed of `propose` and `Route.apply` is true of what the server saves. The server
 // never runs this code.
 import ./neighbors
+import ./new_neighbors
 import ./route { propose, Route, Step }
 import ./signature { Name, Signature }
 import ./state { Role, State }
@@ -69,7 +70,7 @@ pub fn replayed(state: State, id: Str, name: Name, step: Step, by: Signature) ->
     return propose(name, plan, by, state.cliff()) catch _ { return none }
   }
 
-  brought = neighbors.brought_by(step, id, route, state)
-  route.apply(step, by, state.cliff(), brought) catch _ { return none }
+  found = new_neighbors.of_step(step, id, route, state)
+  route.apply(step, by, state.cliff(), new_neighbors: found) catch _ { return none }
   route
 }

@@ -10,6 +10,7 @@ import ./cliff { Allowances, Cliff }
 import ./falls { Fall }
 import ./geometry { Point }
 import ./line { Line }
+import ./new_neighbors { NewNeighbor }
 import ./refusal { Refusal }
 import ./signature { has_letters, Name, Note, Signature }
 
@@ -35,7 +36,7 @@ pub type Route {
   pub readonly new_neighbors: List<Text> = [],
 
   // What has made a neighbor new in any of this revision's measurements. Read it by `encounters`.
-  saved_encounters: Set<Encounter> = Set(),
+  saved_encounters: Set<NewNeighbor> = Set(),
 }
   // Nobody approves their own route, and its test climbers are never among its reviewers.
   claim every ruling in @rulings { ruling.by.member != @proposer.member }
@@ -62,20 +63,10 @@ pub data Decision is Json { approves: Bool, note: Note?, by: Signature }
 // The positions that were measured after a revision was drilled.
 pub data Survey is Json { line: Line, revision: Int, by: Signature }
 
-// How the plan lay beside a neighbor, when a measurement came closer to it and made it new.
-pub data Encounter {
-  id: Text,
-  did_plan_crowd: Bool = false,  // If not, the plan was clear of it.
-
-  // A neighbor may have both a drilled line and a plan. This is the other of the two, if the plan
-  // was in a worse conflict with that one.
-  other_line: Line? = none,
-}
-
 // An earlier build saved only the ids, and the plan is taken to have been clear of those.
-pub fn Route.encounters(self) -> Set<Encounter> {
+pub fn Route.encounters(self) -> Set<NewNeighbor> {
   if not @saved_encounters.is_empty() { return @saved_encounters }
-  Set.of(@new_neighbors.map(id => Encounter { id }))
+  Set.of(@new_neighbors.map(id => NewNeighbor { id }))
 }
 
 pub fn Route.is_measured(self) -> Bool { @survey?.revision == @revision }

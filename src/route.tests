@@ -13,7 +13,7 @@ fn Crag.new(line: Line) -> Crag {
 pub fn Crag.status(self) -> Status { @route.status(@cliff) }
 
 pub fn Crag.act(edit self, name: Str, step: Step) {
-  @route.apply(step, signed(name), @cliff, brought: [])
+  @route.apply(step, signed(name), @cliff, new_neighbors: [])
 }
 
 pub fn Crag.ruling_on(self, stretch: Int) -> Step {
@@ -343,7 +343,7 @@ test "the plan is taken to have been clear of a new neighbor that an earlier bui
   var crag = approved_crag()
   crag.measure(safe_line(1_020))
   crag.route = Route { ..crag.route, new_neighbors: ["tufa"] }
-  remembered = Set.of([Encounter { id: "tufa", did_plan_crowd: false, other_line: none }])
+  remembered = Set.of([NewNeighbor { id: "tufa", did_plan_crowd: false, other_line: none }])
   expect crag.route.encounters() == remembered
 
   crag.measure(safe_line())

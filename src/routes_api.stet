@@ -6,7 +6,7 @@ import server/verbs { Verbs }
 import ./access
 import ./geometry { Point }
 import ./line { Line }
-import ./neighbors
+import ./new_neighbors
 import ./paging { Listing, Wanted }
 import ./route { BoltMove, Measurement, NewRuling, propose, Step, Verdict }
 import ./route_views { OpenRoute, Report, Summary }
@@ -139,8 +139,11 @@ fn take_step(caller: SignedIn<Text>, request: Request, id: Str, step: Step) -> R
     by = access.sign(state, tx, access.duty_for(step))
     var route = error.found(state.routes.get(id))
     if route.is_stopped_by(step, by) { tx.allow_when_full() }
-    brought = neighbors.brought_by(step, id, route, state)
-    route.apply(step, by, state.cliff(), brought) catch refusal { fail refusal.error() }
+    found = new_neighbors.of_step(step, id, route, state)
+    route.apply(step, by, state.cliff(), new_neighbors: found) catch refusal {
+      fail refusal.error()
+    }
+
     state.save_route(edit tx, id, route, step, by)
     http.json_of(200, route_views.report(id, route, state))
   })

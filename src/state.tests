@@ -13,9 +13,24 @@ pub fn save_step(edit state: State, id: Str, step: Step, by: Signature) {
   state.history.insert((id, "{state.history.size()}"), Event { step, revision: route.revision, by })
 }
 
+// Ann proposes the route, or gives it a new plan.
+pub fn send_plan(edit state: State, id: Str, line: Line) {
+  save_step(edit state, id, :set_plan(line), signed("ann"))
+}
+
+fn revision_of(state: State, id: Str) -> Int {
+  state.routes.get(id)?.revision else panic("it was proposed")
+}
+
 pub fn approve(edit state: State, id: Str) {
-  revision = state.routes.get(id)?.revision else panic("it was proposed")
-  for (name, step) in approvals(revision) { save_step(edit state, id, step, signed(name)) }
+  for (name, step) in approvals(revision_of(state, id)) {
+    save_step(edit state, id, step, signed(name))
+  }
+}
+
+pub fn measure(edit state: State, id: Str, line: Line) {
+  measurement = Measurement { revision: revision_of(state, id), line }
+  save_step(edit state, id, :measure(measurement), signed("ann"))
 }
 
 fn closure(x: Int) -> Closure {
@@ -129,7 +144,7 @@ const yes = Verdict { revision: 1, approves: true }
 
 test "only the village consents" {
   var route = anns_route()
-  route.apply(:consent(yes), signed("kham"), Cliff {}, brought: [])
+  route.apply(:consent(yes), signed("kham"), Cliff {}, new_neighbors: [])
   id = each("rice", "new")
   expect who_may(state => state.record(id, route)) == ["kham"]
 }
@@ -142,7 +157,7 @@ test "only a bolter reviews or rules" {
     each(Step.rule(ruling), Step.review(Verdict { ..yes, approves: false })),
     signed("bo"),
     cliff,
-    brought: [],
+    new_neighbors: [],
   )
   id = each("rice", "new")
   expect who_may(state => state.record(id, route)) == ["bo"]

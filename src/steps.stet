@@ -23,8 +23,14 @@ pub data Verdict is Json { revision: Int, approves: Bool, note: Note? = none }
 
 pub data Measurement is Json { revision: Int, line: Line }
 
-// `brought` is what `neighbors.brought_by` gives for this step.
-pub fn Route.apply(edit self, step: Step, by: Signature, cliff: Cliff, brought: [Encounter]) {
+// `new_neighbors` is what `new_neighbors.of_step` gives for this step.
+pub fn Route.apply(
+  edit self,
+  step: Step,
+  by: Signature,
+  cliff: Cliff,
+  new_neighbors: [NewNeighbor],
+) {
   claim succeeds == (old self).allows(step, by.member, cliff)
   claim if fails { identical(self, old self) }
   claim if succeeds and step is :move_bolt(move) {
@@ -153,15 +159,15 @@ pub fn Route.apply(edit self, step: Step, by: Signature, cliff: Cliff, brought: 
 
   // Its new neighbors are saved with it, and stay until the next measurement or the next plan.
   claim if succeeds and step is :measure(_) {
-    @new_neighbors == sorted_ids(brought)
+    @new_neighbors == sorted_ids(new_neighbors)
   } else {
     @new_neighbors == old @new_neighbors or @revision > old @revision
   }
 
   // What made them new stays for the whole revision, even once a correction is clear of them.
-  claim every encounter: Encounter {
+  claim every encounter: NewNeighbor {
     is_kept = @revision == old @revision and (old self).encounters().has(encounter)
-    is_added = succeeds and step is :measure(_) and brought.has(encounter)
+    is_added = succeeds and step is :measure(_) and new_neighbors.has(encounter)
     @encounters().has(encounter) == (is_kept or is_added)
   }
 
@@ -208,7 +214,7 @@ pub fn Route.apply(edit self, step: Step, by: Signature, cliff: Cliff, brought: 
     :consent(verdict) => @answer_for_village(verdict, by, cliff)
     :review(verdict) => @review(verdict, by, cliff)
     :test_climb(verdict) => @report_climb(verdict, by, cliff)
-    :measure(measurement) => @measure(measurement, by, cliff, brought)
+    :measure(measurement) => @measure(measurement, by, cliff, new_neighbors)
     :withdraw => @withdraw(by)
   }
 }
@@ -333,7 +339,7 @@ fn Route.measure(
   measurement: Measurement,
   by: Signature,
   cliff: Cliff,
-  brought: [Encounter],
+  new_neighbors: [NewNeighbor],
 ) {
   if by.member != @proposer.member { fail Refusal.not_proposer }
   if measurement.revision != @revision { fail Refusal.stale_revision }
@@ -346,12 +352,12 @@ fn Route.measure(
   @drop_stale_rulings(@plan, measurement.line)
   @survey = Survey { line: measurement.line, revision: @revision, by }
   var encounters = @encounters()
-  encounters.extend(brought)
+  encounters.extend(new_neighbors)
   @saved_encounters = encounters
-  @new_neighbors = sorted_ids(brought)
+  @new_neighbors = sorted_ids(new_neighbors)
 }
 
-fn sorted_ids(encounters: [Encounter]) -> List<Text> {
+fn sorted_ids(encounters: [NewNeighbor]) -> List<Text> {
   claim every encounter in encounters { result.has(encounter.id) }
   claim every id in result {
     any encounter in encounters { encounter.id == id }

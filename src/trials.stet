@@ -76,7 +76,7 @@ pub fn of_route(id: Str, route: Route, plan: Line?, state: State) -> Trial {
 
   var tried = copy route
   if plan is some(line) {
-    tried.apply(:set_plan(line), route.proposer, without_closures(state.cliff()), brought: [])
+    tried.apply(:set_plan(line), route.proposer, without_closures(state.cliff()), new_neighbors: [])
   }
 
   answer(id, route, tried, state)

@@ -1,5 +1,6 @@
-// What must never happen to a neighbor, said without the rules for finding or remembering one.
-part of neighbors
+// What must never happen with a new neighbor, said without the rules for finding or remembering
+// one.
+part of new_neighbors
 
 // Suppose that a measured line was in a worse conflict with a neighbor than the plan was, and the
 // route has kept what that brought, as `Route.apply` claims. However the cliff has changed since, a
@@ -18,9 +19,9 @@ pub proof fn a_new_neighbor_stays_new(
 ) {
   require not (state.old_routes.has(neighbor.id) and state.routes.has(neighbor.id))
   require of_route(id, first.line, state).has(neighbor)
-  require not neighbor.is_known_from(of_route(id, route.plan, state))
-  require every met in brought_by(:measure(first), id, route, state) {
-    later_route.encounters().has(met)
+  require not is_known_from(neighbor, of_route(id, route.plan, state))
+  require every new in of_step(:measure(first), id, route, state) {
+    later_route.encounters().has(new)
   }
 
   spec line = later_neighbor.line(later_state)
@@ -31,20 +32,18 @@ pub proof fn a_new_neighbor_stays_new(
   require later_neighbor.conflict is :crosses or neighbor.conflict is :crowds
   require second_line is none or line != second_line or line == neighbor.line(state)
 
-  claim any met in brought_by(:measure(again), id, later_route, later_state) {
-    met.id == neighbor.id
-  }
+  claim any new in of_step(:measure(again), id, later_route, later_state) { new.id == neighbor.id }
 
   spec planned = of_route(id, route.plan, state)
-  spec found = met_now(of_route(id, first.line, state), planned, state)
+  spec found = new_against_plan(of_route(id, first.line, state), planned, state)
   spec measured = of_route(id, again.line, later_state)
-  if found.first_where(met => neighbor.is_met_as(met, planned, state)) is some(met) {
-    prove later_route.encounters().has(met)
-    prove later_neighbor.conflict is :crosses or not met.did_plan_crowd
+  if found.first_where(new => new.describes(neighbor, planned, state)) is some(new) {
+    prove later_route.encounters().has(new)
+    prove later_neighbor.conflict is :crosses or not new.did_plan_crowd
     equal_lines_conflict_alike(id, first.line, route.plan, state, neighbor)
-    prove met.other_line is none or met.other_line != neighbor.line(state)
-    prove later_neighbor.repeats(met, later_state)
-    prove met_again(measured, later_route.encounters(), later_state).has(met)
+    prove new.other_line is none or new.other_line != neighbor.line(state)
+    prove is_still_new(later_neighbor, new, later_state)
+    prove still_new(measured, later_route.encounters(), later_state).has(new)
   }
 }
 
@@ -67,23 +66,4 @@ proof fn equal_lines_conflict_alike(
       planned.has(Neighbor { ..neighbor, conflict: seen.conflict })
     }
   }
-}
-
-// Suppose that a line crosses the plan of a route which hasn't been withdrawn. Its report shows
-// that crossing, unless the route has been drilled as planned, and so is compared as drilled.
-pub proof fn no_live_plan_is_hidden(
-  own_id: Text,
-  line: Line,
-  id: Text,
-  route: Route,
-  state: State,
-) {
-  require identical(state.routes.row(id), some(route)), id != own_id, not route.is_withdrawn
-  require conflict(line, route.plan, state.allowances.min_spacing) == :crosses
-
-  spec as_planned = Neighbor { id, name: route.name, is_drilled: false, conflict: :crosses }
-  claim of_route(own_id, line, state).has(as_planned)
-    or (route.survey is some(survey)
-      and survey.revision == route.revision
-      and survey.line.follows(route.plan, state.allowances.drilling_tolerance))
 }
