@@ -5,6 +5,13 @@ import ./line { Line }
 
 pub type Conflict = crosses | crowds
 
+// None stands for lines that are clear of each other.
+pub table is_worse(conflict: Conflict?, than: Conflict?) -> Bool {
+  some(_)        | none          => true
+  some(:crosses) | some(:crowds) => true
+  _              | _             => false
+}
+
 // Lines that meet anywhere cross, even at a shared start or anchor. Otherwise they crowd each other
 // if they come closer than `min_spacing`.
 pub fn conflict(a: Line, b: Line, min_spacing: Length) -> Conflict? {

@@ -9,15 +9,6 @@ import ./state { State }
 // A neighbor that isn't drilled is only someone's plan.
 pub data Neighbor is Json { id: Text, name: Text, is_drilled: Bool, conflict: Conflict }
 
-// This is none for an old route, which has no second line to be told from.
-pub fn Neighbor.line(self, state: State) -> Line? {
-  try state.routes.read(@id, route => if @is_drilled {
-    route.survey?.line
-  } else {
-    some(route.plan)
-  })
-}
-
 // Returns the other lines that a route's line crosses or crowds. Drilled bolts stay in the rock, so
 // they count even if their route has since been withdrawn or has a new plan.
 pub fn of_route(own_id: Str, line: Line, state: State) -> List<Neighbor> {

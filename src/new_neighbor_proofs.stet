@@ -19,18 +19,19 @@ pub proof fn a_new_neighbor_stays_new(
 ) {
   require not (state.old_routes.has(neighbor.id) and state.routes.has(neighbor.id))
   require of_route(id, first.line, state).has(neighbor)
-  require not is_known_from(neighbor, of_route(id, route.plan, state))
+  require is_new(neighbor, of_route(id, route.plan, state))
   require every new in of_step(:measure(first), id, route, state) {
     later_route.encounters().has(new)
   }
 
-  spec line = later_neighbor.line(later_state)
-  spec second_line = Neighbor { ..neighbor, is_drilled: not neighbor.is_drilled }.line(state)
+  spec line = line_of(later_neighbor.id, later_neighbor.is_drilled, later_state)
+  spec first_line = line_of(neighbor.id, neighbor.is_drilled, state)
+  spec second_line = line_of(neighbor.id, not neighbor.is_drilled, state)
 
   require of_route(id, again.line, later_state).has(later_neighbor)
   require later_neighbor.id == neighbor.id
   require later_neighbor.conflict is :crosses or neighbor.conflict is :crowds
-  require second_line is none or line != second_line or line == neighbor.line(state)
+  require second_line is none or line != second_line or line == first_line
 
   claim any new in of_step(:measure(again), id, later_route, later_state) { new.id == neighbor.id }
 
@@ -41,7 +42,7 @@ pub proof fn a_new_neighbor_stays_new(
     prove later_route.encounters().has(new)
     prove later_neighbor.conflict is :crosses or not new.did_plan_crowd
     equal_lines_conflict_alike(id, first.line, route.plan, state, neighbor)
-    prove new.other_line is none or new.other_line != neighbor.line(state)
+    prove new.other_line is none or new.other_line != first_line
     prove is_still_new(later_neighbor, new, later_state)
     prove still_new(measured, later_route.encounters(), later_state).has(new)
   }
@@ -59,10 +60,11 @@ proof fn equal_lines_conflict_alike(
     not state.old_routes.has(neighbor.id) or not state.routes.has(neighbor.id)
 
   spec planned = of_route(id, plan, state)
+  spec its_line = line_of(neighbor.id, neighbor.is_drilled, state)
   claim every seen in planned {
     if seen.id == neighbor.id
-        and seen.line(state) is not none
-        and seen.line(state) == neighbor.line(state) {
+        and its_line is not none
+        and its_line == line_of(seen.id, seen.is_drilled, state) {
       planned.has(Neighbor { ..neighbor, conflict: seen.conflict })
     }
   }

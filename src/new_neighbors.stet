@@ -2,7 +2,7 @@
 // reviewers never weighed that conflict, so it keeps the route from opening.
 part new_neighbor_proofs
 
-import ./conflicts { Conflict }
+import ./conflicts { Conflict, is_worse }
 import ./line { Line }
 import ./neighbors { Neighbor, of_route }
 import ./route { Measurement, Route, Step }
@@ -18,7 +18,8 @@ pub data NewNeighbor {
   other_line: Line? = none,
 }
 
-// Returns what makes each new neighbor of a measurement new. Other steps bring none.
+// Returns the new neighbors that a step brings, which only a measurement does. One id may come up
+// more than once, if there's more than one reason why it's new.
 pub fn of_step(step: Step, own_id: Str, route: Route, state: State) -> List<NewNeighbor> {
   :measure(sent) = step else return []
   measured = of_route(own_id, sent.line, state)
@@ -26,34 +27,70 @@ pub fn of_step(step: Step, own_id: Str, route: Route, state: State) -> List<NewN
     + still_new(measured, route.encounters(), state)
 }
 
-// A route that has a drilled line and a plan is two neighbors, and is new if either of them is.
+// `measured` and `planned` are the neighbors of the measured line and of the plan. A route that has
+// a drilled line and a plan is two neighbors, and is new if either of them is.
 fn new_against_plan(measured: [Neighbor], planned: [Neighbor], state: State) -> List<NewNeighbor> {
   claim every neighbor in measured {
-    is_known_from(neighbor, planned)
-      or any new in result { new.describes(neighbor, planned, state) }
+    not is_new(neighbor, planned) or any new in result { new.describes(neighbor, planned, state) }
   }
 
   claim every new in result {
     any neighbor in measured {
-      not is_known_from(neighbor, planned) and new.describes(neighbor, planned, state)
+      is_new(neighbor, planned) and new.describes(neighbor, planned, state)
     }
   }
 
-  known = Set.of(planned)
-  measured.filter(neighbor => not is_beside_plan(neighbor, known)).map(neighbor => {
-    did_plan_crowd = is_beside_plan(Neighbor { ..neighbor, conflict: :crowds }, known)
-    other = Neighbor {
-      ..neighbor,
-      is_drilled: not neighbor.is_drilled,
-      conflict: if did_plan_crowd { :crosses } else { :crowds },
+  plan = PlanConflicts(planned)
+  are_new = measured.filter(neighbor => {
+    is_worse(neighbor.conflict, than: plan.conflict_with(neighbor.id, neighbor.is_drilled))
+  })
+
+  prove every neighbor in measured { are_new.has(neighbor) == is_new(neighbor, planned) }
+  are_new.map(neighbor => {
+    with_this_line = plan.conflict_with(neighbor.id, neighbor.is_drilled)
+    with_other_line = plan.conflict_with(neighbor.id, not neighbor.is_drilled)
+    other_line = if is_worse(with_other_line, than: with_this_line) {
+      line_of(neighbor.id, not neighbor.is_drilled, state)
+    } else {
+      none
     }
 
-    other_line = if is_beside_plan(other, known) { other.line(state) } else { none }
-    NewNeighbor { id: neighbor.id, did_plan_crowd, other_line }
+    NewNeighbor { id: neighbor.id, did_plan_crowd: with_this_line == :crowds, other_line }
   })
 }
 
-// The plan isn't compared afresh with these, since the neighbor may have been drilled toward it.
+// The lines that a plan crosses or crowds, each as its id and whether it's drilled. They're in sets
+// since there may be thousands, and each neighbor of a measurement is looked up among them.
+type PlanConflicts { crossed: Set<(Text, Bool)>, crowded: Set<(Text, Bool)> }
+
+fn PlanConflicts.new(planned: [Neighbor]) -> PlanConflicts {
+  claim every id: Text, is_drilled: Bool {
+    found = result.conflict_with(id, is_drilled)
+    (found is not none) == has_line(planned, id, is_drilled, at_least: :crowds)
+      and (found == :crosses) == has_line(planned, id, is_drilled, at_least: :crosses)
+  }
+
+  PlanConflicts { crossed: lines_in(:crosses, planned), crowded: lines_in(:crowds, planned) }
+}
+
+fn lines_in(conflict: Conflict, neighbors: [Neighbor]) -> Set<(Text, Bool)> {
+  claim every id: Text, is_drilled: Bool {
+    result.has((id, is_drilled)) == any seen in neighbors {
+      seen.id == id and seen.is_drilled == is_drilled and seen.conflict == conflict
+    }
+  }
+
+  in_conflict = neighbors.filter(seen => seen.conflict == conflict)
+  Set.of(in_conflict.map(seen => (seen.id, seen.is_drilled)))
+}
+
+fn PlanConflicts.conflict_with(self, id: Str, is_drilled: Bool) -> Conflict? {
+  line: (Text, Bool) = (id, is_drilled)
+  if @crossed.has(line) { :crosses } else if @crowded.has(line) { :crowds } else { none }
+}
+
+// Returns those that were new earlier in this revision, and that the measured line is still too
+// close to. The plan isn't compared afresh, since a neighbor may have been drilled toward it.
 fn still_new(measured: [Neighbor], earlier: Set<NewNeighbor>, state: State) -> List<NewNeighbor> {
   claim every new: NewNeighbor {
     result.has(new)
@@ -69,27 +106,34 @@ fn still_new(measured: [Neighbor], earlier: Set<NewNeighbor>, state: State) -> L
 fn is_still_new(neighbor: Neighbor, new: NewNeighbor, state: State) -> Bool {
   neighbor.id == new.id
     and (neighbor.conflict is :crosses or not new.did_plan_crowd)
-    and (new.other_line is none or new.other_line != neighbor.line(state))
+    and (new.other_line is none
+      or new.other_line != line_of(neighbor.id, neighbor.is_drilled, state))
 }
 
-fn is_beside_plan(neighbor: Neighbor, known: Set<Neighbor>) -> Bool {
-  known.has(neighbor) or known.has(Neighbor { ..neighbor, conflict: :crosses })
+// A route's drilled line or its plan. This is none for an old route, which has no second line to be
+// told from.
+fn line_of(id: Str, is_drilled: Bool, state: State) -> Line? {
+  try state.routes.read(id, route => if is_drilled { route.survey?.line } else { some(route.plan) })
+}
+
+// The next three spell the rules out, so that a slip in `PlanConflicts` or `is_worse` can't pass.
+spec fn is_new(neighbor: Neighbor, planned: [Neighbor]) -> Bool {
+  not has_line(planned, neighbor.id, neighbor.is_drilled, at_least: neighbor.conflict)
 }
 
 spec fn NewNeighbor.describes(self, neighbor: Neighbor, planned: [Neighbor], state: State) -> Bool {
   worse: Conflict = if @did_plan_crowd { :crosses } else { :crowds }
-  other = Neighbor { ..neighbor, is_drilled: not neighbor.is_drilled, conflict: worse }
+  has_worse_line = has_line(planned, @id, not neighbor.is_drilled, at_least: worse)
   @id == neighbor.id
-    and @did_plan_crowd == is_known_from(Neighbor { ..neighbor, conflict: :crowds }, planned)
-    and @other_line == if is_known_from(other, planned) { other.line(state) } else { none }
+    and @did_plan_crowd == has_line(planned, @id, neighbor.is_drilled, at_least: :crowds)
+    and @other_line
+      == if has_worse_line { line_of(@id, not neighbor.is_drilled, state) } else { none }
 }
 
-// Whether the plan has this same line for a neighbor, in a conflict that's at least as bad.
-spec fn is_known_from(neighbor: Neighbor, planned: [Neighbor]) -> Bool {
+spec fn has_line(planned: [Neighbor], id: Text, is_drilled: Bool, at_least: Conflict) -> Bool {
   any seen in planned {
-    seen.id == neighbor.id
-      and seen.name == neighbor.name
-      and seen.is_drilled == neighbor.is_drilled
-      and (seen.conflict is :crosses or neighbor.conflict is :crowds)
+    seen.id == id
+      and seen.is_drilled == is_drilled
+      and (seen.conflict is :crosses or at_least is :crowds)
   }
 }
