@@ -21,7 +21,7 @@ pub proof fn a_new_neighbor_stays_new(
   require of_route(id, first.line, state).has(neighbor)
   require is_new(neighbor, of_route(id, route.plan, state))
   require every new in of_step(:measure(first), id, route, state) {
-    later_route.encounters().has(new)
+    later_route.new_neighbors.remembered.has(new)
   }
 
   spec line = line_of(later_neighbor.id, later_neighbor.is_drilled, later_state)
@@ -39,12 +39,12 @@ pub proof fn a_new_neighbor_stays_new(
   spec found = new_against_plan(of_route(id, first.line, state), planned, state)
   spec measured = of_route(id, again.line, later_state)
   if found.first_where(new => new.describes(neighbor, planned, state)) is some(new) {
-    prove later_route.encounters().has(new)
+    prove later_route.new_neighbors.remembered.has(new)
     prove later_neighbor.conflict is :crosses or not new.did_plan_crowd
     equal_lines_conflict_alike(id, first.line, route.plan, state, neighbor)
     prove new.other_line is none or new.other_line != first_line
     prove is_still_new(later_neighbor, new, later_state)
-    prove still_new(measured, later_route.encounters(), later_state).has(new)
+    prove still_new(measured, later_route.new_neighbors.remembered, later_state).has(new)
   }
 }
 

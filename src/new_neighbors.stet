@@ -2,6 +2,7 @@
 // reviewers never weighed that conflict, so it keeps the route from opening.
 part new_neighbor_proofs
 
+import server/store
 import ./conflicts { Conflict, is_worse }
 import ./line { Line }
 import ./neighbors { Neighbor, of_route }
@@ -18,13 +19,51 @@ pub data NewNeighbor {
   other_line: Line? = none,
 }
 
+// What a route keeps of one revision's new neighbors.
+pub type NewNeighbors {
+  // Those of the latest measurement, in order. They're stored as they were when it was sent, so
+  // that a later proposal can't take the route off the list.
+  pub readonly ids: List<Text>,
+
+  // Those of every measurement, even once a correction is clear of them.
+  pub readonly remembered: Set<NewNeighbor>,
+}
+
+pub NewNeighbors is store.Row
+
+pub fn NewNeighbors.new(
+  take ids: List<Text> = [],
+  take remembered: Set<NewNeighbor> = Set(),
+) -> NewNeighbors {
+  NewNeighbors { ids, remembered }
+}
+
+// Whether the latest measurement brought none.
+pub fn NewNeighbors.is_empty(self) -> Bool { @ids.is_empty() }
+
+pub fn NewNeighbors.record(edit self, found: [NewNeighbor]) {
+  @ids = sorted_ids(found)
+  @remembered.extend(found)
+}
+
+pub fn sorted_ids(found: [NewNeighbor]) -> List<Text> {
+  claim every new in found { result.has(new.id) }
+  claim every id in result {
+    any new in found { new.id == id }
+  }
+
+  claim every i in 1..result.size { result[i - 1] < result[i] }
+
+  Set.of(found.map(new => new.id)).keys().sorted()
+}
+
 // Returns the new neighbors that a step brings, which only a measurement does. One id may come up
 // more than once, if there's more than one reason why it's new.
 pub fn of_step(step: Step, own_id: Str, route: Route, state: State) -> List<NewNeighbor> {
   :measure(sent) = step else return []
   measured = of_route(own_id, sent.line, state)
   new_against_plan(measured, of_route(own_id, route.plan, state), state)
-    + still_new(measured, route.encounters(), state)
+    + still_new(measured, route.new_neighbors.remembered, state)
 }
 
 // `measured` and `planned` are the neighbors of the measured line and of the plan. A route that has

@@ -66,7 +66,7 @@ test "whatever a new neighbor does next, only a clearer line or a new revision g
       :set_spacing(steps) => state.allowances.min_spacing = 50 * steps
     }
 
-    expect state.route("a").new_neighbors == if is_held { ["b"] } else { [] }
+    expect state.route("a").new_neighbors.ids == if is_held { ["b"] } else { [] }
   }
 }
 
@@ -85,7 +85,7 @@ fn beside_redrawn_route(plan: Line) -> State {
 
 fn State.is_held_at(edit self, x: Across) -> Bool {
   measure(edit self, "a", safe_line(x))
-  @route("a").new_neighbors == ["b"]
+  @route("a").new_neighbors.ids == ["b"]
 }
 
 test "a correction may lie beside a new neighbor's second line just as the plan did" {

@@ -2,7 +2,7 @@
 //
 // Its falls and its status are never stored. They're worked out from the cliff as it is now, so a
 // new closure, ledge or allowance applies to every route at once.
-part rulings, status, steps, turns
+part rulings, status, steps, test_climbs, turns, upgrade
 
 import json { Json }
 import server/store
@@ -10,7 +10,7 @@ import ./cliff { Allowances, Cliff }
 import ./falls { Fall }
 import ./geometry { Point }
 import ./line { Line }
-import ./new_neighbors { NewNeighbor }
+import ./new_neighbors { NewNeighbor, NewNeighbors, sorted_ids }
 import ./refusal { Refusal }
 import ./signature { has_letters, Name, Note, Signature }
 
@@ -21,33 +21,25 @@ pub type Route {
   pub readonly revision: Int = 1,           // counts the plans that it has had
   pub readonly rulings: List<Ruling> = [],  // oldest first
 
-  // These four count for the current revision, though an objection or a failed test climb may have
+  // These three count for the current revision, though an objection or a failed test climb may have
   // been given on an earlier one.
   pub readonly consent: Decision? = none,
   pub readonly reviews: Map<Text, Decision> = Map(),  // by reviewer, so nobody counts twice
-  pub readonly test_climb: Decision? = none,  // the pass, or else the oldest failure that stands
-  pub readonly later_failures: List<Decision> = [],  // the others that stand, oldest first
+  test_climbs: List<Decision> = [],                   // those that stand, oldest first
 
   pub readonly survey: Survey? = none,  // the latest, which may be of an earlier revision
+  pub readonly new_neighbors: NewNeighbors = NewNeighbors(),  // of the current revision
   pub readonly is_withdrawn: Bool = false,
-
-  // The ids of the neighbors that the current revision's measurement brought. They're stored as
-  // they were when it was sent, so that a later proposal can't take this route off the list.
-  pub readonly new_neighbors: List<Text> = [],
-
-  // What has made a neighbor new in any of this revision's measurements. Read it by `encounters`.
-  saved_encounters: Set<NewNeighbor> = Set(),
 }
   // Nobody approves their own route, and its test climbers are never among its reviewers.
   claim every ruling in @rulings { ruling.by.member != @proposer.member }
   claim @consent?.by.member != @proposer.member and not @reviews.has(@proposer.member)
-  claim if @test_climb is some(climb) {
+  claim every climb in @test_climbs {
     climb.by.member != @proposer.member and not @reviews.has(climb.by.member)
   }
-  claim every climb in @later_failures {
-    not climb.approves and climb.by.member != @proposer.member and not @reviews.has(climb.by.member)
-  }
-  claim @later_failures.is_empty() or @test_climb?.approves == false
+
+  // A pass stands only by itself.
+  claim every climb in @test_climbs { not climb.approves or @test_climbs.size == 1 }
   claim if @survey is some(survey) { survey.revision <= @revision }
   claim every ruling in @rulings {
     if ruling.survey_revision is some(number) {
@@ -56,18 +48,15 @@ pub type Route {
   }
   claim @new_neighbors.is_empty() or @survey?.revision == @revision
 
-pub Route is store.Row
+pub Route is store.Row {
+  version = 2
+  fn upgrade(take old: RouteV1) -> Route { old.upgraded() }
+}
 
 pub data Decision is Json { approves: Bool, note: Note?, by: Signature }
 
 // The positions that were measured after a revision was drilled.
 pub data Survey is Json { line: Line, revision: Int, by: Signature }
-
-// An earlier build saved only the ids, and the plan is taken to have been clear of those.
-pub fn Route.encounters(self) -> Set<NewNeighbor> {
-  if not @saved_encounters.is_empty() { return @saved_encounters }
-  Set.of(@new_neighbors.map(id => NewNeighbor { id }))
-}
 
 pub fn Route.is_measured(self) -> Bool { @survey?.revision == @revision }
 
@@ -83,19 +72,6 @@ pub fn Route.is_within_tolerance(self, allowances: Allowances) -> Bool {
 }
 
 pub fn Route.falls(self, cliff: Cliff) -> List<Fall> { falls.along(@line(), cliff) }
-
-// Those that stand, oldest first.
-fn Route.failed_climbs(self) -> List<Decision> {
-  if @test_climb is some(oldest) and not oldest.approves { [oldest] + @later_failures } else { [] }
-}
-
-fn Route.has_failed_climb_by(self, member: Str) -> Bool {
-  @failed_climbs().any(climb => climb.by.member == member)
-}
-
-fn Route.is_test_climber(self, member: Str) -> Bool {
-  @test_climb?.by.member == member or @has_failed_climb_by(member)
-}
 
 fn is_closed(line: Line, cliff: Cliff) -> Bool {
   claim result == not avoids_closed_areas(line, cliff)
@@ -116,7 +92,7 @@ pub fn propose(take name: Name, take plan: Line, take proposer: Signature, cliff
   }
 
   claim if succeeds {
-    result.test_climb is none and result.survey is none and not result.is_withdrawn
+    result.test_climbs.is_empty() and result.survey is none and not result.is_withdrawn
   }
 
   claim if succeeds {

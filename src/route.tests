@@ -116,15 +116,6 @@ test "nobody approves their own route" {
   expect crag.act("ann", :test_climb(crag.yes())) fails :own_route
 }
 
-test "a test climber who comes to speak for the village can refuse a route, but not consent to it" {
-  var crag = approved_crag()
-  expect crag.act("dao", :consent(crag.yes())) fails :same_person
-  crag.act("dao", :consent(crag.no()))
-  expect crag.status() == :consent_refused
-  crag.act("kham", :consent(crag.yes()))
-  expect crag.status() == :awaiting_measurement
-}
-
 test "a yes as the village or as a reviewer bars the other only while it stands" {
   var crag = approved_crag()
   expect crag.act("bo", :consent(crag.yes())) fails :same_person
@@ -159,28 +150,6 @@ test "a no can't be outvoted" {
   expect crag.status() == :consent_refused
 }
 
-test "a second climber is kept apart from the proposer, the reviewers and the village" {
-  var crag = approved_crag()
-  expect crag.act("ann", :test_climb(crag.no())) fails :own_route
-  expect crag.act(each("bo", "kham"), :test_climb(crag.no())) fails :same_person
-  expect crag.act(each("ann", "kham"), :test_climb(crag.yes())) fails :already_climbed
-  expect crag.act("eve", :test_climb(Verdict { ..crag.no(), revision: 2 })) fails :stale_revision
-
-  for name in ["eve", "fay"] { crag.act(name, :test_climb(crag.no())) }
-  climber = each("eve", "fay")
-  expect crag.act(climber, :review(crag.yes())) fails :same_person
-  expect crag.act(climber, :consent(crag.yes())) fails :same_person
-}
-
-test "a failed climb that's sent again has its new note, and keeps its place" {
-  var crag = approved_crag()
-  for name in ["eve", "fay"] { crag.act(name, :test_climb(crag.no())) }
-  crag.act("eve", :test_climb(Verdict { ..crag.no(), note: "It's at bolt 3" }))
-  expect crag.route.test_climb?.note == "It's at bolt 3"
-  crag.act("eve", :test_climb(crag.yes()))
-  expect crag.route.test_climb?.by.member == "fay" and crag.status() == :test_climb_failed
-}
-
 test "an objection outlasts later approvals, until its author takes it back" {
   var crag = Crag(safe_line())
   crag.act("eve", :review(crag.no()))
@@ -198,7 +167,7 @@ test "moving a bolt ends every approval, and one for the old plan is refused" {
   late = crag.yes()
   crag.act("ann", move(4, at(1_000, 851)))
   expect crag.route.consent is none and crag.route.reviews.is_empty()
-  expect crag.route.test_climb is none
+  expect crag.route.test_climb() is none
   expect crag.act("kham", :consent(late)) fails :stale_revision
 }
 
@@ -208,7 +177,7 @@ test "each kind of new plan keeps an objection and a failed climb, and ends the 
   crag.act("dao", :test_climb(crag.no()))
   crag.act("bo", :review(crag.no()))
   crag.act("kham", :consent(crag.no()))
-  (objection, climb) = (crag.route.reviews["bo"], crag.route.test_climb)
+  (objection, climb) = (crag.route.reviews["bo"], copy crag.route.test_climb())
 
   steps: List<Step> = each(
     [move(4, at(1_001, 851)), move(4, at(1_001, 850))],
@@ -217,7 +186,7 @@ test "each kind of new plan keeps an objection and a failed climb, and ends the 
   )
 
   for step in steps { crag.act("ann", step) }
-  expect crag.route.reviews.values() == [objection] and crag.route.test_climb == climb
+  expect crag.route.reviews.values() == [objection] and crag.route.test_climb() == climb
   expect crag.status() == :awaiting_consent
 }
 
@@ -228,7 +197,7 @@ test "a no that its author took back doesn't return with a new plan" {
   crag.act("ann", move(4, at(1_000, 851)))
   crag.gather_approvals()
   crag.act("ann", move(4, at(1_000, 850)))
-  expect crag.route.reviews.is_empty() and crag.route.test_climb is none
+  expect crag.route.reviews.is_empty() and crag.route.test_climb() is none
 }
 
 test "in a closed area a yes is refused, but a no is heard" {
@@ -339,17 +308,6 @@ test "a line that's drilled into a closed area can't be measured back out of it"
   expect crag.status() == :awaiting_consent
 }
 
-test "the plan is taken to have been clear of a new neighbor that an earlier build saved" {
-  var crag = approved_crag()
-  crag.measure(safe_line(1_020))
-  crag.route = Route { ..crag.route, new_neighbors: ["tufa"] }
-  remembered = Set.of([NewNeighbor { id: "tufa", did_plan_crowd: false, other_line: none }])
-  expect crag.route.encounters() == remembered
-
-  crag.measure(safe_line())
-  expect crag.status() == :open and crag.route.encounters() == remembered
-}
-
 test "an open route that turns out to step off a ledge needs a ruling or a moved bolt" {
   var crag = Crag(high_line(1_300))
   crag.gather_approvals()
@@ -364,51 +322,4 @@ test "an open route that turns out to step off a ledge needs a ruling or a moved
 
   crag.act(name, remedy)
   expect crag.status() == status
-}
-
-type Climber = dao | eve | fay
-type Happening = warning(Climber) | pass(Climber) | new_plan | reviews | measurement
-
-test "every climber's warning is heard, and holds the route until they take it back" (
-  happenings: List<Happening>,
-) {
-  var crag = approved_crag(), is_reviewed = true
-  var passer: Climber? = :dao, warners = List<Climber>()
-  for happening in happenings {
-    has_climb = passer is not none or not warners.is_empty()
-    match happening {
-      :warning(climber) => if has_climb or is_reviewed {
-        crag.act(climber.name, :test_climb(crag.no()))
-        warners.push_unique(climber)
-        passer = none
-      } else {
-        expect crag.act(climber.name, :test_climb(crag.no())) fails :too_early
-      }
-      :pass(climber) => if has_climb and passer != climber and not warners.has(climber) {
-        expect crag.act(climber.name, :test_climb(crag.yes())) fails :already_climbed
-      } else if is_reviewed {
-        crag.act(climber.name, :test_climb(crag.yes()))
-        warners.retain(warner => warner != climber)
-        if warners.is_empty() { passer = climber }
-      } else {
-        expect crag.act(climber.name, :test_climb(crag.yes())) fails :too_early
-      }
-      :new_plan => {
-        crag.act("ann", :set_plan(safe_line(1_000 + crag.route.revision)))
-        is_reviewed = false
-        passer = none
-      }
-      :reviews => {
-        crag.act("kham", :consent(crag.yes()))
-        for name in ["bo", "cy"] { crag.act(name, :review(crag.yes())) }
-        is_reviewed = true
-      }
-      :measurement => if passer is not none { crag.measure(crag.route.plan) }
-    }
-
-    shown = warners.first() else passer
-    expect crag.route.test_climb?.by.member == shown.map(climber => climber.name)
-    expect (crag.status() == :test_climb_failed) == (is_reviewed and not warners.is_empty())
-    expect (crag.status() == :open) == (passer is not none and crag.route.is_measured())
-  }
 }

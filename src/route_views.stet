@@ -55,7 +55,7 @@ pub data RulingView { reason: Text, by: Signature, is_carried: Bool }
 pub fn report(id: Str, route: Route, state: State) -> Report {
   claim result.status == route.status(state.cliff())
   claim result.neighbors == neighbors.of_route(id, route.line(), state)
-  claim result.new_neighbors == route.new_neighbors
+  claim result.new_neighbors == route.new_neighbors.ids
   claim identical(result.checks, fall_checks(route, state.cliff()))
 
   // A verdict names this revision, so it has to be shown beside its own plan.
@@ -72,10 +72,10 @@ pub fn report(id: Str, route: Route, state: State) -> Report {
     closures: cliff.closures.filter((_, closure) => line.enters(closure.area)).keys(),
     checks: fall_checks(route, cliff),
     neighbors: neighbors.of_route(id, line, state),
-    new_neighbors: route.new_neighbors,
+    new_neighbors: route.new_neighbors.ids,
     consent: route.consent,
     reviews: route.reviews.values(),
-    test_climb: route.test_climb,
+    test_climb: route.test_climb(),
     measurement: route.survey,
   }
 }

@@ -45,7 +45,7 @@ pub fn Route.status(self, cliff: Cliff) -> Status {
   if @reviews.any((_, review) => not review.approves) { return :reviewer_objects }
   if @reviews.size < reviews_needed { return :awaiting_reviews }
 
-  climb = @test_climb else return :awaiting_test_climb
+  climb = @test_climb() else return :awaiting_test_climb
   if not climb.approves { return :test_climb_failed }
 
   if not @is_measured() { return :awaiting_measurement }
@@ -65,8 +65,8 @@ spec fn Route.has_every_approval(self) -> Bool {
   @consent?.approves == true
     and @reviews.size >= 2
     and (every _, review in @reviews { review.approves })
-    and @test_climb?.approves == true
-    and @later_failures.is_empty()
+    and not @test_climbs.is_empty()
+    and every climb in @test_climbs { climb.approves }
 }
 
 spec fn Route.are_falls_settled(self, cliff: Cliff) -> Bool {

@@ -51,7 +51,7 @@ pub fn Route.apply(
   claim if @revision > old @revision {
     @consent is none
       and (every _, review in @reviews { not review.approves })
-      and @test_climb?.approves != true
+      and @test_climb()?.approves != true
       and not @is_measured()
   }
 
@@ -68,8 +68,8 @@ pub fn Route.apply(
     (old @reviews).get(member) == review or (step is :review(_) and member == by.member)
   }
 
-  claim if @test_climb is some(climb) and @test_climb != old @test_climb {
-    step is :test_climb(_) and (climb.by == by or (old @later_failures).has(climb))
+  claim if @test_climb() is some(climb) and @test_climb() != (old self).test_climb() {
+    step is :test_climb(_) and (climb.by == by or (old @test_climbs).has(climb))
   }
 
   claim every climb in @failed_climbs() {
@@ -98,7 +98,7 @@ pub fn Route.apply(
     (earlier, later) = ((old self).failed_climbs(), @failed_climbs())
     if verdict.approves {
       later == earlier.filter(climb => climb.by.member != by.member)
-        and (not later.is_empty() or records(@test_climb, verdict, by))
+        and (not later.is_empty() or records(@test_climb(), verdict, by))
     } else {
       (any climb in later { records(climb, verdict, by) })
         and later.size >= earlier.size
@@ -117,9 +117,9 @@ pub fn Route.apply(
     }
   }
 
-  claim if @revision == old @revision and @test_climb != old @test_climb {
+  claim if @revision == old @revision and @test_climb() != (old self).test_climb() {
     step is :test_climb(verdict)
-      and if old @test_climb is some(climb) {
+      and if (old self).test_climb() is some(climb) {
         climb.by.member == by.member or (climb.approves and not verdict.approves)
       }
   }
@@ -131,8 +131,8 @@ pub fn Route.apply(
       or (step is :review(_) and member == by.member)
   }
 
-  claim if old @test_climb is some(climb) and not climb.approves {
-    @test_climb == climb or (step is :test_climb(_) and climb.by.member == by.member)
+  claim if (old self).test_climb() is some(climb) and not climb.approves {
+    @test_climb() == climb or (step is :test_climb(_) and climb.by.member == by.member)
   }
 
   claim every climb in (old self).failed_climbs() {
@@ -159,16 +159,16 @@ pub fn Route.apply(
 
   // Its new neighbors are saved with it, and stay until the next measurement or the next plan.
   claim if succeeds and step is :measure(_) {
-    @new_neighbors == sorted_ids(new_neighbors)
+    @new_neighbors.ids == sorted_ids(new_neighbors)
   } else {
-    @new_neighbors == old @new_neighbors or @revision > old @revision
+    @new_neighbors.ids == old @new_neighbors.ids or @revision > old @revision
   }
 
   // What made them new stays for the whole revision, even once a correction is clear of them.
   claim every encounter: NewNeighbor {
-    is_kept = @revision == old @revision and (old self).encounters().has(encounter)
+    is_kept = @revision == old @revision and (old @new_neighbors).remembered.has(encounter)
     is_added = succeeds and step is :measure(_) and new_neighbors.has(encounter)
-    @encounters().has(encounter) == (is_kept or is_added)
+    @new_neighbors.remembered.has(encounter) == (is_kept or is_added)
   }
 
   // A ruling is saved as it was written, and is on one of the route's falls as they are now. It
@@ -278,13 +278,12 @@ fn Route.set_plan(edit self, line: Line, by: Signature, cliff: Cliff) {
 
 fn Route.revise(edit self, plan: Line) {
   @drop_stale_rulings(plan, line: plan)
+  @end_passed_climb()
   @plan = plan
   @revision += 1
   @consent = none  // Even its no ends, since the village has to answer again anyway.
   @reviews.retain((_, review) => not review.approves)
-  if @test_climb?.approves == true { @test_climb = none }
-  @new_neighbors = []
-  @saved_encounters = Set()
+  @new_neighbors = NewNeighbors()
 }
 
 // A member's role can change, so having this one doesn't show that they aren't a test climber or
@@ -308,31 +307,6 @@ fn Route.review(edit self, verdict: Verdict, by: Signature, cliff: Cliff) {
   @reviews[by.member] = @decide(verdict, :awaiting_reviews, by, cliff)
 }
 
-fn Route.report_climb(edit self, verdict: Verdict, by: Signature, cliff: Cliff) {
-  if @reviews.has(by.member) { fail Refusal.same_person }
-  if not @is_test_climber(by.member) {
-    // Otherwise a failed climb could be replaced by a friendlier climber's.
-    if verdict.approves and @test_climb is not none { fail Refusal.already_climbed }
-    if @consent?.by.member == by.member { fail Refusal.same_person }
-  }
-
-  // Even a failed climb has to wait its turn if it's the first, since it takes the climber's place.
-  if @test_climb is none { @check_reached(:awaiting_test_climb, cliff) }
-
-  climb = @decide(verdict, :awaiting_test_climb, by, cliff)
-  var failures = @failed_climbs()
-  if climb.approves {
-    failures.retain(failure => failure.by.member != by.member)
-  } else if failures.find_where(failure => failure.by.member == by.member) is some(place) {
-    failures[place] = climb
-  } else {
-    failures.push(climb)
-  }
-
-  @test_climb = if failures.is_empty() { climb } else { failures.remove(0) }
-  @later_failures = failures
-}
-
 // A measurement is recorded however bad it is, and `status` then holds the route back.
 fn Route.measure(
   edit self,
@@ -351,21 +325,7 @@ fn Route.measure(
 
   @drop_stale_rulings(@plan, measurement.line)
   @survey = Survey { line: measurement.line, revision: @revision, by }
-  var encounters = @encounters()
-  encounters.extend(new_neighbors)
-  @saved_encounters = encounters
-  @new_neighbors = sorted_ids(new_neighbors)
-}
-
-fn sorted_ids(encounters: [NewNeighbor]) -> List<Text> {
-  claim every encounter in encounters { result.has(encounter.id) }
-  claim every id in result {
-    any encounter in encounters { encounter.id == id }
-  }
-
-  claim every i in 1..result.size { result[i - 1] < result[i] }
-
-  Set.of(encounters.map(encounter => encounter.id)).keys().sorted()
+  @new_neighbors.record(new_neighbors)
 }
 
 fn Route.withdraw(edit self, by: Signature) {

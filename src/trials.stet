@@ -115,7 +115,7 @@ fn ended(now: Route, tried: Route, cliff: Cliff) -> Ended {
   Ended {
     consent: if now.consent is not none and tried.consent is none { 1 } else { 0 },
     reviews: now.reviews.count((member, _) => not tried.reviews.has(member)),
-    test_climb: if now.test_climb is not none and tried.test_climb is none { 1 } else { 0 },
+    test_climb: if now.test_climb() is not none and tried.test_climb() is none { 1 } else { 0 },
     rulings: shown_rulings(now, cliff).count(ruling => not still_shown.has(ruling)),
   }
 }

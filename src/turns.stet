@@ -10,7 +10,7 @@ spec fn Route.allows(self, step: Step, member: Text, cliff: Cliff) -> Bool {
   is_reviewed = has_consent
     and @reviews.size >= 2
     and every _, review in @reviews { review.approves }
-  is_climbed = is_reviewed and @test_climb?.approves == true
+  is_climbed = is_reviewed and any climb in @test_climbs { climb.approves }
   is_test_climber = @was_climbed_by(member)
   is_approving_reviewer = @reviews.get(member)?.approves == true
   is_consenter = @consent?.approves == true and @consent?.by.member == member
@@ -39,9 +39,9 @@ spec fn Route.allows(self, step: Step, member: Text, cliff: Cliff) -> Bool {
       and (is_test_climber or @consent?.by.member != member)
       and verdict.revision == @revision
       and if verdict.approves {
-        is_reviewed and (is_test_climber or @test_climb is none)
+        is_reviewed and (is_test_climber or @test_climbs.is_empty())
       } else {
-        is_reviewed or @test_climb is not none
+        is_reviewed or not @test_climbs.is_empty()
       }
     :measure(sent) =>
       is_proposer and sent.revision == @revision and is_clear and (is_climbed or @is_measured())
@@ -51,5 +51,5 @@ spec fn Route.allows(self, step: Step, member: Text, cliff: Cliff) -> Bool {
 
 // This doesn't call `is_test_climber`, so that a slip there can't pass.
 spec fn Route.was_climbed_by(self, member: Text) -> Bool {
-  @test_climb?.by.member == member or any climb in @later_failures { climb.by.member == member }
+  any climb in @test_climbs { climb.by.member == member }
 }
