@@ -2,7 +2,7 @@
 //
 // Its falls and its status are never stored. They're worked out from the cliff as it is now, so a
 // new closure, ledge or allowance applies to every route at once.
-part rulings, status, steps, test_climbs, turns, upgrade
+part guarantees, rulings, status, steps, test_climbs, turns, upgrade
 
 import json { Json }
 import server/store

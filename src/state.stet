@@ -68,6 +68,13 @@ pub fn State.cliff(self) -> Cliff {
 }
 
 pub fn State.save_route(edit self, edit tx: Tx, id: Str, route: Route, step: Step, by: Signature) {
+  // The proof of `replay.follows_history` needs this.
+  claim every key: (Text, Text) {
+    if @history.row(key) is not none and (old @history).row(key) is none {
+      key.0 == id and @history.count_in(:under(key.0)) == (old @history).count_in(:under(key.0)) + 1
+    }
+  }
+
   @routes.put(id, route)
   @history.insert((id, tx.new_id()), Event { step, revision: route.revision, by })
 }

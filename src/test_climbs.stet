@@ -37,7 +37,3 @@ fn Route.report_climb(edit self, verdict: Verdict, by: Signature, cliff: Cliff) 
     @test_climbs.push(climb)
   }
 }
-
-spec fn Route.failed_climbs(self) -> List<Decision> {
-  @test_climbs.filter(climb => not climb.approves)
-}
