@@ -64,7 +64,8 @@ test "a line of 60 bolts gets no additions" {
   expect moves(line, Cliff {}).size == bolts and additions(line, Cliff {}).size == added
 }
 
-// The ticket's four tests, made on the whole line as a report would.
+// Finds the heights that are within reach, between the points on either side, clear of flagged
+// falls and out of closed areas. It checks the whole line at each height, as a report would.
 fn plain_room(line: Line, number: Int, cliff: Cliff) -> List<(Int, Int)> {
   points = line.points()
   (previous, bolt, next) = (points[number - 1], points[number], points[number + 1])

@@ -28,10 +28,10 @@ fn diagonal(bolt_count: Int, ground: Int) -> Line {
   }
 }
 
-// Each stretch's box covers the diagonal, but none comes near it, so every pair is compared in
-// full.
+// This goes back and forth above the diagonal. Each stretch's box takes in all of the diagonal, but
+// none comes within `min_spacing` of it, so every pair of stretches is compared in full.
 fn neighbor() -> Line {
-  (low, high) = (Point { x: 2_000, y: 1 }, Point { x: 51_999, y: 50_000 })
+  (low, high) = (Point { x: 0, y: 1 }, Point { x: 45_000, y: 50_000 })
   bolts = List.filled_by(60, i => if i % 2 == 0 { high } else { low })
   Line { start: Point { ..low, y: 0 }, bolts, anchor: high }
 }
@@ -61,6 +61,9 @@ fn timed_trial(member: web.Client, line: Line) -> json.Doc {
   taken = Clock.monotonic() - began
   Log.line("a trial of {line.bolts.size} bolts took {taken}")
   if taken > 2s { panic("a trial was too slow") }
+
+  // A line that's crossed or crowded isn't compared in full.
+  if answer.at("neighbors").items().count() != 0 { panic("the line came near a neighbor") }
   answer
 }
 
