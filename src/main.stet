@@ -4,11 +4,12 @@
 // - `Route.status` decides what holds a route back, and when it's open (rules 1, 3, 5, 6, 8, 9).
 // - `Route.apply` refuses a step out of turn, and ends approvals with their plan (1, 4 and 5).
 //   It keeps each verdict as it was given (7), and carries objections and failed climbs over (8).
+//   src/turns.stet says which steps it takes, and src/guarantees.stet what each may change.
 // - `falls.along` estimates each stretch afresh, whenever a route is read or changed (3, 4 and 6).
 // - `Route.ruling_for` carries a plan's ruling to its measured fall, which a report marks (10).
 // - `Route.rule` takes only a fall as it is now, which includes its start's height (3).
 // - `new_neighbors.of_step` finds a measurement's new neighbors, which keep a route off plan (9).
-//   `Route.encounters` keeps what made each one new, for the rest of that revision (9).
+//   `NewNeighbors` remembers what made each one new, for the rest of that revision (9).
 // - `Slot.room` in src/advice.stet tries a bolt at every height in its reach (11).
 // - `State.rules` keeps each decision to its role, and protects the history (2, 5 and 7).
 //   With src/replay.stet, it proves that a route is saved only as its recorded step leaves it.

@@ -3,7 +3,7 @@
 part of new_neighbors
 
 // Suppose that a measured line was in a worse conflict with a neighbor than the plan was, and the
-// route has kept what that brought, as `Route.apply` claims. However the cliff has changed since, a
+// route has remembered that, as `Route.apply` claims. However the cliff has changed since, a
 // measurement that's in as bad a conflict with that neighbor brings it again. This leaves out only
 // a second line that the neighbor had then, and that hasn't moved.
 pub proof fn a_new_neighbor_stays_new(

@@ -40,6 +40,8 @@ pub type Route {
 
   // A pass stands only by itself.
   claim every climb in @test_climbs { not climb.approves or @test_climbs.size == 1 }
+
+  // Nothing is saved for a measurement that hasn't been sent.
   claim if @survey is some(survey) { survey.revision <= @revision }
   claim every ruling in @rulings {
     if ruling.survey_revision is some(number) {
