@@ -38,6 +38,8 @@ pub proof fn a_new_neighbor_stays_new(
   spec planned = of_route(id, route.plan, state)
   spec found = new_against_plan(of_route(id, first.line, state), planned, state)
   spec measured = of_route(id, again.line, later_state)
+
+  // What the first measurement saved of the neighbor passes each test of `is_still_new`.
   if found.first_where(new => new.describes(neighbor, planned, state)) is some(new) {
     prove later_route.new_neighbors.remembered.has(new)
     prove later_neighbor.conflict is :crosses or not new.did_plan_crowd

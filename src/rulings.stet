@@ -131,7 +131,6 @@ pub proof fn no_strike_opens_unruled(route: Route, cliff: Cliff, index: Size, le
   }
 
   prove route.are_falls_settled(cliff)
-  if route.ruling_for(index, fall, cliff) is some(found) { prove here.has(found.ruling) }
 }
 
 // A bolter copied one of the falls of the route `seen`. Whatever has happened since, to the route

@@ -58,7 +58,7 @@ spec fn Route.was_measured_on_plan(self, cliff: Cliff) -> Bool {
     and survey.revision == @revision
     and survey.line == @line()
     and survey.line.follows(@plan, cliff.allowances.drilling_tolerance)
-    and @new_neighbors.is_empty()
+    and @new_neighbors.ids.is_empty()
 }
 
 spec fn Route.has_every_approval(self) -> Bool {
